@@ -1,0 +1,40 @@
+// All that agents can say to each other. The only names in a message are the two ends of its
+// request, and the people in a chain. There's no place for an address book.
+import ./chain { Chain, Links, MemberId, Request }
+
+// Time is counted in ticks. A message takes at least one, and agents expect it within this many.
+// Only their timeouts depend on that, so a later one can spoil a round but can't break a rule.
+pub const max_delay = 3
+
+// One attempt at a request, which looks for a chain of at most `reach` links.
+pub data Round { request: Request, number: Int, reach: Links }
+
+// How long a round can take: the invitation and its reply, the probes' way out and back, and the
+// way along the chain and back.
+pub fn Round.duration(self) -> Int { (2 + (@reach + 1) + 2 * @reach) * max_delay + 1 }
+
+pub type End = graduate | mentor
+
+pub type Refusal = declined | no_favor
+
+pub type Body =
+  | invite                  // graduate to mentor: start searching from your end
+  | ready                   // mentor to graduate: I have
+  | unavailable(Refusal)    // mentor to graduate
+  | probe(End, links: Int)  // between contacts: I'm this many links from that end
+  | ask(Chain)              // along the chain: these people agree, so do you?
+  | turned_back(Refusal)    // back along the chain, without saying who refused
+  | agreed(Chain)           // mentor to graduate: everyone has
+  | inquiry                 // to the graduate: was my favor used?
+  | verdict(was_used: Bool)
+
+pub fn Body.chain(self) -> read Chain? {
+  match self {
+    :ask(carried) | :agreed(carried) => carried
+    :invite | :ready | :unavailable(_) | :probe(_, _) | :turned_back(_) => none
+    :inquiry | :verdict(_) => none
+  }
+}
+
+pub data Message { round: Round, body: Body }
+  where if body.chain() is some(carried) { carried.request == round.request } else { true }
