@@ -1,0 +1,84 @@
+import ./samples { ann, bob, chain_through, mentor, request_within }
+
+fn Search.on(edit self, event: Event) -> Next { @advance(@round, event) }
+
+// Returns a search for up to two links, whose second round has met and is asking for consent.
+fn asking_search() -> Search {
+  var search = Search(request_within(2))
+  expect search.on(:mentor_ready) == :spread and search.on(:time_up) == :invite
+  expect search.on(:mentor_ready) == :spread and search.on(:met) == :ask
+  search
+}
+
+// Plays the same events in every round. Returns each round's reach, and how the search ended.
+fn run_out(take search: Search, events: [Event]) -> (List<Int>, Outcome) {
+  var reaches = List<Int>()
+  loop {
+    reaches.push(search.round.reach)
+    for event in events { _ = search.on(event) }
+    match search.on(:time_up) {
+      :announce(outcome) => return (reaches, outcome)
+      :rest => expect search.on(:time_up) == :invite
+      else => expect search.stage == :inviting
+    }
+  }
+}
+
+const through_ann = chain_through(request_within(2), [ann, mentor])
+
+test "a search that never meets sweeps three times" {
+  expect run_out(Search(request_within(3)), [:mentor_ready])
+    == ([1, 2, 3, 1, 2, 3, 1, 2, 3], :gave_up(:never_met))
+}
+
+test "the longest request is swept in under a hundred rounds" {
+  (reaches, _) = run_out(Search(request_within(1_000_000_000)), [:mentor_ready])
+  expect reaches[..9] == [1, 2, 3, 4, 5, 6, 7, 8, 10]
+  expect reaches.size < 100 * max_sweeps and reaches.last() == 1_000_000_000
+}
+
+test "there's no point in reaching further for a mentor who is silent or full" {
+  search = Search(request_within(3))
+  expect run_out(search, []) == ([1, 1, 1], :gave_up(:mentor_silent))
+  expect run_out(search, [:mentor_unavailable(:no_favor)]) == ([1, 1, 1], :gave_up(:mentor_full))
+}
+
+test "a chain that goes quiet or has no favor to spare is given as the reason" {
+  search = Search(request_within(2))
+  expect run_out(search, [:mentor_ready, :met]).1 == :gave_up(:went_quiet)
+  expect run_out(search, [:mentor_ready, :met, :turned_back(:no_favor)]).1 == :gave_up(:no_favor)
+}
+
+test "a refusal starts a new round at the same reach, and counts once" {
+  var search = asking_search()
+  refused_round = search.round
+  expect search.on(:turned_back(:declined)) == :invite
+  expect search.advance(refused_round, :turned_back(:declined)) == :wait
+
+  expect search.round.reach == 2 and search.refusals == 1
+  expect run_out(search, [:mentor_ready]).1 == :gave_up(:refused)
+}
+
+test "a mentor's refusal ends the search at once" {
+  var search = asking_search()
+  expect search.on(:mentor_unavailable(:declined)) == :announce(:gave_up(:mentor_declined))
+}
+
+test "a complete chain is announced once, and uses only its own people's favors" {
+  var search = asking_search()
+  expect search.on(:agreed(chain_through(request_within(2), [ann]))) == :wait
+  expect search.verdict(search.round, ann) is none
+
+  expect search.on(:agreed(through_ann)) == :announce(:introduced(through_ann))
+  expect search.on(each(:agreed(through_ann), :time_up)) == :wait
+  expect search.verdict(search.round, ann) == true and search.verdict(search.round, bob) == false
+}
+
+test "a chain that arrives after its favors were freed isn't used" {
+  var search = asking_search()
+  late_round = search.round
+  expect search.on(:time_up) == :rest
+
+  expect search.verdict(late_round, ann) == false
+  expect search.advance(late_round, :agreed(through_ann)) == :wait
+}
