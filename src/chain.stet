@@ -8,6 +8,8 @@ pub type Links = Int where 1 <= it <= 1_000_000_000
 
 pub data Request { graduate: MemberId, mentor: MemberId, max_links: Links } where graduate != mentor
 
+pub fn Request.has_end(self, member: MemberId) -> Bool { member == @graduate or member == @mentor }
+
 // The people who have agreed to a request so far, in order from the graduate.
 pub type Chain { pub readonly request: Request, pub readonly people: List<MemberId> }
   claim @people.size >= 1 and @people[0] == @request.graduate

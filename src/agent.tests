@@ -1,0 +1,107 @@
+// These tests hand single messages to one agent: Ann's, unless they say otherwise.
+import ./samples { ann, bob, chain_through, graduate, mentor, request_within }
+
+const stranger = MemberId(9)
+const request = request_within(4)
+const round = Round { request, number: 7, reach: 4 }
+
+fn anns_agent(favors: Size = 1, declines: [MemberId] = []) -> Agent {
+  Agent(ann, [graduate, bob, mentor], favors, declines)
+}
+
+// Returns just the messages that the agent sends in reply.
+fn Agent.hear(edit self, from: MemberId, body: Body, during: Round = round) -> List<Action> {
+  @handle(:receive(from, Message { round: during, body })).filter(action => action is :send(_, _))
+}
+
+fn Agent.hear_both_ends(edit self, during: Round = round) {
+  _ = @hear(graduate, :probe(:graduate, 0), during)
+  _ = @hear(mentor, :probe(:mentor, 0), during)
+}
+
+test "a probe goes on to the other contacts, once" {
+  var agent = anns_agent()
+  onward: Body = :probe(:graduate, 1)
+  expect agent.hear(graduate, :probe(:graduate, 0))
+    == [send(bob, round, onward), send(mentor, round, onward)]
+  expect agent.hear(graduate, :probe(:graduate, 0)).is_empty()
+}
+
+test "a probe stops halfway, until the other end's arrives" {
+  var agent = anns_agent()
+  expect agent.hear(bob, :probe(:graduate, 1)).is_empty()
+  expect agent.hear(mentor, :probe(:mentor, 1)) == [send(bob, round, :probe(:mentor, 2))]
+}
+
+test "a stranger is ignored, and so is an earlier round" {
+  var agent = anns_agent()
+  expect agent.hear(stranger, :probe(:graduate, 0)).is_empty()
+
+  agent.hear_both_ends(Round { ..round, number: 8 })
+  expect agent.hear(graduate, each(:probe(:graduate, 0), :ask(Chain(request)))).is_empty()
+  expect agent.consents.owner.asked.is_empty()
+}
+
+test "an agent with no favor to spare passes no probe on" {
+  var agent = anns_agent(favors: 0)
+  expect agent.hear(graduate, :probe(:graduate, 0)).is_empty()
+}
+
+test "a willing owner joins the chain in each round, and is asked only in the first" {
+  var agent = anns_agent()
+  for number in 7..9 {
+    current = Round { ..round, number }
+    agent.hear_both_ends(current)
+    expect agent.hear(graduate, :ask(Chain(request)), current)
+      == [send(mentor, current, :ask(chain_through(request, [ann])))]
+    expect agent.hear(graduate, :ask(Chain(request)), current).is_empty()
+  }
+
+  expect agent.consents.owner.asked == [request] and agent.favors.is_held(request, 8)
+}
+
+test "an unwilling owner turns the chain back, and stays out of later rounds" {
+  var agent = anns_agent(declines: [graduate])
+  agent.hear_both_ends()
+  expect agent.hear(graduate, :ask(Chain(request)))
+    == [send(graduate, round, :turned_back(:declined))]
+
+  expect agent.hear(graduate, :probe(:graduate, 0), Round { ..round, number: 8 }).is_empty()
+  expect agent.favors.given.is_empty()
+}
+
+test "a refusal from further on is passed back once" {
+  var agent = anns_agent()
+  agent.hear_both_ends()
+  _ = agent.hear(graduate, :ask(Chain(request)))
+
+  refusal: Body = :turned_back(each(Refusal.all))
+  expect agent.hear(mentor, refusal) == [send(graduate, round, refusal)]
+  expect agent.hear(mentor, refusal).is_empty()
+}
+
+test "the owner isn't asked once another request has taken their last favor" {
+  var agent = anns_agent()
+  rival = Round { ..round, request: Request { graduate, mentor: bob, max_links: 4 } }
+  agent.hear_both_ends(rival)
+  agent.hear_both_ends()
+  _ = agent.hear(graduate, :ask(Chain(request)))
+
+  expect agent.hear(graduate, :ask(Chain(rival.request)), rival)
+    == [send(graduate, rival, :turned_back(:no_favor))]
+  expect agent.consents.owner.asked == [request]
+}
+
+test "the mentor's agent searches when invited, and sends the whole chain to the graduate" {
+  var agent = Agent(mentor, [ann], 1, [])
+  expect agent.hear(graduate, :invite)
+    == [send(graduate, round, :ready), send(ann, round, :probe(:mentor, 0))]
+  expect agent.hear(ann, :ask(chain_through(request, [ann])))
+    == [send(graduate, round, :agreed(chain_through(request, [ann, mentor])))]
+}
+
+test "the graduate's agent starts a request once" {
+  var agent = Agent(graduate, [ann], 0, [])
+  expect agent.handle(:start(request)) == invite(Round { request, number: 1, reach: 1 })
+  expect agent.handle(:start(request)).is_empty()
+}
