@@ -9,7 +9,7 @@ import ./person { Person }
 import ./search { Event, Outcome, Search, rest_ticks }
 import ./trails { Trail, Trails }
 
-pub type Alarm = time_up(Round)
+pub type Alarm = time_up(Round) | inquire(Round, waited: Int)
 
 pub type Input = start(Request) | receive(from: MemberId, Message) | wake(Alarm)
 
@@ -43,6 +43,7 @@ pub fn Agent.handle(edit self, input: Input) -> List<Action> {
     :start(request) => @start(request)
     :receive(from, received) => @receive(from, received)
     :wake(:time_up(round)) => @advance(round, :time_up)
+    :wake(:inquire(round, waited)) => @inquire(round, waited)
   }
 }
 
@@ -56,7 +57,11 @@ fn Agent.receive(edit self, from: MemberId, received: Message) -> List<Action> {
     :ask(so_far) => @on_ask(from, round, so_far)
     :turned_back(refusal) => @turn_back(round, refusal)
     :agreed(whole) => @advance(round, :agreed(whole))
-    :inquiry | :verdict(_) => []
+    :inquiry => @on_inquiry(from, round)
+    :verdict(was_used) => {
+      @favors.settle(round.request, round.number, was_used)
+      []
+    }
   }
 }
 
@@ -155,7 +160,7 @@ fn Agent.on_ask(edit self, from: MemberId, round: Round, so_far: Chain) -> List<
   if @known_refusal(round.request) is some(refusal) { return @refuse(round, refusal) }
   if not @consents.obtain(round.request) { return @refuse(round, :declined) }
   @favors.hold(round.request, round.number)
-  @pass_on(round, joined)
+  @pass_on(round, joined) + [inquire_after(round.duration(), round)]
 }
 
 fn Agent.pass_on(self, round: Round, so_far: Chain) -> List<Action> {
@@ -180,4 +185,21 @@ fn Agent.turn_back(edit self, round: Round, refusal: Refusal) -> List<Action> {
   :came_from(caller) = known.call else return []
   known.call = :turned_back
   [send(caller, round, :turned_back(refusal))]
+}
+
+// ---- Settling favors ----
+
+fn inquire_after(ticks: Int, round: Round) -> Action { :set_alarm(ticks, :inquire(round, ticks)) }
+
+// A hold can't just expire, since silence may mean that the introduction was made and its verdict
+// was lost. So the agent keeps asking, less and less often.
+fn Agent.inquire(self, round: Round, waited: Int) -> List<Action> {
+  if not @favors.is_held(round.request, round.number) { return [] }
+  [send(round.request.graduate, round, :inquiry), inquire_after(2 * waited, round)]
+}
+
+fn Agent.on_inquiry(self, from: MemberId, round: Round) -> List<Action> {
+  own = @searches.get(round.request) else return []
+  was_used = own.verdict(round, from) else return []
+  [send(from, round, :verdict(was_used))]
 }

@@ -105,3 +105,27 @@ test "the graduate's agent starts a request once" {
   expect agent.handle(:start(request)) == invite(Round { request, number: 1, reach: 1 })
   expect agent.handle(:start(request)).is_empty()
 }
+
+test "an agent asks about a held favor until it hears the verdict" {
+  var agent = anns_agent()
+  agent.hear_both_ends()
+  actions = agent.handle(:receive(graduate, Message { round, body: :ask(Chain(request)) }))
+  expect actions.has(inquire_after(round.duration(), round))
+  expect agent.handle(:wake(:inquire(round, 50)))
+    == [send(graduate, round, :inquiry), inquire_after(100, round)]
+
+  was_used = each(true, false)
+  _ = agent.hear(graduate, :verdict(was_used))
+  expect agent.favors.given.has(request) == was_used
+  expect agent.handle(:wake(:inquire(round, 100))).is_empty()
+}
+
+test "the graduate's agent gives no verdict on a round until it's over" {
+  var agent = Agent(graduate, [ann], 0, [])
+  first = Round { request, number: 1, reach: 1 }
+  _ = agent.handle(:start(request))
+  expect agent.hear(ann, :inquiry, first).is_empty()
+
+  _ = agent.handle(:wake(:time_up(first)))
+  expect agent.hear(ann, :inquiry, first) == [send(ann, first, :verdict(false))]
+}
