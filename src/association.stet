@@ -1,0 +1,101 @@
+// The file that describes an association, and the checked form of it that a simulation runs.
+import json { Json }
+import unicode
+import ./chain { Links, MemberId, Request }
+
+pub type Name = Text where is_name(it), "must be one line of text, and not blank"
+
+fn is_name(text: Str) -> Bool {
+  not unicode.trim(text).is_empty() and not text.chars.any(c => c.is_unsafe_to_print())
+}
+
+// The agent is away from the tick `from`, and back at the tick `until`.
+pub data Outage { from: u32, until: u32 } where from < until, "an outage must end after it begins"
+
+pub data MemberEntry {
+  name: Name,
+  is_mentor: Bool = false,
+  favors: Size,
+  contacts: List<Name>,
+  declines: List<Name> = [],
+  offline: List<Outage> = [],
+}
+
+pub data RequestEntry { graduate: Name, mentor: Name, max_links: Links, start: u32 = 0 }
+
+pub data File is Json { members: List<MemberEntry>, requests: List<RequestEntry> }
+
+pub data Member {
+  name: Name,
+  favors: Size,
+  contacts: List<MemberId>,
+  declines: List<MemberId>,
+  offline: List<Outage>,
+}
+
+pub data Scheduled { request: Request, start: u32 }
+
+// A MemberId is a position in `members`.
+pub type Association { pub readonly members: List<Member>, pub readonly requests: List<Scheduled> }
+
+pub type Problem =
+  | repeated_member(Name)
+  | unknown_member(Name)
+  | not_a_mentor(Name)
+  | own_mentor(Name)
+  | repeated_request(graduate: Name, mentor: Name)
+
+pub Problem is Shown {
+  fn text(self) -> LogLine {
+    match self {
+      :repeated_member(name) => "two members are called {name}"
+      :unknown_member(name) => "no member is called {name}"
+      :not_a_mentor(name) => "{name} hasn't volunteered as a mentor"
+      :own_mentor(name) => "{name} can't be their own mentor"
+      :repeated_request(graduate, mentor) => "{graduate} asks for {mentor} more than once"
+    }
+  }
+}
+
+pub fn Association.parse(source: [u8]) -> Association {
+  Association.of(json.decode_strict<File>(source))
+}
+
+pub fn Association.of(file: File) -> Association {
+  var ids = Map<Text, MemberId>()
+  for index, entry in file.members {
+    if ids.has(entry.name) { fail Problem.repeated_member(entry.name) }
+    ids[entry.name] = MemberId(index)
+  }
+
+  members = file.members.map(entry => Member {
+    name: entry.name,
+    favors: entry.favors,
+    contacts: entry.contacts.map(name => id_of(ids, name)),
+    declines: entry.declines.map(name => id_of(ids, name)),
+    offline: entry.offline,
+  })
+
+  var requests = List<Scheduled>(), pairs = Set<(MemberId, MemberId)>()
+  for entry in file.requests {
+    (graduate, mentor) = (id_of(ids, entry.graduate), id_of(ids, entry.mentor))
+    if graduate == mentor { fail Problem.own_mentor(entry.mentor) }
+    if not file.members[Int(mentor)].is_mentor { fail Problem.not_a_mentor(entry.mentor) }
+
+    // A second request for the same pair would have people asked the same question twice.
+    if not pairs.add((graduate, mentor)) {
+      fail Problem.repeated_request(entry.graduate, entry.mentor)
+    }
+
+    request = Request { graduate, mentor, max_links: entry.max_links }
+    requests.push(Scheduled { request, start: entry.start })
+  }
+
+  Association { members, requests }
+}
+
+fn id_of(ids: Map<Text, MemberId>, name: Name) -> MemberId {
+  ids.get(name) else fail Problem.unknown_member(name)
+}
+
+pub fn Association.name(self, id: MemberId) -> Str { @members[Int(id)].name }
