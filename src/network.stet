@@ -1,0 +1,100 @@
+// A simulated network, which runs every member's agent. It delays and reorders messages, repeats
+// some of them, and loses those that reach an agent while it's offline.
+import random
+import ./agent { Action, Agent, Input }
+import ./association { Association, Outage }
+import ./chain { MemberId, Request }
+import ./message { max_delay }
+import ./search { Outcome }
+
+// A repeat may come long after the original, when its round is over.
+const max_repeat_delay = 100
+
+pub type Percent = Int where 0 <= it <= 100
+
+pub data Conditions { seed: Int, repeat_percent: Percent }
+
+pub data Delivery { at: Int, order: Int, to: MemberId, input: Input, is_repeat: Bool }
+
+fn is_earlier(a: Delivery, b: Delivery) -> Bool { (a.at, a.order) < (b.at, b.order) }
+
+pub data Step { delivery: Delivery, was_offline: Bool }
+
+pub data Ending { request: Request, at: Int, outcome: Outcome }
+
+pub data Traffic { sent: Int = 0, repeated: Int = 0, lost: Int = 0 }
+
+// What is yet to happen, in order of time.
+type Agenda { pending: Heap<Delivery> = Heap(), added: Int = 0 }
+
+fn Agenda.add(edit self, at: Int, to: MemberId, input: Input, is_repeat: Bool = false) {
+  @pending.push(Delivery { at, order: @added, to, input, is_repeat }, is_earlier)
+  @added += 1
+}
+
+pub type Network {
+  pub readonly agents: List<Agent>,
+  pub readonly endings: List<Ending>,
+  pub readonly traffic: Traffic,
+  agenda: Agenda,
+  outages: List<List<Outage>>,
+  repeat_percent: Percent,
+  rng: random.Rng,
+}
+
+pub fn Network.new(alumni: Association, conditions: Conditions) -> Network {
+  var agents = List<Agent>(), agenda = Agenda {}
+  for index, member in alumni.members {
+    agents.push(Agent(MemberId(index), member.contacts, member.favors, member.declines))
+  }
+
+  for scheduled in alumni.requests {
+    agenda.add(scheduled.start, scheduled.request.graduate, :start(scheduled.request))
+  }
+
+  Network {
+    agents,
+    endings: [],
+    traffic: Traffic {},
+    agenda,
+    outages: alumni.members.map(member => member.offline),
+    repeat_percent: conditions.repeat_percent,
+    rng: random.new(conditions.seed),
+  }
+}
+
+// Makes the next delivery. Returns none once every search has ended and every favor is settled.
+pub fn Network.step(edit self) -> Step? {
+  delivery = try @agenda.pending.pop(is_earlier)
+  (now, member) = (delivery.at, delivery.to)
+
+  if @outages[Int(member)].first_where(away => away.from <= now < away.until) is some(outage) {
+    // An agent keeps its memory while it's offline, and catches up on its own work afterward.
+    match delivery.input {
+      :receive(_, _) => @traffic.lost += 1
+      :start(_) | :wake(_) => @agenda.add(outage.until, member, delivery.input)
+    }
+
+    return Step { delivery, was_offline: true }
+  }
+
+  for action in @agents[Int(member)].handle(delivery.input) { @carry_out(now, member, action) }
+  Step { delivery, was_offline: false }
+}
+
+fn Network.carry_out(edit self, now: Int, actor: MemberId, action: Action) {
+  match action {
+    :send(to, sent) => {
+      @traffic.sent += 1
+      arrival = now + @rng.between(1, max_delay)
+      @agenda.add(arrival, to, :receive(actor, sent))
+      if @rng.below(100) < @repeat_percent {
+        @traffic.repeated += 1
+        again = arrival + @rng.between(0, max_repeat_delay)
+        @agenda.add(again, to, :receive(actor, sent), is_repeat: true)
+      }
+    }
+    :set_alarm(after, alarm) => @agenda.add(now + after, actor, :wake(alarm))
+    :announce(request, outcome) => @endings.push(Ending { request, at: now, outcome })
+  }
+}

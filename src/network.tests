@@ -1,0 +1,118 @@
+// Whole searches, on associations that are small enough to follow by hand.
+import ./association { File, MemberEntry, RequestEntry }
+import ./chain { Links }
+
+// Each member is one letter, and each word of `routes` is a line of people who know each other.
+// Everyone is a willing mentor with one favor.
+fn town(routes: Str) -> File {
+  var contacts = Map<Text, List<Text>>()
+  for route in routes.words() {
+    names = route.char_list().map(letter => "{letter}")
+    for at, name in names {
+      edit known = contacts.get_or_insert(name, [])
+      if at > 0 { known.push(names[at - 1]) }
+      if at + 1 < names.size { known.push(names[at + 1]) }
+    }
+  }
+
+  members = contacts.map((name, known) => MemberEntry {
+    name,
+    is_mentor: true,
+    favors: 1,
+    contacts: known.map(each_name => association.Name(each_name)),
+  })
+
+  File { members, requests: [] }
+}
+
+fn File.member(self, name: Str) -> edit MemberEntry {
+  @members.first_where(entry => entry.name == name) else panic("no such member")
+}
+
+fn File.ask(edit self, graduate: Str, mentor: Str, max_links: Links, start: u32 = 0) {
+  @requests.push(RequestEntry { graduate, mentor, max_links, start })
+}
+
+// Returns each search's chain or reason, in the order that they ended. The test is run for several
+// seeds, with no repeats and with every message repeated.
+fn File.outcomes(self) -> List<Text> {
+  alumni = Association.of(self)
+  var network = Network(alumni, Conditions { seed: each(0..10), repeat_percent: each(0, 100) })
+  while network.step() is not none {}
+  network.endings.map(ending => match ending.outcome {
+    :introduced(whole) => whole.people.map(person => alumni.name(person)).join("")
+    :gave_up(reason) => "{reason.name}"
+  })
+}
+
+test "the shortest chain is chosen" {
+  var file = town("GabcM GdeM")
+  file.ask("G", "M", 6)
+  expect file.outcomes() == ["GdeM"]
+}
+
+test "each refusal leads to another way, which may reuse an earlier yes" {
+  var file = town("GabM acdM ceM")
+  file.member("b").declines = ["G"]
+  file.member("d").declines = ["M"]
+  file.ask("G", "M", 4)
+  expect file.outcomes() == ["GaceM"]
+}
+
+test "a way that's one link too long isn't taken" {
+  var file = town("GaM GbcM")
+  file.member("a").declines = ["G"]
+  file.ask("G", "M", 2)
+  expect file.outcomes() == ["refused"]
+}
+
+test "a contact counts only if both people list each other" {
+  var file = town("GabM")
+  file.member(each("a", "b")).contacts.retain(name => name != "a" and name != "b")
+  file.ask("G", "M", 5)
+  expect file.outcomes() == ["never_met"]
+}
+
+test "the mentor has the last word" {
+  var file = town("GaM")
+  file.member("M").declines = ["G"]
+  file.ask("G", "M", 2)
+  expect file.outcomes() == ["mentor_declined"]
+}
+
+test "a search outlasts a short outage anywhere on the chain" {
+  var file = town("GabM")
+  file.member(each("G", "a", "b", "M")).offline = [Outage { from: 3, until: 300 }]
+  file.ask("G", "M", 3)
+  expect file.outcomes() == ["GabM"]
+}
+
+test "a long outage is avoided if there's another way" {
+  var file = town("GaM GbcM")
+  file.member("a").offline = [Outage { from: 0, until: 4_000_000_000 }]
+  file.ask("G", "M", 3)
+  expect file.outcomes() == ["GbcM"]
+}
+
+test "a mentor who stays offline is reported" {
+  var file = town("GaM")
+  file.member("M").offline = [Outage { from: 0, until: 4_000_000_000 }]
+  file.ask("G", "M", 3)
+  expect file.outcomes() == ["mentor_silent"]
+}
+
+test "a mentor with one place takes one of two graduates who ask at the same time" {
+  var file = town("GaM HbM")
+  file.ask("G", "M", 2)
+  file.ask("H", "M", 2)
+  outcomes = file.outcomes()
+  expect outcomes == ["GaM", "mentor_full"] or outcomes == ["HbM", "mentor_full"]
+}
+
+test "a favor that a refused chain held goes to the next search" {
+  var file = town("GaM HaN")
+  file.member("M").declines = ["G"]
+  file.ask("G", "M", 2)
+  file.ask("H", "N", 2, start: 10)
+  expect file.outcomes() == ["mentor_declined", "HaN"]
+}
