@@ -1,0 +1,171 @@
+// Checks the rules in NOTES.md on generated associations. The checks work from the association's
+// own data, and use none of the agents' helpers.
+import random
+import ./agent { Agent, Input }
+import ./association { Association, File, MemberEntry, Outage, RequestEntry }
+import ./chain { MemberId, Request }
+import ./network { Conditions, Network, Percent }
+import ./search { Outcome }
+import ./favors
+
+// Favors are scarce and refusals are common, so that searches get in each other's way. Some
+// contacts are one-sided or listed twice, and some members list themselves.
+fn small_association(edit rng: random.Rng, requests: Int, has_outages: Bool) -> Association {
+  names = List.filled_by(rng.between(2, 12), at => association.Name("m{at}"))
+  var members = names.map(name => MemberEntry {
+    name,
+    is_mentor: true,
+    favors: [0, 1, 1, 1, 1, 2, 2, 3][rng.below(8)],
+    contacts: rng.sample(names, rng.below(2)),
+    declines: rng.sample(names, rng.below(2)),
+  })
+
+  for _ in 0..2 * names.size {
+    (a, b) = (rng.below(names.size), rng.below(names.size))
+    members[a].contacts.push(names[b])
+    members[b].contacts.push(names[a])
+    if has_outages and rng.chance(0.5) {
+      from = u32(rng.below(300))
+      members[a].offline.push(Outage { from, until: from + u32(rng.between(1, 200)) })
+    }
+  }
+
+  var entries = List<RequestEntry>()
+  for _ in 0..requests {
+    pair = rng.sample(names, 2)
+    if entries.any(entry => entry.graduate == pair[0] and entry.mentor == pair[1]) { continue }
+    (max_links, start) = (rng.between(1, 8), u32(rng.below(20)))
+    entries.push(RequestEntry { graduate: pair[0], mentor: pair[1], max_links, start })
+  }
+
+  Association.of(File { members, requests: entries })
+}
+
+fn know_each_other(alumni: Association, a: MemberId, b: MemberId) -> Bool {
+  alumni.members[Int(a)].contacts.has(b) and alumni.members[Int(b)].contacts.has(a)
+}
+
+fn would_agree(alumni: Association, person: MemberId, request: Request) -> Bool {
+  member = alumni.members[Int(person)]
+  member.favors > 0 and member.declines.all(id => id != request.graduate and id != request.mentor)
+}
+
+// The fewest links to the mentor, found by someone who can read every address book and mind.
+fn shortest_willing_chain(alumni: Association, request: Request) -> Int? {
+  everyone = List.filled_by(alumni.members.size, at => MemberId(at))
+  var reached: List<MemberId> = [request.graduate]
+  for links in 1..=request.max_links {
+    reached = everyone.filter(
+      person => would_agree(alumni, person, request)
+        and reached.any(earlier => know_each_other(alumni, earlier, person))
+    )
+    if reached.has(request.mentor) { return links }
+  }
+
+  none
+}
+
+fn expect_rules_held(alumni: Association, agents: [Agent], endings: [(Request, Outcome)]) {
+  expect endings.size == alumni.requests.size
+  for scheduled in alumni.requests {
+    expect endings.count(ending => ending.0 == scheduled.request) == 1
+  }
+
+  var favors_done = List.filled(agents.size, 0)
+  for (request, outcome) in endings {
+    if outcome is :gave_up(:mentor_declined) {
+      expect not would_agree(alumni, request.mentor, request)
+    }
+
+    :introduced(whole) = outcome else continue
+    people = whole.people
+    expect people.first() == request.graduate and people.last() == request.mentor
+    expect Set.of(people).size == people.size and people.size - 1 <= request.max_links
+    for at in 1..people.size {
+      expect know_each_other(alumni, people[at - 1], people[at])
+      expect agents[Int(people[at])].consents.owner.asked.has(request)
+      expect would_agree(alumni, people[at], request)
+      favors_done[Int(people[at])] += 1
+    }
+  }
+
+  for at, each_agent in agents {
+    asked = each_agent.consents.owner.asked
+    expect Set.of(asked).size == asked.size
+
+    // Every favor that was used is counted, and no other is left held.
+    expect favors_done[at] <= alumni.members[at].favors
+    expect each_agent.favors.given.values() == List.filled(favors_done[at], favors.Favor.spent)
+  }
+}
+
+fn run_to_end(alumni: Association, conditions: Conditions) -> List<(Request, Outcome)> {
+  var running = Network(alumni, conditions)
+  while running.step() is not none {}
+  endings = running.endings.map(ending => (ending.request, ending.outcome))
+  expect_rules_held(alumni, running.agents, endings)
+  endings
+}
+
+test "a lone search finds a shortest willing chain if there is one" (
+  seed: Int,
+  repeat_percent: Percent,
+) {
+  var rng = random.new(seed)
+  for _ in 0..10 {
+    alumni = small_association(edit rng, requests: 1, has_outages: false)
+    (request, outcome) = run_to_end(alumni, Conditions { seed, repeat_percent })[0]
+    match outcome {
+      :introduced(whole) => expect shortest_willing_chain(alumni, request) == whole.people.size - 1
+      :gave_up(reason) => {
+        expect shortest_willing_chain(alumni, request) is none
+        expect reason is not :mentor_silent | :went_quiet | :no_favor
+      }
+    }
+  }
+}
+
+test "the rules hold when searches compete and agents go offline" (
+  seed: Int,
+  repeat_percent: Percent,
+) {
+  var rng = random.new(seed)
+  alumni = small_association(edit rng, requests: 10, has_outages: true)
+  _ = run_to_end(alumni, Conditions { seed, repeat_percent })
+}
+
+// This network keeps no time. Messages arrive in any order or never, ones from long ago turn up
+// again, and alarms go off early. It calms down in the end, so that the favors can be settled.
+test "the rules hold on a network that breaks every timeout" (seed: Int) {
+  var rng = random.new(seed)
+  alumni = small_association(edit rng, requests: 10, has_outages: false)
+  var agents = copy Network(alumni, Conditions { seed, repeat_percent: 0 }).agents
+  var messages = List<(MemberId, Input)>(), history = List<(MemberId, Input)>()
+  var alarms = alumni.requests.map(entry => (entry.request.graduate, Input.start(entry.request)))
+  var endings = List<(Request, Outcome)>(), wild_steps = 3000
+  haste = [0.005, 0.02, 0.1][rng.below(3)]
+
+  while not (messages.is_empty() and alarms.is_empty()) {
+    wild_steps -= 1
+    is_wild = wild_steps > 0
+    if is_wild and rng.chance(0.2) and rng.choice(history) is some(stale) { messages.push(stale) }
+
+    is_alarm = messages.is_empty() or (is_wild and not alarms.is_empty() and rng.chance(haste))
+    edit pool = if is_alarm { alarms } else { messages }
+    (member, input) = pool.swap_remove(rng.below(pool.size))
+    if is_wild and not is_alarm and rng.chance(0.05) { continue }
+
+    for action in agents[Int(member)].handle(input) {
+      match action {
+        :send(to, sent) => {
+          messages.push((to, :receive(member, sent)))
+          history.push((to, :receive(member, sent)))
+        }
+        :set_alarm(_, alarm) => alarms.push((member, :wake(alarm)))
+        :announce(request, outcome) => endings.push((request, outcome))
+      }
+    }
+  }
+
+  expect_rules_held(alumni, agents, endings)
+}
