@@ -1,0 +1,62 @@
+// Words the results of a run. The simulation can look inside every agent, which no agent can do.
+import ./association { Association }
+import ./chain { Chain, Request }
+import ./network { Ending, Network }
+import ./search { Reason }
+
+pub fn summary(alumni: Association, finished: Network) -> Text {
+  var introduced = List<Text>(), ended = List<Text>()
+  for ending in finished.endings {
+    request = ending.request
+    refusals = finished.agents[Int(request.graduate)].searches[request].refusals
+    details = "({progress(ending, refusals)})"
+    match ending.outcome {
+      :introduced(whole) => introduced.push("{route(alumni, whole)} {details}")
+      :gave_up(reason) => {
+        ended.push("{pair(alumni, request)}: {explain(reason, request)} {details}")
+      }
+    }
+  }
+
+  section("Introductions", introduced) + section("Other searches", ended) + totals(finished)
+}
+
+fn section(title: Str, lines: [Text]) -> Text {
+  "{title}: {lines.size.with_commas()}\n" + lines.map(line => "  {line}\n").join("") + "\n"
+}
+
+fn route(alumni: Association, people: Chain) -> Text {
+  people.people.map(person => alumni.name(person)).join(" -> ")
+}
+
+fn pair(alumni: Association, request: Request) -> Text {
+  "{alumni.name(request.graduate)} seeking {alumni.name(request.mentor)}"
+}
+
+fn progress(ending: Ending, refusals: Int) -> Text {
+  when = "tick {ending.at}"
+  if refusals == 0 { when } else { "{when}, after {refusals.with_noun("refusal")}" }
+}
+
+// An agent can't tell a missing link from one that's offline or out of favors, so these don't say.
+fn explain(reason: Reason, request: Request) -> Text {
+  limit = request.max_links.with_noun("link")
+  match reason {
+    :mentor_declined => "the mentor declined"
+    :mentor_full => "the mentor has no place free"
+    :mentor_silent => "no answer came from the mentor's agent"
+    :never_met => "no chain of available people was found within {limit}"
+    :refused => "someone declined, and no other way was found within {limit}"
+    :no_favor => "a chain was found, but someone on it had no favor left"
+    :went_quiet => "a chain was found, but no answer came back along it"
+  }
+}
+
+fn totals(finished: Network) -> Text {
+  traffic = finished.traffic
+  questions = finished.agents.sum(member => member.consents.owner.asked.size)
+  favors = finished.agents.sum(member => member.favors.given.size)
+  "People were asked {questions.with_noun("question")}, and did {favors.with_noun("favor")}.\n"
+    + "Agents sent {traffic.sent.with_noun("message")}. The network repeated "
+    + "{traffic.repeated.with_commas()}, and lost {traffic.lost.with_commas()} to offline agents.\n"
+}
