@@ -51,6 +51,12 @@ test "the shortest chain is chosen" {
   expect file.outcomes() == ["GdeM"]
 }
 
+test "a probe that arrives first by a detour doesn't hide the short way" {
+  var file = town("GabcM Gda Gea Gfa Gga Gha Gia")
+  file.ask("G", "M", 6)
+  expect file.outcomes() == ["GabcM"]
+}
+
 test "each refusal leads to another way, which may reuse an earlier yes" {
   var file = town("GabM acdM ceM")
   file.member("b").declines = ["G"]
