@@ -1,13 +1,16 @@
 // The command, which reads an association, runs its searches and prints how they ended.
 import cli
 import io
+import json
 import ./association { Association }
+import ./invent
 import ./network { Conditions, Network, Percent }
 import ./report
 
 // Finds chains of willing introducers between graduates and mentors, on a simulated network.
 type Command =
   | run(file: cli.FileOrDash, RunOptions)  // run the searches that an association's file asks for
+  | invent(invent.Plan)                    // print the file of a made-up association
 
 data RunOptions {
   seed: Int = 1,          // chooses the network's delays and repeats
@@ -39,5 +42,6 @@ fn main() -> u8 {
   command = cli.read<Command>("introduce") catch e { return cli.report(e) }
   match command {
     :run(file, options) => run(file, options)
+    :invent(plan) => print(json.pretty(json.encode(invent.make(plan))) + "\n")
   }
 }

@@ -54,3 +54,12 @@ test "bad input exits with 2" with scenarios {
     expect run_command("run alumni.json --repeats 101").exit_code == 2
   })
 }
+
+test "what invent prints can be run" with scenarios {
+  with_tool(() => {
+    invented = run_command("invent --members 30 --requests 7").stdout
+    output = run_command("run -", input: invented).stdout
+    expect output.lines().count(line => line.starts_with("  ")) == 7
+    expect run_command("invent --members 3 --requests 4").exit_code == 2
+  })
+}
