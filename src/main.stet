@@ -6,6 +6,7 @@ import ./association { Association }
 import ./invent
 import ./network { Conditions, Network, Percent }
 import ./report
+import ./transcript
 
 // Finds chains of willing introducers between graduates and mentors, on a simulated network.
 type Command =
@@ -15,6 +16,7 @@ type Command =
 data RunOptions {
   seed: Int = 1,          // chooses the network's delays and repeats
   repeats: Percent = 10,  // how many messages in a hundred arrive twice
+  trace: Bool,            // print every message as it arrives
 }
 
 Command is cli.Cli
@@ -26,15 +28,17 @@ fn run(file: cli.FileOrDash, options: RunOptions) -> u8 {
   }
 
   var running = Network(alumni, Conditions { seed: options.seed, repeat_percent: options.repeats })
-  while running.step() is not none {}
-  print(report.summary(alumni, running))
+  print(add => {
+    while running.step() is some(step) {
+      if options.trace and transcript.line(alumni, step) is some(line) { add(line) }
+    }
+
+    add(report.summary(alumni, running))
+  })
 }
 
-fn print(text: Str) -> u8 {
-  io.with_stdout(add => add(text)) catch e {
-    return io.report(3, "introduce: output was lost: {e}")
-  }
-
+fn print(fill: fn(fn([u8]) fails io.Error) fails io.Error) -> u8 {
+  io.with_stdout(fill) catch e { return io.report(3, "introduce: output was lost: {e}") }
   0
 }
 
@@ -42,6 +46,6 @@ fn main() -> u8 {
   command = cli.read<Command>("introduce") catch e { return cli.report(e) }
   match command {
     :run(file, options) => run(file, options)
-    :invent(plan) => print(json.pretty(json.encode(invent.make(plan))) + "\n")
+    :invent(plan) => print(add => add(json.pretty(json.encode(invent.make(plan))) + "\n"))
   }
 }

@@ -63,3 +63,15 @@ test "what invent prints can be run" with scenarios {
     expect run_command("invent --members 3 --requests 4").exit_code == 2
   })
 }
+
+test "the trace has a line for every message, and then the same report" with scenarios {
+  with_tool(() => {
+    output = run_command("run alumni.json --trace").stdout
+    lines = (output.strip_suffix(example_report) else panic("the report changed")).lines()
+    expect lines.size == 135 + 15
+    expect lines.count(line => line.contains("(repeat)")) == 15
+    expect lines.count(line => line.contains("(lost: offline)")) == 14
+    expect lines.any(line => line.ends_with("Ben to Ada: someone declined"))
+    expect lines.any(line => line.ends_with("Cleo to Dev: will you join Ada -> Cleo?"))
+  })
+}

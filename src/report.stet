@@ -25,11 +25,11 @@ fn section(title: Str, lines: [Text]) -> Text {
   "{title}: {lines.size.with_commas()}\n" + lines.map(line => "  {line}\n").join("") + "\n"
 }
 
-fn route(alumni: Association, people: Chain) -> Text {
+pub fn route(alumni: Association, people: Chain) -> Text {
   people.people.map(person => alumni.name(person)).join(" -> ")
 }
 
-fn pair(alumni: Association, request: Request) -> Text {
+pub fn pair(alumni: Association, request: Request) -> Text {
   "{alumni.name(request.graduate)} seeking {alumni.name(request.mentor)}"
 }
 
