@@ -6,7 +6,7 @@ import ./consent { Consents }
 import ./favors { Favors }
 import ./message { Body, End, Message, Refusal, Round }
 import ./person { Person }
-import ./search { Event, Outcome, Search, rest_ticks }
+import ./search { Event, Outcome, Search }
 import ./trails { Trail, Trails }
 
 pub type Alarm = time_up(Round) | inquire(Round, waited: Int)
@@ -95,7 +95,7 @@ fn Agent.advance(edit self, round: Round, event: Event) -> List<Action> {
     :invite => invite(current)
     :spread => @explore(current, :graduate, Trail { via: none, links: 0 })
     :ask => @pass_on(current, Chain(current.request))
-    :rest => [:set_alarm(rest_ticks, :time_up(current))]
+    :rest => [:set_alarm(own.rest_ticks(), :time_up(current))]
     :announce(outcome) => [:announce(current.request, outcome)]
   }
 }

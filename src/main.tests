@@ -10,15 +10,15 @@ fn with_tool(scene: fn()) {
 const example_report = """
   Introductions: 2
     Ada -> Cleo -> Dev -> Mira (tick 79, after 1 refusal)
-    Esme -> Gus -> Omar (tick 317)
+    Esme -> Gus -> Omar (tick 470)
 
   Other searches: 3
     Finn seeking Noor: the mentor declined (tick 67)
-    Esme seeking Noor: no chain of available people was found within 3 links (tick 652)
-    Finn seeking Mira: the mentor has no place free (tick 657)
+    Esme seeking Noor: no chain of available people was found within 3 links (tick 681)
+    Finn seeking Mira: the mentor has no place free (tick 927)
 
   People were asked 9 questions, and did 5 favors.
-  Agents sent 135 messages. The network repeated 15, and lost 14 to offline agents.
+  Agents sent 137 messages. The network repeated 15, and lost 14 to offline agents.
 
   """
 
@@ -68,7 +68,7 @@ test "the trace has a line for every message, and then the same report" with sce
   with_tool(() => {
     output = run_command("run alumni.json --trace").stdout
     lines = (output.strip_suffix(example_report) else panic("the report changed")).lines()
-    expect lines.size == 135 + 15
+    expect lines.size == 137 + 15
     expect lines.count(line => line.contains("(repeat)")) == 15
     expect lines.count(line => line.contains("(lost: offline)")) == 14
     expect lines.any(line => line.ends_with("Ben to Ada: someone declined"))

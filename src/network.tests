@@ -122,3 +122,18 @@ test "a favor that a refused chain held goes to the next search" {
   file.ask("H", "N", 2, start: 10)
   expect file.outcomes() == ["mentor_declined", "HaN"]
 }
+
+// Each search may hold the favor that the other needs next, and then both turn back.
+test "two searches that cross don't block each other in every sweep" {
+  var file = town("Gab HbaN bM")
+  file.ask("G", "M", 3)
+  file.ask("H", "N", 3)
+  alumni = Association.of(file)
+  stuck = List.filled_by(300, seed => seed).count(seed => {
+    var network = Network(alumni, Conditions { seed, repeat_percent: 0 })
+    while network.step() is not none {}
+    network.endings.count(ending => ending.outcome is :introduced(_)) != 1
+  })
+
+  expect stuck == 0
+}

@@ -4,11 +4,12 @@
 // chains are tried first and the probes spread no further than they have to. A refusal repeats the
 // round without the person who refused. A sweep that comes to nothing is repeated after a rest, by
 // which time agents may be back online, and favors may have been freed.
+import splitmix
 import ./chain { Chain, Links, MemberId, Request }
 import ./message { Refusal, Round }
 
 pub const max_sweeps = 3
-pub const rest_ticks = 200
+const min_rest_ticks = 200
 
 // Why a search ended with no introduction. This is what the graduate's agent saw in its last round.
 pub type Reason =
@@ -93,6 +94,17 @@ fn Search.time_up(edit self) -> Next {
 // Grows by one link as far as eight, and by a quarter after that, so that even a request with no
 // practical limit takes fewer than a hundred rounds to sweep.
 fn wider(reach: Links, max_links: Links) -> Links { min(reach + max(1, reach / 4), max_links) }
+
+// Two searches can each hold a favor that the other needs. If they rested for equally long, they'd
+// do the same again in the next sweep, so the length of a rest depends on the request.
+pub fn Search.rest_ticks(self) -> Int {
+  var noise: u64 = 0
+  for part in [Int(@round.request.graduate), Int(@round.request.mentor), @sweep] {
+    noise = splitmix.mix((noise ^ u64.wrap(part)) +% splitmix.increment)
+  }
+
+  min_rest_ticks + Int(noise % min_rest_ticks)
+}
 
 fn Search.next_round(edit self, reach: Links) {
   @round = Round { ..@round, number: @round.number + 1, reach }
