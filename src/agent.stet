@@ -18,6 +18,31 @@ pub type Action =
   | set_alarm(after: Int, Alarm)
   | announce(Request, Outcome)
 
+pub spec fn Input.chain(self) -> Chain? {
+  :receive(_, received) = self else return none
+  received.body.chain()
+}
+
+pub spec fn Action.chain(self) -> Chain? {
+  match self {
+    :send(_, sent) => sent.body.chain()
+    :announce(_, :introduced(whole)) => whole
+    :announce(_, :gave_up(_)) | :set_alarm(_, _) => none
+  }
+}
+
+// An introduction joins the two people that its request names.
+pub spec fn Action.is_faithful(self) -> Bool {
+  :announce(request, :introduced(whole)) = self else return true
+  whole.request == request and whole.is_complete()
+}
+
+// The action has no chain, or has one with nobody but the graduate in it.
+spec fn Action.names_no_helper(self) -> Bool {
+  self is not :announce(_, :introduced(_))
+    and if @chain() is some(sent) { sent.people == [sent.request.graduate] } else { true }
+}
+
 pub type Agent {
   pub readonly id: MemberId,
   pub readonly consents: Consents,
@@ -38,7 +63,28 @@ pub fn Agent.new(id: MemberId, contacts: [MemberId], favors: Size, declines: [Me
   }
 }
 
+// The action's chain is the one that the agent received, with its owner added if they agreed.
+pub spec fn Agent.can_vouch_for(self, action: Action, received: Chain?) -> Bool {
+  sent = action.chain() else return true
+  every person in sent.people {
+    person == sent.request.graduate
+      or (person == @id and @consents.has_agreed(sent.request))
+      or (received is some(earlier)
+        and earlier.request == sent.request
+        and earlier.people.has(person))
+  }
+}
+
 pub fn Agent.handle(edit self, input: Input) -> List<Action> {
+  claim @id == old @id
+  claim every request: Request {
+    if (old @consents).has_agreed(request) { @consents.has_agreed(request) }
+  }
+
+  claim every action in result {
+    @can_vouch_for(action, input.chain()) and action.is_faithful()
+  }
+
   match input {
     :start(request) => @start(request)
     :receive(from, received) => @receive(from, received)
@@ -87,6 +133,14 @@ fn invite(round: Round) -> List<Action> {
 }
 
 fn Agent.advance(edit self, round: Round, event: Event) -> List<Action> {
+  claim @id == old @id and identical(@consents, old @consents)
+  claim every action in result {
+    action.names_no_helper()
+      or (event is :agreed(whole)
+        and whole.is_complete()
+        and action == :announce(round.request, :introduced(whole)))
+  }
+
   edit own = @searches.get(round.request) else return []
   next = own.advance(round, event)
   current = own.round
@@ -121,6 +175,9 @@ fn Agent.on_probe(edit self, from: MemberId, round: Round, end: End, links: Int)
 
 // Takes note of a way to one end. If it's the best so far, passes the news on.
 fn Agent.explore(edit self, round: Round, end: End, trail: Trail) -> List<Action> {
+  claim @id == old @id and identical(@consents, old @consents)
+  claim every action in result { action.names_no_helper() }
+
   edit known = @trails.get_or_insert(round.request, Trails { round })
   if known.round.number < round.number { known = Trails { round } }
   if known.round != round or not known.improve(end, trail) { return [] }

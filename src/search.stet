@@ -49,6 +49,15 @@ pub fn Search.new(request: Request) -> Search {
 }
 
 pub fn Search.advance(edit self, round: Round, event: Event) -> Next {
+  // An introduction is only ever a complete chain that came back during this round.
+  claim if result is :announce(:introduced(whole)) {
+    event == :agreed(whole) and whole.is_complete() and round == @round
+  }
+
+  // A search ends only once.
+  claim if (old @stage) is :ended(_) { result == :wait and self == old self }
+  claim if result is :announce(outcome) { @stage == :ended(outcome) }
+
   if round != @round or @stage is :ended(_) { return :wait }
 
   match event {
