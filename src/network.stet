@@ -3,7 +3,7 @@
 import random
 import ./agent { Action, Agent, Input }
 import ./association { Association, Outage }
-import ./chain { MemberId, Request }
+import ./chain { Chain, MemberId, Request }
 import ./message { max_delay }
 import ./search { Outcome }
 
@@ -32,6 +32,15 @@ fn Agenda.add(edit self, at: Int, to: MemberId, input: Input, is_repeat: Bool = 
   @added += 1
 }
 
+// Everyone in the chain, apart from the graduate who made the request, was asked and said yes.
+spec fn all_agreed(agents: [Agent], carried: Chain?) -> Bool {
+  some(whole) = carried else return true
+  every person in whole.people {
+    person == whole.request.graduate
+      or (0 <= Int(person) < agents.size and agents[Int(person)].consents.has_agreed(whole.request))
+  }
+}
+
 pub type Network {
   pub readonly agents: List<Agent>,
   pub readonly endings: List<Ending>,
@@ -41,6 +50,15 @@ pub type Network {
   repeat_percent: Percent,
   rng: random.Rng,
 }
+  claim every index, member in @agents { Int(member.id) == index }
+  // No message names anyone but its request's two ends, and people who have agreed to that request.
+  claim every delivery in @agenda.pending.items() { all_agreed(@agents, delivery.input.chain()) }
+  // An introduction is made only after everyone in its chain agrees.
+  claim every ending in @endings {
+    if ending.outcome is :introduced(whole) {
+      whole.request == ending.request and whole.is_complete() and all_agreed(@agents, whole)
+    }
+  }
 
 pub fn Network.new(alumni: Association, conditions: Conditions) -> Network {
   var agents = List<Agent>(), agenda = Agenda {}
@@ -83,6 +101,9 @@ pub fn Network.step(edit self) -> Step? {
 }
 
 fn Network.carry_out(edit self, now: Int, actor: MemberId, action: Action) {
+  proved require all_agreed(@agents, action.chain()) and action.is_faithful()
+  claim identical(@agents, old @agents)
+
   match action {
     :send(to, sent) => {
       @traffic.sent += 1
