@@ -1,0 +1,18 @@
+#!/bin/sh
+# Runs a large association and the longest request through the built program, $PROGRAM. Every
+# search has to be reported, and no chain may repeat a name or exceed its length.
+set -eu
+
+check() {
+  members=$1 requests=$2 max_links=$3
+  "$PROGRAM" invent --members "$members" --requests "$requests" --max-links "$max_links" > town.json
+  "$PROGRAM" run town.json --repeats 50 > out
+  test "$(grep -c '^  ' out)" = "$requests"
+  grep -F ' -> ' out > chains
+  sed 's/^  //; s/ (tick.*//' chains | awk -F ' -> ' -v max_links="$max_links" '
+    NF - 1 > max_links { print "too long: " $0; exit 1 }
+    { for (i = 1; i <= NF; i++) if (seen[NR, $i]++) { print "repeated: " $0; exit 1 } }'
+}
+
+check 10000 2000 8
+check 1000 200 1000000000
