@@ -63,7 +63,8 @@ pub fn Agent.new(id: MemberId, contacts: [MemberId], favors: Size, declines: [Me
   }
 }
 
-// The action's chain is the one that the agent received, with its owner added if they agreed.
+// Everyone in the action's chain is the graduate, was in the chain that the agent received, or is
+// its owner and has agreed.
 pub spec fn Agent.can_vouch_for(self, action: Action, received: Chain?) -> Bool {
   sent = action.chain() else return true
   every person in sent.people {

@@ -56,7 +56,9 @@ pub type Network {
   // An introduction is made only after everyone in its chain agrees.
   claim every ending in @endings {
     if ending.outcome is :introduced(whole) {
-      whole.request == ending.request and whole.is_complete() and all_agreed(@agents, whole)
+      whole.request == ending.request
+        and whole.people.last() == ending.request.mentor
+        and all_agreed(@agents, whole)
     }
   }
 
