@@ -18,3 +18,24 @@
 5. No message carries my contact list.
 6. I never do more favors than I offered.
 7. My search always ends, with one introduction through people who know each other, or with a reason.
+
+## Other rules that a user would notice
+- A link counts only if both people list each other. Graduate and mentor may be linked directly.
+- The graduate isn't asked and spends no favor. The mentor is asked last, and their no ends the search.
+- People answer at once. Nobody is asked while all their favors are held or spent.
+- Any agent can write to the graduate's or the mentor's, so the graduate learns of everyone who
+  agreed, even on a chain that failed. An introducer's refusal doesn't name who refused.
+- A message takes 1 to 3 ticks, and its repeat up to 100 more. One that reaches an offline agent is
+  lost. The agent keeps its memory, and its own searches go on when it's back.
+- A search's reach grows a link at a time up to eight, and then by a quarter, so a longer chain may
+  not be the shortest.
+- A search sweeps up to the requested length at most three times, with rests of 200 to 399 ticks. So
+  it can miss a chain whose people are offline, or whose favors other searches hold, each time.
+- The reason given for a search is what the graduate's agent saw in its last round, so "no answer"
+  may mean that it was offline itself. "After N refusals" counts the introducers' refusals that got
+  back to it in time.
+- A held favor never expires. It's freed only when the graduate's agent says that it went unused.
+- A file is refused if it has an unknown field or name, two members with exactly the same name, a
+  request for oneself or for someone who isn't a mentor, or the same graduate and mentor twice.
+- `max_links` is 1 to 1,000,000,000, and a tick in the file is below 2^32.
+- The same file and options always give the same output.
