@@ -1,6 +1,8 @@
 // The rules that each member's agent follows. An agent has no clock and no network of its own: it
 // takes one input at a time, and returns what should be done. Any message may be lost, late or
 // repeated.
+part privacy
+
 import ./chain { Chain, MemberId, Request }
 import ./consent { Consents }
 import ./favors { Favors }
@@ -17,6 +19,10 @@ pub type Action =
   | send(to: MemberId, Message)
   | set_alarm(after: Int, Alarm)
   | announce(Request, Outcome)
+
+// What an agent's core wants done. It leaves the agent to address probes, which go to every contact
+// but the one that the trail came through.
+type Intent = act(Action) | probe_contacts(Round, End, Trail)
 
 pub spec fn Input.chain(self) -> Chain? {
   :receive(_, received) = self else return none
@@ -37,35 +43,40 @@ pub spec fn Action.is_faithful(self) -> Bool {
   whole.request == request and whole.is_complete()
 }
 
-// The action has no chain, or has one with nobody but the graduate in it.
-spec fn Action.names_no_helper(self) -> Bool {
-  self is not :announce(_, :introduced(_))
-    and if @chain() is some(sent) { sent.people == [sent.request.graduate] } else { true }
+// The intent has no chain, or has one with nobody but the graduate in it.
+spec fn Intent.names_no_helper(self) -> Bool {
+  :act(action) = self else return true
+  action is not :announce(_, :introduced(_))
+    and if action.chain() is some(sent) { sent.people == [sent.request.graduate] } else { true }
 }
 
-pub type Agent {
+// All of an agent but its address book. It writes every message, and can't give away what it can't
+// see.
+pub type Core {
   pub readonly id: MemberId,
   pub readonly consents: Consents,
   pub readonly favors: Favors,
   pub readonly searches: Map<Request, Search>,  // The owner's own requests.
-  contacts: Set<MemberId>,
-  trails: Map<Request, Trails>,  // For the latest round that has come by.
+  trails: Map<Request, Trails>,                 // For the latest round that has come by.
 }
 
+pub type Agent { pub readonly core: Core, contacts: Set<MemberId> }
+
 pub fn Agent.new(id: MemberId, contacts: [MemberId], favors: Size, declines: [MemberId]) -> Agent {
-  Agent {
+  core = Core {
     id,
     consents: Consents(Person(declines)),
     favors: Favors(favors),
     searches: Map(),
-    contacts: Set.of(contacts),
     trails: Map(),
   }
+
+  Agent { core, contacts: Set.of(contacts) }
 }
 
 // Everyone in the action's chain is the graduate, was in the chain that the agent received, or is
 // its owner and has agreed.
-pub spec fn Agent.can_vouch_for(self, action: Action, received: Chain?) -> Bool {
+pub spec fn Core.can_vouch_for(self, action: Action, received: Chain?) -> Bool {
   sent = action.chain() else return true
   every person in sent.people {
     person == sent.request.graduate
@@ -77,13 +88,78 @@ pub spec fn Agent.can_vouch_for(self, action: Action, received: Chain?) -> Bool 
 }
 
 pub fn Agent.handle(edit self, input: Input) -> List<Action> {
+  claim @core.id == old @core.id
+  claim every request: Request {
+    if (old @core).consents.has_agreed(request) { @core.consents.has_agreed(request) }
+  }
+
+  claim every action in result {
+    @core.can_vouch_for(action, input.chain()) and action.is_faithful()
+  }
+
+  // Probes and chains only pass between people who each list the other.
+  if input is :receive(from, received) and received.body is :probe(_, _) | :ask(_) {
+    if not @contacts.has(from) { return [] }
+  }
+
+  addressed(@core.decide(input), @contacts)
+}
+
+fn addressed(take intents: List<Intent>, contacts: Set<MemberId>) -> List<Action> {
+  claim every action in result {
+    intents.has(:act(action)) or (action is :send(_, sent) and sent.body is :probe(_, _))
+  }
+
+  claim every reader: MemberId {
+    without_others_mail(result, reader) == addressed_to(intents, reader, contacts.has(reader))
+  }
+
+  var actions = List<Action>()
+  for at, intent in take intents {
+    invariant every reader: MemberId {
+      without_others_mail(actions, reader)
+        == addressed_to((old intents)[..at], reader, contacts.has(reader))
+    }
+
+    match take intent {
+      :act(action) => actions.push(action)
+      :probe_contacts(round, end, trail) => {
+        actions += send_to_all(contacts, trail.via, Message {
+          round,
+          body: :probe(end, trail.links),
+        })
+      }
+    }
+  }
+
+  actions
+}
+
+fn send_to_all(contacts: Set<MemberId>, skipped: MemberId?, sent: Message) -> List<Action> {
+  claim every action in result { action is :send(_, copied) and copied == sent }
+  claim every reader: MemberId {
+    without_others_mail(result, reader)
+      == if contacts.has(reader) and skipped != reader { [:send(reader, sent)] } else { [] }
+  }
+
+  var actions = List<Action>()
+  for contact in contacts {
+    if skipped != contact { actions.push(:send(contact, sent)) }
+  }
+
+  actions
+}
+
+fn Core.decide(edit self, input: Input) -> List<Intent> {
   claim @id == old @id
   claim every request: Request {
     if (old @consents).has_agreed(request) { @consents.has_agreed(request) }
   }
 
-  claim every action in result {
-    @can_vouch_for(action, input.chain()) and action.is_faithful()
+  claim every intent in result {
+    if intent is :act(action) {
+      @can_vouch_for(action, input.chain()) and action.is_faithful()
+    }
   }
 
   match input {
@@ -94,7 +170,7 @@ pub fn Agent.handle(edit self, input: Input) -> List<Action> {
   }
 }
 
-fn Agent.receive(edit self, from: MemberId, received: Message) -> List<Action> {
+fn Core.receive(edit self, from: MemberId, received: Message) -> List<Intent> {
   round = received.round
   match received.body {
     :invite => @on_invite(round)
@@ -112,34 +188,36 @@ fn Agent.receive(edit self, from: MemberId, received: Message) -> List<Action> {
   }
 }
 
-fn send(to: MemberId, round: Round, body: Body) -> Action { :send(to, Message { round, body }) }
+fn tell(to: MemberId, round: Round, body: Body) -> Intent {
+  :act(:send(to, Message { round, body }))
+}
 
 // Returns why this agent already knows that it can't help, without troubling its owner.
-fn Agent.known_refusal(self, request: Request) -> Refusal? {
+fn Core.known_refusal(self, request: Request) -> Refusal? {
   if @consents.has_declined(request) { return :declined }
   if @favors.can_spare(request) { none } else { :no_favor }
 }
 
 // ---- Leading a search, as the graduate ----
 
-fn Agent.start(edit self, request: Request) -> List<Action> {
+fn Core.start(edit self, request: Request) -> List<Intent> {
   if request.graduate != @id or @searches.has(request) { return [] }
   started = Search(request)
   @searches[request] = started
   invite(started.round)
 }
 
-fn invite(round: Round) -> List<Action> {
-  [send(round.request.mentor, round, :invite), :set_alarm(round.duration(), :time_up(round))]
+fn invite(round: Round) -> List<Intent> {
+  [tell(round.request.mentor, round, :invite), :act(:set_alarm(round.duration(), :time_up(round)))]
 }
 
-fn Agent.advance(edit self, round: Round, event: Event) -> List<Action> {
+fn Core.advance(edit self, round: Round, event: Event) -> List<Intent> {
   claim @id == old @id and identical(@consents, old @consents)
-  claim every action in result {
-    action.names_no_helper()
+  claim every intent in result {
+    intent.names_no_helper()
       or (event is :agreed(whole)
         and whole.is_complete()
-        and action == :announce(round.request, :introduced(whole)))
+        and intent == :act(:announce(round.request, :introduced(whole))))
   }
 
   edit own = @searches.get(round.request) else return []
@@ -150,34 +228,33 @@ fn Agent.advance(edit self, round: Round, event: Event) -> List<Action> {
     :invite => invite(current)
     :spread => @explore(current, :graduate, Trail { via: none, links: 0 })
     :ask => @pass_on(current, Chain(current.request))
-    :rest => [:set_alarm(own.rest_ticks(), :time_up(current))]
-    :announce(outcome) => [:announce(current.request, outcome)]
+    :rest => [:act(:set_alarm(own.rest_ticks(), :time_up(current)))]
+    :announce(outcome) => [:act(:announce(current.request, outcome))]
   }
 }
 
 // ---- Searching from both ends ----
 
-fn Agent.on_invite(edit self, round: Round) -> List<Action> {
+fn Core.on_invite(edit self, round: Round) -> List<Intent> {
   graduate = round.request.graduate
   if @known_refusal(round.request) is some(refusal) {
-    return [send(graduate, round, :unavailable(refusal))]
+    return [tell(graduate, round, :unavailable(refusal))]
   }
 
-  [send(graduate, round, :ready)] + @explore(round, :mentor, Trail { via: none, links: 0 })
+  [tell(graduate, round, :ready)] + @explore(round, :mentor, Trail { via: none, links: 0 })
 }
 
-// Probes only pass between people who each list the other. An agent that couldn't introduce anyone
-// lets them drop, which is how the round after a refusal finds another way.
-fn Agent.on_probe(edit self, from: MemberId, round: Round, end: End, links: Int) -> List<Action> {
-  if not @contacts.has(from) { return [] }
+// An agent that couldn't introduce anyone lets probes drop, which is how the round after a refusal
+// finds another way.
+fn Core.on_probe(edit self, from: MemberId, round: Round, end: End, links: Int) -> List<Intent> {
   if not round.request.has_end(@id) and @known_refusal(round.request) is not none { return [] }
   @explore(round, end, Trail { via: from, links: links + 1 })
 }
 
 // Takes note of a way to one end. If it's the best so far, passes the news on.
-fn Agent.explore(edit self, round: Round, end: End, trail: Trail) -> List<Action> {
+fn Core.explore(edit self, round: Round, end: End, trail: Trail) -> List<Intent> {
   claim @id == old @id and identical(@consents, old @consents)
-  claim every action in result { action.names_no_helper() }
+  claim every intent in result { intent.names_no_helper() }
 
   edit known = @trails.get_or_insert(round.request, Trails { round })
   if known.round.number < round.number { known = Trails { round } }
@@ -187,28 +264,24 @@ fn Agent.explore(edit self, round: Round, end: End, trail: Trail) -> List<Action
   should_spread = known.should_spread(end, trail.links) and not is_far_end
   meeting = known.meeting()
 
-  var actions = List<Action>()
-  if should_spread {
-    for contact in @contacts {
-      if trail.via != contact { actions.push(send(contact, round, :probe(end, trail.links))) }
-    }
-  }
+  var intents = List<Intent>()
+  if should_spread { intents.push(:probe_contacts(round, end, trail)) }
 
   // Past the place where the searches meet, the mentor's probe follows the graduate's trail home.
   if meeting is some(met) {
-    actions += match met.back.via {
-      some(back) => [send(back, round, :probe(:mentor, met.onward.links))]
+    intents += match met.back.via {
+      some(back) => [tell(back, round, :probe(:mentor, met.onward.links))]
       none => @advance(round, :met)
     }
   }
 
-  actions
+  intents
 }
 
 // ---- Asking along the chain ----
 
-fn Agent.on_ask(edit self, from: MemberId, round: Round, so_far: Chain) -> List<Action> {
-  if not @contacts.has(from) or so_far.last() != from { return [] }
+fn Core.on_ask(edit self, from: MemberId, round: Round, so_far: Chain) -> List<Intent> {
+  if so_far.last() != from { return [] }
   joined = so_far.extended(@id) else return []
   edit known = @trails.get(round.request) else return []
   if known.round != round or known.call is not :not_seen { return [] }
@@ -221,43 +294,45 @@ fn Agent.on_ask(edit self, from: MemberId, round: Round, so_far: Chain) -> List<
   @pass_on(round, joined) + [inquire_after(round.duration(), round)]
 }
 
-fn Agent.pass_on(self, round: Round, so_far: Chain) -> List<Action> {
+fn Core.pass_on(self, round: Round, so_far: Chain) -> List<Intent> {
   if so_far.is_complete() {
-    return [send(round.request.graduate, round, :agreed(so_far))]
+    return [tell(round.request.graduate, round, :agreed(so_far))]
   }
 
   onward = @trails.get(round.request)?.to_mentor?.via else return []
-  [send(onward, round, :ask(so_far))]
+  [tell(onward, round, :ask(so_far))]
 }
 
-fn Agent.refuse(edit self, round: Round, refusal: Refusal) -> List<Action> {
+fn Core.refuse(edit self, round: Round, refusal: Refusal) -> List<Intent> {
   if @id != round.request.mentor { return @turn_back(round, refusal) }
-  [send(round.request.graduate, round, :unavailable(refusal))]
+  [tell(round.request.graduate, round, :unavailable(refusal))]
 }
 
 // An introducer's refusal goes back a link at a time, so that it doesn't show who refused.
-fn Agent.turn_back(edit self, round: Round, refusal: Refusal) -> List<Action> {
+fn Core.turn_back(edit self, round: Round, refusal: Refusal) -> List<Intent> {
   if @id == round.request.graduate { return @advance(round, :turned_back(refusal)) }
   edit known = @trails.get(round.request) else return []
   if known.round != round { return [] }
   :came_from(caller) = known.call else return []
   known.call = :turned_back
-  [send(caller, round, :turned_back(refusal))]
+  [tell(caller, round, :turned_back(refusal))]
 }
 
 // ---- Settling favors ----
 
-fn inquire_after(ticks: Int, round: Round) -> Action { :set_alarm(ticks, :inquire(round, ticks)) }
+fn inquire_after(ticks: Int, round: Round) -> Intent {
+  :act(:set_alarm(ticks, :inquire(round, ticks)))
+}
 
 // A hold can't just expire, since silence may mean that the introduction was made and its verdict
 // was lost. So the agent keeps asking, less and less often.
-fn Agent.inquire(self, round: Round, waited: Int) -> List<Action> {
+fn Core.inquire(self, round: Round, waited: Int) -> List<Intent> {
   if not @favors.is_held(round.request, round.number) { return [] }
-  [send(round.request.graduate, round, :inquiry), inquire_after(2 * waited, round)]
+  [tell(round.request.graduate, round, :inquiry), inquire_after(2 * waited, round)]
 }
 
-fn Agent.on_inquiry(self, from: MemberId, round: Round) -> List<Action> {
+fn Core.on_inquiry(self, from: MemberId, round: Round) -> List<Intent> {
   own = @searches.get(round.request) else return []
   was_used = own.verdict(round, from) else return []
-  [send(from, round, :verdict(was_used))]
+  [tell(from, round, :verdict(was_used))]
 }

@@ -9,6 +9,10 @@ fn anns_agent(favors: Size = 1, declines: [MemberId] = []) -> Agent {
   Agent(ann, [graduate, bob, mentor], favors, declines)
 }
 
+fn send(to: MemberId, during: Round, body: Body) -> Action {
+  :send(to, Message { round: during, body })
+}
+
 // Returns just the messages that the agent sends in reply.
 fn Agent.hear(edit self, from: MemberId, body: Body, during: Round = round) -> List<Action> {
   @handle(:receive(from, Message { round: during, body })).filter(action => action is :send(_, _))
@@ -39,7 +43,7 @@ test "a stranger is ignored, and so is an earlier round" {
 
   agent.hear_both_ends(Round { ..round, number: 8 })
   expect agent.hear(graduate, each(:probe(:graduate, 0), :ask(Chain(request)))).is_empty()
-  expect agent.consents.owner.asked.is_empty()
+  expect agent.core.consents.owner.asked.is_empty()
 }
 
 test "an agent with no favor to spare passes no probe on" {
@@ -57,7 +61,7 @@ test "a willing owner joins the chain in each round, and is asked only in the fi
     expect agent.hear(graduate, :ask(Chain(request)), current).is_empty()
   }
 
-  expect agent.consents.owner.asked == [request] and agent.favors.is_held(request, 8)
+  expect agent.core.consents.owner.asked == [request] and agent.core.favors.is_held(request, 8)
 }
 
 test "an unwilling owner turns the chain back, and stays out of later rounds" {
@@ -67,7 +71,7 @@ test "an unwilling owner turns the chain back, and stays out of later rounds" {
     == [send(graduate, round, :turned_back(:declined))]
 
   expect agent.hear(graduate, :probe(:graduate, 0), Round { ..round, number: 8 }).is_empty()
-  expect agent.favors.given.is_empty()
+  expect agent.core.favors.given.is_empty()
 }
 
 test "a refusal from further on is passed back once" {
@@ -89,7 +93,7 @@ test "the owner isn't asked once another request has taken their last favor" {
 
   expect agent.hear(graduate, :ask(Chain(rival.request)), rival)
     == [send(graduate, rival, :turned_back(:no_favor))]
-  expect agent.consents.owner.asked == [request]
+  expect agent.core.consents.owner.asked == [request]
 }
 
 test "the mentor's agent searches when invited, and sends the whole chain to the graduate" {
@@ -102,7 +106,9 @@ test "the mentor's agent searches when invited, and sends the whole chain to the
 
 test "the graduate's agent starts a request once" {
   var agent = Agent(graduate, [ann], 0, [])
-  expect agent.handle(:start(request)) == invite(Round { request, number: 1, reach: 1 })
+  first = Round { request, number: 1, reach: 1 }
+  expect agent.handle(:start(request))
+    == [send(mentor, first, :invite), :set_alarm(first.duration(), :time_up(first))]
   expect agent.handle(:start(request)).is_empty()
 }
 
@@ -110,13 +116,13 @@ test "an agent asks about a held favor until it hears the verdict" {
   var agent = anns_agent()
   agent.hear_both_ends()
   actions = agent.handle(:receive(graduate, Message { round, body: :ask(Chain(request)) }))
-  expect actions.has(inquire_after(round.duration(), round))
+  expect actions.has(:set_alarm(round.duration(), :inquire(round, round.duration())))
   expect agent.handle(:wake(:inquire(round, 50)))
-    == [send(graduate, round, :inquiry), inquire_after(100, round)]
+    == [send(graduate, round, :inquiry), :set_alarm(100, :inquire(round, 100))]
 
   was_used = each(true, false)
   _ = agent.hear(graduate, :verdict(was_used))
-  expect agent.favors.given.has(request) == was_used
+  expect agent.core.favors.given.has(request) == was_used
   expect agent.handle(:wake(:inquire(round, 100))).is_empty()
 }
 

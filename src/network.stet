@@ -37,7 +37,8 @@ spec fn all_agreed(agents: [Agent], carried: Chain?) -> Bool {
   some(whole) = carried else return true
   every person in whole.people {
     person == whole.request.graduate
-      or (0 <= Int(person) < agents.size and agents[Int(person)].consents.has_agreed(whole.request))
+      or (0 <= Int(person) < agents.size
+        and agents[Int(person)].core.consents.has_agreed(whole.request))
   }
 }
 
@@ -50,7 +51,7 @@ pub type Network {
   repeat_percent: Percent,
   rng: random.Rng,
 }
-  claim every index, member in @agents { Int(member.id) == index }
+  claim every index, member in @agents { Int(member.core.id) == index }
   // No message names anyone but its request's two ends, and people who have agreed to that request.
   claim every delivery in @agenda.pending.items() { all_agreed(@agents, delivery.input.chain()) }
   // An introduction is made only after everyone in its chain agrees.

@@ -8,7 +8,7 @@ pub fn summary(alumni: Association, finished: Network) -> Text {
   var introduced = List<Text>(), ended = List<Text>()
   for ending in finished.endings {
     request = ending.request
-    refusals = finished.agents[Int(request.graduate)].searches[request].refusals
+    refusals = finished.agents[Int(request.graduate)].core.searches[request].refusals
     details = "({progress(ending, refusals)})"
     match ending.outcome {
       :introduced(whole) => introduced.push("{route(alumni, whole)} {details}")
@@ -54,8 +54,8 @@ fn explain(reason: Reason, request: Request) -> Text {
 
 fn totals(finished: Network) -> Text {
   traffic = finished.traffic
-  questions = finished.agents.sum(member => member.consents.owner.asked.size)
-  favors = finished.agents.sum(member => member.favors.given.size)
+  questions = finished.agents.sum(member => member.core.consents.owner.asked.size)
+  favors = finished.agents.sum(member => member.core.favors.given.size)
   "People were asked {questions.with_noun("question")}, and did {favors.with_noun("favor")}.\n"
     + "Agents sent {traffic.sent.with_noun("message")}. The network repeated "
     + "{traffic.repeated.with_commas()}, and lost {traffic.lost.with_commas()} to offline agents.\n"

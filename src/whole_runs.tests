@@ -83,19 +83,19 @@ fn expect_rules_held(alumni: Association, agents: [Agent], endings: [(Request, O
     expect Set.of(people).size == people.size and people.size - 1 <= request.max_links
     for at in 1..people.size {
       expect know_each_other(alumni, people[at - 1], people[at])
-      expect agents[Int(people[at])].consents.owner.asked.has(request)
+      expect agents[Int(people[at])].core.consents.owner.asked.has(request)
       expect would_agree(alumni, people[at], request)
       favors_done[Int(people[at])] += 1
     }
   }
 
   for at, each_agent in agents {
-    asked = each_agent.consents.owner.asked
+    asked = each_agent.core.consents.owner.asked
     expect Set.of(asked).size == asked.size
 
     // Every favor that was used is counted, and no other is left held.
     expect favors_done[at] <= alumni.members[at].favors
-    expect each_agent.favors.given.values() == List.filled(favors_done[at], favors.Favor.spent)
+    expect each_agent.core.favors.given.values() == List.filled(favors_done[at], favors.Favor.spent)
   }
 }
 
