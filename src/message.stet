@@ -38,3 +38,31 @@ pub fn Body.chain(self) -> read Chain? {
 
 pub data Message { round: Round, body: Body }
   where if body.chain() is some(carried) { carried.request == round.request } else { true }
+
+// A message has no part but the ones that are listed here, so it has no place for a list of names,
+// such as those of the contacts that an agent has heard from. A new field or case fails this proof.
+// Before you list it, ask what it could give away.
+pub proof fn has_no_other_part(a: Message, b: Message) {
+  require is_same_request(a.round.request, b.round.request)
+  require a.round.number == b.round.number and a.round.reach == b.round.reach
+  require say_the_same(a.body, b.body)
+  claim identical(a, b)
+}
+
+spec fn is_same_request(a: Request, b: Request) -> Bool {
+  a.graduate == b.graduate and a.mentor == b.mentor and a.max_links == b.max_links
+}
+
+spec fn say_the_same(a: Body, b: Body) -> Bool {
+  match a {
+    :ask(one) => b is :ask(other) and is_same_chain(one, other)
+    :agreed(one) => b is :agreed(other) and is_same_chain(one, other)
+    // These name nobody.
+    :invite | :ready | :inquiry | :verdict(true | false) | :probe(:graduate | :mentor, _) => a == b
+    :unavailable(:declined | :no_favor) | :turned_back(:declined | :no_favor) => a == b
+  }
+}
+
+spec fn is_same_chain(a: Chain, b: Chain) -> Bool {
+  is_same_request(a.request, b.request) and a.people == b.people
+}

@@ -134,6 +134,26 @@ test "the rules hold when searches compete and agents go offline" (
   _ = run_to_end(alumni, Conditions { seed, repeat_percent })
 }
 
+// Each agent has a twin that hears all that it does, and has one more contact, who never writes.
+test "nobody can tell from their messages who else is in an address book" (seed: Int) {
+  var rng = random.new(seed)
+  alumni = small_association(edit rng, requests: 10, has_outages: true)
+  var running = Network(alumni, Conditions { seed, repeat_percent: 10 })
+  secret = MemberId(alumni.members.size)
+  var agents = copy running.agents, twins = List<Agent>()
+  for at, member in alumni.members {
+    twins.push(Agent(MemberId(at), [secret] + member.contacts, member.favors, member.declines))
+  }
+
+  while running.step() is some(step) {
+    if step.was_offline { continue }
+    (at, input) = (Int(step.delivery.to), step.delivery.input)
+    overheard =
+      twins[at].handle(input).filter(action => not (action is :send(to, _) and to == secret))
+    expect overheard == agents[at].handle(input)
+  }
+}
+
 // This network keeps no time. Messages arrive in any order or never, ones from long ago turn up
 // again, and alarms go off early. It calms down in the end, so that the favors can be settled.
 test "the rules hold on a network that breaks every timeout" (seed: Int) {
