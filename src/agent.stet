@@ -89,9 +89,11 @@ pub spec fn Core.can_vouch_for(self, action: Action, received: Chain?) -> Bool {
 
 pub fn Agent.handle(edit self, input: Input) -> List<Action> {
   claim @core.id == old @core.id
-  claim every request: Request {
-    if (old @core).consents.has_agreed(request) { @core.consents.has_agreed(request) }
-  }
+  claim @core.consents.remembers(old @core.consents)
+
+  // Every question goes on the owner's record, so none is put to a copy of them.
+  claim Person.ask.calls.size
+    == @core.consents.owner.asked.size - old @core.consents.owner.asked.size
 
   claim every action in result {
     @core.can_vouch_for(action, input.chain()) and action.is_faithful()
@@ -152,9 +154,7 @@ fn send_to_all(contacts: Set<MemberId>, skipped: MemberId?, sent: Message) -> Li
 
 fn Core.decide(edit self, input: Input) -> List<Intent> {
   claim @id == old @id
-  claim every request: Request {
-    if (old @consents).has_agreed(request) { @consents.has_agreed(request) }
-  }
+  claim @consents.remembers(old @consents)
 
   claim every intent in result {
     if intent is :act(action) {

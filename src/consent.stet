@@ -8,6 +8,14 @@ pub type Consents { pub readonly owner: Person, answers: Map<Request, Bool> }
   claim every request, is_yes in @answers {
     @owner.asked.has(request) and is_yes == @owner.is_willing(request)
   }
+  claim every method { @remembers(old self) }
+
+// Every question is still on record, with its answer, whether that was yes or no.
+pub spec fn Consents.remembers(self, earlier: Consents) -> Bool {
+  @owner.remembers(earlier.owner) and every request: Request {
+    if earlier.answers.has(request) { @answers.get(request) == earlier.answers.get(request) }
+  }
+}
 
 pub fn Consents.new(take owner: Person) -> Consents {
   require owner.asked.is_empty()
@@ -23,9 +31,7 @@ pub fn Consents.has_declined(self, request: Request) -> Bool { @answers.get(requ
 pub fn Consents.obtain(edit self, request: Request) -> Bool {
   claim result == (old self).owner.is_willing(request)
   claim result == @has_agreed(request)
-  claim every other: Request {
-    if (old self).has_agreed(other) { @has_agreed(other) }
-  }
+  claim result != @has_declined(request)
 
   if @answers.get(request) is some(is_yes) { return is_yes }
   is_yes = @owner.ask(request)

@@ -86,6 +86,12 @@ pub fn Network.new(alumni: Association, conditions: Conditions) -> Network {
 
 // Makes the next delivery. Returns none once every search has ended and every favor is settled.
 pub fn Network.step(edit self) -> Step? {
+  // Nobody's questions or answers are forgotten, so a Person's list covers the whole run.
+  claim @agents.size == old @agents.size
+  claim every index, earlier in old @agents {
+    @agents[index].core.consents.remembers(earlier.core.consents)
+  }
+
   delivery = try @agenda.pending.pop(is_earlier)
   (now, member) = (delivery.at, delivery.to)
 

@@ -6,6 +6,12 @@ pub type Person { declines: Set<MemberId>, pub readonly asked: List<Request> }
   claim every later in 0..@asked.size {
     every earlier in 0..later { @asked[earlier] != @asked[later] }
   }
+  claim every method { @remembers(old self) }
+
+// No question has been struck off the list, and the person still declines the same people.
+pub spec fn Person.remembers(self, earlier: Person) -> Bool {
+  earlier.asked.is_prefix_of(@asked) and identical(@declines, earlier.declines)
+}
 
 // This person turns down any request whose graduate or mentor is in `declines`.
 pub fn Person.new(declines: [MemberId]) -> Person {
