@@ -62,6 +62,8 @@ pub type Core {
 
 pub type Agent { pub readonly core: Core, contacts: Set<MemberId> }
 
+pub spec fn Agent.lists(self, other: MemberId) -> Bool { @contacts.has(other) }
+
 pub fn Agent.new(id: MemberId, contacts: [MemberId], favors: Size, declines: [MemberId]) -> Agent {
   core = Core {
     id,
@@ -72,6 +74,17 @@ pub fn Agent.new(id: MemberId, contacts: [MemberId], favors: Size, declines: [Me
   }
 
   Agent { core, contacts: Set.of(contacts) }
+}
+
+// What no input changes or undoes.
+pub spec fn Agent.follows(self, earlier: Agent) -> Bool {
+  identical(@contacts, earlier.contacts) and @core.follows(earlier.core)
+}
+
+spec fn Core.follows(self, earlier: Core) -> Bool {
+  @id == earlier.id
+    and @favors.limit == earlier.favors.limit
+    and @consents.remembers(earlier.consents)
 }
 
 // Everyone in the action's chain is the graduate, was in the chain that the agent received, or is
@@ -88,8 +101,7 @@ pub spec fn Core.can_vouch_for(self, action: Action, received: Chain?) -> Bool {
 }
 
 pub fn Agent.handle(edit self, input: Input) -> List<Action> {
-  claim @core.id == old @core.id
-  claim @core.consents.remembers(old @core.consents)
+  claim @follows(old self)
 
   // Every question goes on the owner's record, so none is put to a copy of them.
   claim Person.ask.calls.size
@@ -153,9 +165,7 @@ fn send_to_all(contacts: Set<MemberId>, skipped: MemberId?, sent: Message) -> Li
 }
 
 fn Core.decide(edit self, input: Input) -> List<Intent> {
-  claim @id == old @id
-  claim @consents.remembers(old @consents)
-
+  claim @follows(old self)
   claim every intent in result {
     if intent is :act(action) {
       @can_vouch_for(action, input.chain()) and action.is_faithful()
@@ -212,7 +222,7 @@ fn invite(round: Round) -> List<Intent> {
 }
 
 fn Core.advance(edit self, round: Round, event: Event) -> List<Intent> {
-  claim @id == old @id and identical(@consents, old @consents)
+  claim @id == old @id and identical(@consents, old @consents) and identical(@favors, old @favors)
   claim every intent in result {
     intent.names_no_helper()
       or (event is :agreed(whole)
@@ -253,7 +263,7 @@ fn Core.on_probe(edit self, from: MemberId, round: Round, end: End, links: Int) 
 
 // Takes note of a way to one end. If it's the best so far, passes the news on.
 fn Core.explore(edit self, round: Round, end: End, trail: Trail) -> List<Intent> {
-  claim @id == old @id and identical(@consents, old @consents)
+  claim @id == old @id and identical(@consents, old @consents) and identical(@favors, old @favors)
   claim every intent in result { intent.names_no_helper() }
 
   edit known = @trails.get_or_insert(round.request, Trails { round })

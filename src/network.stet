@@ -2,7 +2,7 @@
 // some of them, and loses those that reach an agent while it's offline.
 import random
 import ./agent { Action, Agent, Input }
-import ./association { Association, Outage }
+import ./association { Association, Member, Outage }
 import ./chain { Chain, MemberId, Request }
 import ./message { max_delay }
 import ./search { Outcome }
@@ -21,6 +21,11 @@ fn is_earlier(a: Delivery, b: Delivery) -> Bool { (a.at, a.order) < (b.at, b.ord
 pub data Step { delivery: Delivery, was_offline: Bool }
 
 pub data Ending { request: Request, at: Int, outcome: Outcome }
+
+// Whether this is an introduction that the person takes part in, as an introducer or the mentor.
+spec fn Ending.has_helper(self, person: MemberId) -> Bool {
+  @outcome is :introduced(whole) and whole.people.has(person) and person != @request.graduate
+}
 
 pub data Traffic { sent: Int = 0, repeated: Int = 0, lost: Int = 0 }
 
@@ -42,7 +47,21 @@ spec fn all_agreed(agents: [Agent], carried: Chain?) -> Bool {
   }
 }
 
+spec fn would_agree(member: Member, request: Request) -> Bool {
+  not member.declines.has(request.graduate) and not member.declines.has(request.mentor)
+}
+
+// The agent has this member's contacts, limit on favors and objections.
+spec fn acts_for(deputy: Agent, member: Member) -> Bool {
+  deputy.core.favors.limit == member.favors
+    and (every other: MemberId { deputy.lists(other) == member.contacts.has(other) })
+    and every request: Request {
+      deputy.core.consents.owner.is_willing(request) == would_agree(member, request)
+    }
+}
+
 pub type Network {
+  alumni: ProofOnly<Association>,
   pub readonly agents: List<Agent>,
   pub readonly endings: List<Ending>,
   pub readonly traffic: Traffic,
@@ -51,7 +70,10 @@ pub type Network {
   repeat_percent: Percent,
   rng: random.Rng,
 }
+  claim every method { identical(@alumni, old @alumni) }
+  claim @agents.size == @alumni.members.size
   claim every index, member in @agents { Int(member.core.id) == index }
+  claim every index, member in @agents { acts_for(member, @alumni.members[index]) }
   // No message names anyone but its request's two ends, and people who have agreed to that request.
   claim every delivery in @agenda.pending.items() { all_agreed(@agents, delivery.input.chain()) }
   // An introduction is made only after everyone in its chain agrees.
@@ -62,8 +84,16 @@ pub type Network {
         and all_agreed(@agents, whole)
     }
   }
+  // Nobody helps to introduce someone whom their entry declines.
+  claim every ending in @endings {
+    every index, member in @alumni.members {
+      if ending.has_helper(MemberId(index)) { would_agree(member, ending.request) }
+    }
+  }
 
 pub fn Network.new(alumni: Association, conditions: Conditions) -> Network {
+  claim identical(result.alumni, alumni)
+
   var agents = List<Agent>(), agenda = Agenda {}
   for index, member in alumni.members {
     agents.push(Agent(MemberId(index), member.contacts, member.favors, member.declines))
@@ -74,6 +104,7 @@ pub fn Network.new(alumni: Association, conditions: Conditions) -> Network {
   }
 
   Network {
+    alumni: proof_only(alumni),
     agents,
     endings: [],
     traffic: Traffic {},
