@@ -61,6 +61,9 @@ pub type Core {
 }
 
 pub type Agent { pub readonly core: Core, contacts: Set<MemberId> }
+  claim every request: Request {
+    if @core.onward(request) is some(next) { @contacts.has(next) }
+  }
 
 pub spec fn Agent.lists(self, other: MemberId) -> Bool { @contacts.has(other) }
 
@@ -87,16 +90,32 @@ spec fn Core.follows(self, earlier: Core) -> Bool {
     and @consents.remembers(earlier.consents)
 }
 
-// Everyone in the action's chain is the graduate, was in the chain that the agent received, or is
-// its owner and has agreed.
-pub spec fn Core.can_vouch_for(self, action: Action, received: Chain?) -> Bool {
-  sent = action.chain() else return true
-  every person in sent.people {
-    person == sent.request.graduate
-      or (person == @id and @consents.has_agreed(sent.request))
-      or (received is some(earlier)
-        and earlier.request == sent.request
-        and earlier.people.has(person))
+// An agent starts a chain with just the graduate, or adds its willing owner to the one that it was
+// handed. It only announces a chain that came back to it.
+pub spec fn Core.can_vouch_for(self, action: Action, input: Input) -> Bool {
+  match action {
+    :send(_, sent) => {
+      carried = sent.body.chain() else return true
+      carried.people == [carried.request.graduate]
+        or (input is :receive(from, received)
+          and received.round == sent.round
+          and received.body is :ask(so_far)
+          and so_far.people.last() == from
+          and carried.people == so_far.people + [@id]
+          and @consents.has_agreed(carried.request))
+    }
+    :announce(_, :introduced(whole)) =>
+      input is :receive(_, received) and received.body == :agreed(whole)
+    :announce(_, :gave_up(_)) | :set_alarm(_, _) => true
+  }
+}
+
+// A call for consent only goes to the next person on the trail.
+spec fn Core.asks_along_trails(self, intents: [Intent]) -> Bool {
+  every intent in intents {
+    if intent is :act(:send(to, sent)) and sent.body is :ask(_) {
+      @onward(sent.round.request) == to
+    }
   }
 }
 
@@ -107,8 +126,10 @@ pub fn Agent.handle(edit self, input: Input) -> List<Action> {
   claim Person.ask.calls.size
     == @core.consents.owner.asked.size - old @core.consents.owner.asked.size
 
+  claim every action in result { @core.can_vouch_for(action, input) and action.is_faithful() }
+
   claim every action in result {
-    @core.can_vouch_for(action, input.chain()) and action.is_faithful()
+    if action is :send(to, sent) and sent.body is :ask(_) { @lists(to) }
   }
 
   // Probes and chains only pass between people who each list the other.
@@ -167,8 +188,15 @@ fn send_to_all(contacts: Set<MemberId>, skipped: MemberId?, sent: Message) -> Li
 fn Core.decide(edit self, input: Input) -> List<Intent> {
   claim @follows(old self)
   claim every intent in result {
-    if intent is :act(action) {
-      @can_vouch_for(action, input.chain()) and action.is_faithful()
+    if intent is :act(action) { @can_vouch_for(action, input) and action.is_faithful() }
+  }
+
+  claim @asks_along_trails(result)
+
+  // A trail only leads to someone who sent a probe.
+  claim every request: Request {
+    if @onward(request) is some(next) and (old self).onward(request) != next {
+      input is :receive(from, received) and received.body is :probe(_, _) and from == next
     }
   }
 
@@ -230,6 +258,11 @@ fn Core.advance(edit self, round: Round, event: Event) -> List<Intent> {
         and intent == :act(:announce(round.request, :introduced(whole))))
   }
 
+  claim @asks_along_trails(result)
+  claim every request: Request {
+    @onward(request) is none or @onward(request) == (old self).onward(request)
+  }
+
   edit own = @searches.get(round.request) else return []
   next = own.advance(round, event)
   current = own.round
@@ -265,6 +298,12 @@ fn Core.on_probe(edit self, from: MemberId, round: Round, end: End, links: Int) 
 fn Core.explore(edit self, round: Round, end: End, trail: Trail) -> List<Intent> {
   claim @id == old @id and identical(@consents, old @consents) and identical(@favors, old @favors)
   claim every intent in result { intent.names_no_helper() }
+  claim @asks_along_trails(result)
+  claim every request: Request {
+    @onward(request) is none
+      or @onward(request) == (old self).onward(request)
+      or @onward(request) == trail.via
+  }
 
   edit known = @trails.get_or_insert(round.request, Trails { round })
   if known.round.number < round.number { known = Trails { round } }
@@ -309,9 +348,11 @@ fn Core.pass_on(self, round: Round, so_far: Chain) -> List<Intent> {
     return [tell(round.request.graduate, round, :agreed(so_far))]
   }
 
-  onward = @trails.get(round.request)?.to_mentor?.via else return []
+  onward = @onward(round.request) else return []
   [tell(onward, round, :ask(so_far))]
 }
+
+fn Core.onward(self, request: Request) -> MemberId? { @trails.get(request)?.to_mentor?.via }
 
 fn Core.refuse(edit self, round: Round, refusal: Refusal) -> List<Intent> {
   if @id != round.request.mentor { return @turn_back(round, refusal) }

@@ -46,6 +46,18 @@ test "a stranger is ignored, and so is an earlier round" {
   expect agent.core.consents.owner.asked.is_empty()
 }
 
+test "a chain is ignored unless a contact at its end hands it over, and the owner can join it" {
+  var agent = anns_agent()
+  agent.hear_both_ends()
+  expect agent.hear(stranger, :ask(chain_through(request, [stranger]))).is_empty()
+  expect agent.hear(bob, :ask(chain_through(request, [stranger]))).is_empty()
+  expect agent.hear(bob, :ask(chain_through(request, [ann, bob]))).is_empty()
+  expect agent.core.consents.owner.asked.is_empty() and agent.core.favors.given.is_empty()
+
+  expect agent.hear(bob, :ask(chain_through(request, [bob])))
+    == [send(mentor, round, :ask(chain_through(request, [bob, ann])))]
+}
+
 test "an agent with no favor to spare passes no probe on" {
   var agent = anns_agent(favors: 0)
   expect agent.hear(graduate, :probe(:graduate, 0)).is_empty()

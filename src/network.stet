@@ -4,7 +4,7 @@ import random
 import ./agent { Action, Agent, Input }
 import ./association { Association, Member, Outage }
 import ./chain { Chain, MemberId, Request }
-import ./message { max_delay }
+import ./message { Message, max_delay }
 import ./search { Outcome }
 
 // A repeat may come long after the original, when its round is over.
@@ -60,6 +60,24 @@ spec fn acts_for(deputy: Agent, member: Member) -> Bool {
     }
 }
 
+spec fn lists(members: [Member], person: MemberId, other: MemberId) -> Bool {
+  members.get(Int(person)) is some(member) and member.contacts.has(other)
+}
+
+// Each two neighbors in the chain are in each other's contacts.
+spec fn is_linked(members: [Member], carried: Chain?) -> Bool {
+  some(whole) = carried else return true
+  every at in 1..whole.people.size {
+    lists(members, whole.people[at - 1], whole.people[at])
+      and lists(members, whole.people[at], whole.people[at - 1])
+  }
+}
+
+// A call for consent is about to add a link, and its reader can only check their own half of that.
+spec fn keeps_to_contacts(members: [Member], from: MemberId, to: MemberId, sent: Message) -> Bool {
+  is_linked(members, sent.body.chain()) and (sent.body is not :ask(_) or lists(members, from, to))
+}
+
 pub type Network {
   alumni: ProofOnly<Association>,
   pub readonly agents: List<Agent>,
@@ -83,6 +101,15 @@ pub type Network {
         and whole.people.last() == ending.request.mentor
         and all_agreed(@agents, whole)
     }
+  }
+  // Neighbors in a chain know each other.
+  claim every delivery in @agenda.pending.items() {
+    if delivery.input is :receive(from, sent) {
+      keeps_to_contacts(@alumni.members, from, delivery.to, sent)
+    }
+  }
+  claim every ending in @endings {
+    if ending.outcome is :introduced(whole) { is_linked(@alumni.members, whole) }
   }
   // Nobody helps to introduce someone whom their entry declines.
   claim every ending in @endings {
@@ -142,6 +169,11 @@ pub fn Network.step(edit self) -> Step? {
 
 fn Network.carry_out(edit self, now: Int, actor: MemberId, action: Action) {
   proved require all_agreed(@agents, action.chain()) and action.is_faithful()
+  proved require is_linked(@alumni.members, action.chain())
+  proved require if action is :send(to, sent) {
+    keeps_to_contacts(@alumni.members, actor, to, sent)
+  }
+
   claim identical(@agents, old @agents)
 
   match action {
