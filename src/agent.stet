@@ -59,6 +59,7 @@ pub type Core {
   pub readonly searches: Map<Request, Search>,  // The owner's own requests.
   trails: Map<Request, Trails>,                 // For the latest round that has come by.
 }
+  claim every request, own in @searches { own.round.request == request and request.graduate == @id }
 
 pub type Agent { pub readonly core: Core, contacts: Set<MemberId> }
   claim every request: Request {
@@ -88,6 +89,17 @@ spec fn Core.follows(self, earlier: Core) -> Bool {
   @id == earlier.id
     and @favors.limit == earlier.favors.limit
     and @consents.remembers(earlier.consents)
+    and every request, before in earlier.searches {
+      @searches.get(request) is some(own) and own.follows(before)
+    }
+}
+
+pub spec fn Core.outcome(self, request: Request) -> Outcome? {
+  if @searches.get(request) is some(own) and own.stage is :ended(outcome) { outcome } else { none }
+}
+
+pub spec fn Core.has_just_ended(self, earlier: Core, request: Request, outcome: Outcome) -> Bool {
+  earlier.outcome(request) is none and @outcome(request) == outcome
 }
 
 // An agent starts a chain with just the graduate, or adds its willing owner to the one that it was
@@ -132,6 +144,16 @@ pub fn Agent.handle(edit self, input: Input) -> List<Action> {
     if action is :send(to, sent) and sent.body is :ask(_) { @lists(to) }
   }
 
+  claim every request, _ in @core.searches {
+    (old @core).searches.has(request) or input == :start(request)
+  }
+
+  claim every action in result {
+    if action is :announce(request, outcome) {
+      result.size == 1 and @core.has_just_ended(old @core, request, outcome)
+    }
+  }
+
   // Probes and chains only pass between people who each list the other.
   if input is :receive(from, received) and received.body is :probe(_, _) | :ask(_) {
     if not @contacts.has(from) { return [] }
@@ -149,8 +171,11 @@ fn addressed(take intents: List<Intent>, contacts: Set<MemberId>) -> List<Action
     without_others_mail(result, reader) == addressed_to(intents, reader, contacts.has(reader))
   }
 
+  claim if intents is [:act(_)] { result.size == 1 }
+
   var actions = List<Action>()
   for at, intent in take intents {
+    invariant if (old intents) is [:act(_)] { actions.size == at }
     invariant every reader: MemberId {
       without_others_mail(actions, reader)
         == addressed_to((old intents)[..at], reader, contacts.has(reader))
@@ -197,6 +222,13 @@ fn Core.decide(edit self, input: Input) -> List<Intent> {
   claim every request: Request {
     if @onward(request) is some(next) and (old self).onward(request) != next {
       input is :receive(from, received) and received.body is :probe(_, _) and from == next
+    }
+  }
+
+  claim every request, _ in @searches { (old @searches).has(request) or input == :start(request) }
+  claim every intent in result {
+    if intent is :act(:announce(request, outcome)) {
+      result.size == 1 and @has_just_ended(old self, request, outcome)
     }
   }
 
@@ -250,7 +282,19 @@ fn invite(round: Round) -> List<Intent> {
 }
 
 fn Core.advance(edit self, round: Round, event: Event) -> List<Intent> {
-  claim @id == old @id and identical(@consents, old @consents) and identical(@favors, old @favors)
+  claim if event is :met {
+    every intent in result { intent is not :act(:announce(_, _)) }
+  }
+
+  claim @follows(old self)
+  claim every request, _ in @searches { (old @searches).has(request) }
+  claim every intent in result {
+    if intent is :act(:announce(request, outcome)) {
+      result.size == 1 and @has_just_ended(old self, request, outcome)
+    }
+  }
+
+  claim identical(@consents, old @consents) and identical(@favors, old @favors)
   claim every intent in result {
     intent.names_no_helper()
       or (event is :agreed(whole)
@@ -296,7 +340,15 @@ fn Core.on_probe(edit self, from: MemberId, round: Round, end: End, links: Int) 
 
 // Takes note of a way to one end. If it's the best so far, passes the news on.
 fn Core.explore(edit self, round: Round, end: End, trail: Trail) -> List<Intent> {
-  claim @id == old @id and identical(@consents, old @consents) and identical(@favors, old @favors)
+  claim @follows(old self)
+  claim every request, _ in @searches { (old @searches).has(request) }
+  claim every intent in result {
+    if intent is :act(:announce(request, outcome)) {
+      result.size == 1 and @has_just_ended(old self, request, outcome)
+    }
+  }
+
+  claim identical(@consents, old @consents) and identical(@favors, old @favors)
   claim every intent in result { intent.names_no_helper() }
   claim @asks_along_trails(result)
   claim every request: Request {

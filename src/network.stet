@@ -78,6 +78,14 @@ spec fn keeps_to_contacts(members: [Member], from: MemberId, to: MemberId, sent:
   is_linked(members, sent.body.chain()) and (sent.body is not :ask(_) or lists(members, from, to))
 }
 
+spec fn is_requested(alumni: Association, request: Request) -> Bool {
+  any scheduled in alumni.requests { scheduled.request == request }
+}
+
+spec fn has_ended(agents: [Agent], request: Request, outcome: Outcome) -> Bool {
+  agents.get(Int(request.graduate)) is some(leader) and leader.core.outcome(request) == outcome
+}
+
 pub type Network {
   alumni: ProofOnly<Association>,
   pub readonly agents: List<Agent>,
@@ -111,6 +119,17 @@ pub type Network {
   claim every ending in @endings {
     if ending.outcome is :introduced(whole) { is_linked(@alumni.members, whole) }
   }
+  // Only the association's own requests are searched for, with the lengths that they ask for.
+  claim every delivery in @agenda.pending.items() {
+    if delivery.input is :start(request) { is_requested(@alumni, request) }
+  }
+  claim every member in @agents {
+    every request, _ in member.core.searches { is_requested(@alumni, request) }
+  }
+  claim every ending in @endings { is_requested(@alumni, ending.request) }
+  // A search ends at most once, and its graduate's agent remembers how.
+  claim @endings.all_distinct(ending => ending.request)
+  claim every ending in @endings { has_ended(@agents, ending.request, ending.outcome) }
   // Nobody helps to introduce someone whom their entry declines.
   claim every ending in @endings {
     every index, member in @alumni.members {
@@ -163,7 +182,12 @@ pub fn Network.step(edit self) -> Step? {
     return Step { delivery, was_offline: true }
   }
 
-  for action in @agents[Int(member)].handle(delivery.input) { @carry_out(now, member, action) }
+  for at, action in @agents[Int(member)].handle(delivery.input) {
+    invariant if at == 0 { @endings == old @endings }
+
+    @carry_out(now, member, action)
+  }
+
   Step { delivery, was_offline: false }
 }
 
@@ -172,6 +196,10 @@ fn Network.carry_out(edit self, now: Int, actor: MemberId, action: Action) {
   proved require is_linked(@alumni.members, action.chain())
   proved require if action is :send(to, sent) {
     keeps_to_contacts(@alumni.members, actor, to, sent)
+  }
+
+  proved require if action is :announce(request, outcome) {
+    has_ended(@agents, request, outcome) and every ending in @endings { ending.request != request }
   }
 
   claim identical(@agents, old @agents)

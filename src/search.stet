@@ -42,6 +42,13 @@ pub type Search {
   pub readonly refusals: Int,
   sweep: Int,
 }
+  claim every pub method { @follows(old self) }
+
+// A search never goes back to an earlier round, and never changes once it has ended.
+pub spec fn Search.follows(self, earlier: Search) -> Bool {
+  if earlier.stage is :ended(_) { return self == earlier }
+  @round.request == earlier.round.request and @round.number >= earlier.round.number
+}
 
 // A new search is waiting for the reply to its first invitation.
 pub fn Search.new(request: Request) -> Search {
