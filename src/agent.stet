@@ -1,7 +1,7 @@
 // The rules that each member's agent follows. An agent has no clock and no network of its own: it
 // takes one input at a time, and returns what should be done. Any message may be lost, late or
 // repeated.
-part privacy
+part agent_terms, privacy
 
 import ./chain { Chain, MemberId, Request }
 import ./consent { Consents }
@@ -24,32 +24,6 @@ pub type Action =
 // but the one that the trail came through.
 type Intent = act(Action) | probe_contacts(Round, End, Trail)
 
-pub spec fn Input.chain(self) -> Chain? {
-  :receive(_, received) = self else return none
-  received.body.chain()
-}
-
-pub spec fn Action.chain(self) -> Chain? {
-  match self {
-    :send(_, sent) => sent.body.chain()
-    :announce(_, :introduced(whole)) => whole
-    :announce(_, :gave_up(_)) | :set_alarm(_, _) => none
-  }
-}
-
-// An introduction joins the two people that its request names.
-pub spec fn Action.is_faithful(self) -> Bool {
-  :announce(request, :introduced(whole)) = self else return true
-  whole.request == request and whole.is_complete()
-}
-
-// The intent has no chain, or has one with nobody but the graduate in it.
-spec fn Intent.names_no_helper(self) -> Bool {
-  :act(action) = self else return true
-  action is not :announce(_, :introduced(_))
-    and if action.chain() is some(sent) { sent.people == [sent.request.graduate] } else { true }
-}
-
 // All of an agent but its address book. It writes every message, and can't give away what it can't
 // see.
 pub type Core {
@@ -66,8 +40,6 @@ pub type Agent { pub readonly core: Core, contacts: Set<MemberId> }
     if @core.onward(request) is some(next) { @contacts.has(next) }
   }
 
-pub spec fn Agent.lists(self, other: MemberId) -> Bool { @contacts.has(other) }
-
 pub fn Agent.new(id: MemberId, contacts: [MemberId], favors: Size, declines: [MemberId]) -> Agent {
   core = Core {
     id,
@@ -78,57 +50,6 @@ pub fn Agent.new(id: MemberId, contacts: [MemberId], favors: Size, declines: [Me
   }
 
   Agent { core, contacts: Set.of(contacts) }
-}
-
-// What no input changes or undoes.
-pub spec fn Agent.follows(self, earlier: Agent) -> Bool {
-  identical(@contacts, earlier.contacts) and @core.follows(earlier.core)
-}
-
-spec fn Core.follows(self, earlier: Core) -> Bool {
-  @id == earlier.id
-    and @favors.limit == earlier.favors.limit
-    and @consents.remembers(earlier.consents)
-    and every request, before in earlier.searches {
-      @searches.get(request) is some(own) and own.follows(before)
-    }
-}
-
-pub spec fn Core.outcome(self, request: Request) -> Outcome? {
-  if @searches.get(request) is some(own) and own.stage is :ended(outcome) { outcome } else { none }
-}
-
-pub spec fn Core.has_just_ended(self, earlier: Core, request: Request, outcome: Outcome) -> Bool {
-  earlier.outcome(request) is none and @outcome(request) == outcome
-}
-
-// An agent starts a chain with just the graduate, or adds its willing owner to the one that it was
-// handed. It only announces a chain that came back to it.
-pub spec fn Core.can_vouch_for(self, action: Action, input: Input) -> Bool {
-  match action {
-    :send(_, sent) => {
-      carried = sent.body.chain() else return true
-      carried.people == [carried.request.graduate]
-        or (input is :receive(from, received)
-          and received.round == sent.round
-          and received.body is :ask(so_far)
-          and so_far.people.last() == from
-          and carried.people == so_far.people + [@id]
-          and @consents.has_agreed(carried.request))
-    }
-    :announce(_, :introduced(whole)) =>
-      input is :receive(_, received) and received.body == :agreed(whole)
-    :announce(_, :gave_up(_)) | :set_alarm(_, _) => true
-  }
-}
-
-// A call for consent only goes to the next person on the trail.
-spec fn Core.asks_along_trails(self, intents: [Intent]) -> Bool {
-  every intent in intents {
-    if intent is :act(:send(to, sent)) and sent.body is :ask(_) {
-      @onward(sent.round.request) == to
-    }
-  }
 }
 
 pub fn Agent.handle(edit self, input: Input) -> List<Action> {

@@ -1,0 +1,81 @@
+// The terms that an agent's claims use.
+part of agent
+
+pub spec fn Input.chain(self) -> Chain? {
+  :receive(_, received) = self else return none
+  received.body.chain()
+}
+
+pub spec fn Action.chain(self) -> Chain? {
+  match self {
+    :send(_, sent) => sent.body.chain()
+    :announce(_, :introduced(whole)) => whole
+    :announce(_, :gave_up(_)) | :set_alarm(_, _) => none
+  }
+}
+
+// An introduction joins the two people that its request names.
+pub spec fn Action.is_faithful(self) -> Bool {
+  :announce(request, :introduced(whole)) = self else return true
+  whole.request == request and whole.is_complete()
+}
+
+// The intent has no chain, or has one with nobody but the graduate in it.
+spec fn Intent.names_no_helper(self) -> Bool {
+  :act(action) = self else return true
+  action is not :announce(_, :introduced(_))
+    and if action.chain() is some(sent) { sent.people == [sent.request.graduate] } else { true }
+}
+
+pub spec fn Agent.lists(self, other: MemberId) -> Bool { @contacts.has(other) }
+
+// What no input changes or undoes.
+pub spec fn Agent.follows(self, earlier: Agent) -> Bool {
+  identical(@contacts, earlier.contacts) and @core.follows(earlier.core)
+}
+
+spec fn Core.follows(self, earlier: Core) -> Bool {
+  @id == earlier.id
+    and @favors.limit == earlier.favors.limit
+    and @consents.remembers(earlier.consents)
+    and every request, before in earlier.searches {
+      @searches.get(request) is some(own) and own.follows(before)
+    }
+}
+
+pub spec fn Core.outcome(self, request: Request) -> Outcome? {
+  if @searches.get(request) is some(own) and own.stage is :ended(outcome) { outcome } else { none }
+}
+
+pub spec fn Core.has_just_ended(self, earlier: Core, request: Request, outcome: Outcome) -> Bool {
+  earlier.outcome(request) is none and @outcome(request) == outcome
+}
+
+// An agent starts a chain with just the graduate, or adds its willing owner to the one that it was
+// handed. It only announces a chain that came back to it.
+pub spec fn Core.can_vouch_for(self, action: Action, input: Input) -> Bool {
+  match action {
+    :send(_, sent) => {
+      carried = sent.body.chain() else return true
+      carried.people == [carried.request.graduate]
+        or (input is :receive(from, received)
+          and received.round == sent.round
+          and received.body is :ask(so_far)
+          and so_far.people.last() == from
+          and carried.people == so_far.people + [@id]
+          and @consents.has_agreed(carried.request))
+    }
+    :announce(_, :introduced(whole)) =>
+      input is :receive(_, received) and received.body == :agreed(whole)
+    :announce(_, :gave_up(_)) | :set_alarm(_, _) => true
+  }
+}
+
+// A call for consent only goes to the next person on the trail.
+spec fn Core.asks_along_trails(self, intents: [Intent]) -> Bool {
+  every intent in intents {
+    if intent is :act(:send(to, sent)) and sent.body is :ask(_) {
+      @onward(sent.round.request) == to
+    }
+  }
+}
