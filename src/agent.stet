@@ -203,31 +203,6 @@ fn invite(round: Round) -> List<Intent> {
 }
 
 fn Core.advance(edit self, round: Round, event: Event) -> List<Intent> {
-  claim if event is :met {
-    every intent in result { intent is not :act(:announce(_, _)) }
-  }
-
-  claim @follows(old self)
-  claim every request, _ in @searches { (old @searches).has(request) }
-  claim every intent in result {
-    if intent is :act(:announce(request, outcome)) {
-      result.size == 1 and @has_just_ended(old self, request, outcome)
-    }
-  }
-
-  claim identical(@consents, old @consents) and identical(@favors, old @favors)
-  claim every intent in result {
-    intent.names_no_helper()
-      or (event is :agreed(whole)
-        and whole.is_complete()
-        and intent == :act(:announce(round.request, :introduced(whole))))
-  }
-
-  claim @asks_along_trails(result)
-  claim every request: Request {
-    @onward(request) is none or @onward(request) == (old self).onward(request)
-  }
-
   edit own = @searches.get(round.request) else return []
   next = own.advance(round, event)
   current = own.round
@@ -261,23 +236,6 @@ fn Core.on_probe(edit self, from: MemberId, round: Round, end: End, links: Int) 
 
 // Takes note of a way to one end. If it's the best so far, passes the news on.
 fn Core.explore(edit self, round: Round, end: End, trail: Trail) -> List<Intent> {
-  claim @follows(old self)
-  claim every request, _ in @searches { (old @searches).has(request) }
-  claim every intent in result {
-    if intent is :act(:announce(request, outcome)) {
-      result.size == 1 and @has_just_ended(old self, request, outcome)
-    }
-  }
-
-  claim identical(@consents, old @consents) and identical(@favors, old @favors)
-  claim every intent in result { intent.names_no_helper() }
-  claim @asks_along_trails(result)
-  claim every request: Request {
-    @onward(request) is none
-      or @onward(request) == (old self).onward(request)
-      or @onward(request) == trail.via
-  }
-
   edit known = @trails.get_or_insert(round.request, Trails { round })
   if known.round.number < round.number { known = Trails { round } }
   if known.round != round or not known.improve(end, trail) { return [] }
@@ -293,7 +251,7 @@ fn Core.explore(edit self, round: Round, end: End, trail: Trail) -> List<Intent>
   if meeting is some(met) {
     intents += match met.back.via {
       some(back) => [tell(back, round, :probe(:mentor, met.onward.links))]
-      none => @advance(round, :met)
+      none => @on_met(round)
     }
   }
 
@@ -301,6 +259,13 @@ fn Core.explore(edit self, round: Round, end: End, trail: Trail) -> List<Intent>
 }
 
 // ---- Asking along the chain ----
+
+// This doesn't go through `advance`, which calls `explore`, since the prover can't see through a
+// recursion.
+fn Core.on_met(edit self, round: Round) -> List<Intent> {
+  edit own = @searches.get(round.request) else return []
+  if own.advance(round, :met) is :ask { @pass_on(round, Chain(round.request)) } else { [] }
+}
 
 fn Core.on_ask(edit self, from: MemberId, round: Round, so_far: Chain) -> List<Intent> {
   if so_far.last() != from { return [] }

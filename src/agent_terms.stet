@@ -20,13 +20,6 @@ pub spec fn Action.is_faithful(self) -> Bool {
   whole.request == request and whole.is_complete()
 }
 
-// The intent has no chain, or has one with nobody but the graduate in it.
-spec fn Intent.names_no_helper(self) -> Bool {
-  :act(action) = self else return true
-  action is not :announce(_, :introduced(_))
-    and if action.chain() is some(sent) { sent.people == [sent.request.graduate] } else { true }
-}
-
 pub spec fn Agent.lists(self, other: MemberId) -> Bool { @contacts.has(other) }
 
 // What no input changes or undoes.

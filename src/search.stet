@@ -65,6 +65,9 @@ pub fn Search.advance(edit self, round: Round, event: Event) -> Next {
   claim if (old @stage) is :ended(_) { result == :wait and self == old self }
   claim if result is :announce(outcome) { @stage == :ended(outcome) }
 
+  // The agent expects nothing else of a meeting.
+  claim if event is :met { result is :ask | :wait }
+
   if round != @round or @stage is :ended(_) { return :wait }
 
   match event {
