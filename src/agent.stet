@@ -53,7 +53,7 @@ pub fn Agent.new(id: MemberId, contacts: [MemberId], favors: Size, declines: [Me
 }
 
 pub fn Agent.handle(edit self, input: Input) -> List<Action> {
-  claim @follows(old self)
+  claim @follows(old self) and @core.keeps_favors(old @core, input)
 
   // Every question goes on the owner's record, so none is put to a copy of them.
   claim Person.ask.calls.size
@@ -132,7 +132,7 @@ fn send_to_all(contacts: Set<MemberId>, skipped: MemberId?, sent: Message) -> Li
 }
 
 fn Core.decide(edit self, input: Input) -> List<Intent> {
-  claim @follows(old self)
+  claim @follows(old self) and @keeps_favors(old self, input)
   claim every intent in result {
     if intent is :act(action) { @can_vouch_for(action, input) and action.is_faithful() }
   }

@@ -44,10 +44,31 @@ pub spec fn Core.has_just_ended(self, earlier: Core, request: Request, outcome: 
   earlier.outcome(request) is none and @outcome(request) == outcome
 }
 
+pub spec fn Core.has_released(self, request: Request, round: Int, member: MemberId) -> Bool {
+  @searches.get(request) is some(own) and own.has_released(round, member)
+}
+
+// Only a verdict that it went unused frees a favor.
+pub spec fn Core.keeps_favors(self, earlier: Core, input: Input) -> Bool {
+  every request: Request {
+    every round: Int {
+      if earlier.favors.covers(request, round) and not @favors.covers(request, round) {
+        input is :receive(_, received)
+          and received.body is :verdict(false)
+          and received.round.request == request
+          and received.round.number >= round
+      }
+    }
+  }
+}
+
 // An agent starts a chain with just the graduate, or adds its willing owner to the one that it was
-// handed. It only announces a chain that came back to it.
+// handed, and holds a favor for that. It only announces a chain that came back in the current
+// round.
 pub spec fn Core.can_vouch_for(self, action: Action, input: Input) -> Bool {
   match action {
+    :send(to, sent) if sent.body is :verdict(false) =>
+      @has_released(sent.round.request, sent.round.number, to)
     :send(_, sent) => {
       carried = sent.body.chain() else return true
       carried.people == [carried.request.graduate]
@@ -56,10 +77,12 @@ pub spec fn Core.can_vouch_for(self, action: Action, input: Input) -> Bool {
           and received.body is :ask(so_far)
           and so_far.people.last() == from
           and carried.people == so_far.people + [@id]
-          and @consents.has_agreed(carried.request))
+          and @consents.has_agreed(carried.request)
+          and @favors.covers(carried.request, sent.round.number))
     }
-    :announce(_, :introduced(whole)) =>
-      input is :receive(_, received) and received.body == :agreed(whole)
+    :announce(request, :introduced(whole)) => input is :receive(_, received)
+      and received.body == :agreed(whole)
+      and @searches.get(request)?.round == received.round
     :announce(_, :gave_up(_)) | :set_alarm(_, _) => true
   }
 }

@@ -19,9 +19,18 @@ pub fn Favors.is_held(self, request: Request, round: Int) -> Bool {
   @given.get(request) == :held(round)
 }
 
+// The request's favor is spent, or is held for this round or a later one.
+pub spec fn Favors.covers(self, request: Request, round: Int) -> Bool {
+  match @given.get(request) {
+    none => false
+    some(:held(latest)) => round <= latest
+    some(:spent) => true
+  }
+}
+
 pub fn Favors.hold(edit self, request: Request, round: Int) {
   require @can_spare(request)
-  claim @given.has(request)
+  claim @covers(request, round)
 
   is_newest = match @given.get(request) {
     none => true

@@ -6,7 +6,7 @@ import random
 import ./agent { Action, Agent, Input }
 import ./association { Association, Member, Outage }
 import ./chain { Chain, MemberId, Request }
-import ./message { Message, max_delay }
+import ./message { Message, Round, max_delay }
 import ./search { Outcome }
 
 // A repeat may come long after the original, when its round is over.
@@ -78,12 +78,31 @@ pub type Network {
   // A search ends at most once, and its graduate's agent remembers how.
   claim @endings.all_distinct(ending => ending.request)
   claim every ending in @endings { has_ended(@agents, ending.request, ending.outcome) }
+  // Every introduction has a favor from each helper, which is never freed.
+  claim every delivery in @agenda.pending.items() {
+    if delivery.input is :receive(_, sent) { respects_favors(@agents, delivery.to, sent) }
+  }
+  claim every ending in @endings { is_paid_for(@agents, ending.request, ending.outcome) }
   // Nobody helps to introduce someone whom their entry declines.
   claim every ending in @endings {
     every index, member in @alumni.members {
       if ending.has_helper(MemberId(index)) { would_agree(member, ending.request) }
     }
   }
+
+// Nobody takes part in more introductions for others than their entry offers.
+pub proof fn favors_stay_within_offer(running: Network, index: Int) {
+  require 0 <= index < running.alumni.members.size
+  claim running.endings.count(ending => ending.has_helper(MemberId(index)))
+    <= running.alumni.members[index].favors
+
+  // Each of those is for a different request, and each such request has one of their favors.
+  helped = running.endings.filter(ending => ending.has_helper(MemberId(index)))
+  given = running.agents[index].core.favors.given
+  prove helped.all_distinct(ending => ending.request)
+  prove every ending in helped { given.has(ending.request) }
+  pigeonhole(helped, ending => ending.request, given.entry_list().map(entry => entry.key))
+}
 
 pub fn Network.new(alumni: Association, conditions: Conditions) -> Network {
   claim identical(result.alumni, alumni)
@@ -130,7 +149,9 @@ pub fn Network.step(edit self) -> Step? {
     return Step { delivery, was_offline: true }
   }
 
-  for at, action in @agents[Int(member)].handle(delivery.input) {
+  actions = @agents[Int(member)].handle(delivery.input)
+  proof turn_undoes_nothing(old @agents, @agents, member, delivery.input)
+  for at, action in actions {
     invariant if at == 0 { @endings == old @endings }
 
     @carry_out(now, member, action)
@@ -150,6 +171,8 @@ fn Network.carry_out(edit self, now: Int, actor: MemberId, action: Action) {
     has_ended(@agents, request, outcome) and every ending in @endings { ending.request != request }
   }
 
+  proved require if action is :send(to, sent) { respects_favors(@agents, to, sent) }
+  proved require if action is :announce(request, outcome) { is_paid_for(@agents, request, outcome) }
   claim identical(@agents, old @agents)
 
   match action {

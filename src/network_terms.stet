@@ -54,3 +54,71 @@ spec fn is_requested(alumni: Association, request: Request) -> Bool {
 spec fn has_ended(agents: [Agent], request: Request, outcome: Outcome) -> Bool {
   agents.get(Int(request.graduate)) is some(leader) and leader.core.outcome(request) == outcome
 }
+
+spec fn is_released(agents: [Agent], round: Round, person: MemberId) -> Bool {
+  agents.get(Int(round.request.graduate)) is some(leader)
+    and leader.core.has_released(round.request, round.number, person)
+}
+
+spec fn has_favor_for(agents: [Agent], round: Round, person: MemberId) -> Bool {
+  agents.get(Int(person)) is some(helper) and helper.core.favors.covers(round.request, round.number)
+}
+
+// A verdict only frees a favor that can't be used any more. Until then, each helper in a chain
+// holds one, however late or often the chain arrives.
+spec fn respects_favors(agents: [Agent], to: MemberId, sent: Message) -> Bool {
+  if sent.body is :verdict(false) { return is_released(agents, sent.round, to) }
+  carried = sent.body.chain() else return true
+  every person in carried.people {
+    person == carried.request.graduate
+      or has_favor_for(agents, sent.round, person)
+      or is_released(agents, sent.round, person)
+  }
+}
+
+// Each helper in an introduction has given a favor for the round that made it.
+spec fn is_paid_for(agents: [Agent], request: Request, outcome: Outcome) -> Bool {
+  :introduced(whole) = outcome else return true
+  leader = agents.get(Int(request.graduate)) else return false
+  own = leader.core.searches.get(request) else return false
+  every person in whole.people {
+    person == request.graduate or has_favor_for(agents, own.round, person)
+  }
+}
+
+// What the rest of the network relies on is still true after one agent has handled an input.
+proof fn turn_undoes_nothing(before: [Agent], after: [Agent], actor: MemberId, input: Input) {
+  require after.size == before.size and 0 <= Int(actor) < before.size
+  require every index, earlier in before { index == Int(actor) or identical(after[index], earlier) }
+  require after[Int(actor)].follows(before[Int(actor)])
+  require after[Int(actor)].core.keeps_favors(before[Int(actor)].core, input)
+  require if input is :receive(_, sent) { respects_favors(before, actor, sent) }
+  claim every to: MemberId {
+    every sent: Message {
+      if respects_favors(before, to, sent) { respects_favors(after, to, sent) }
+    }
+  }
+
+  claim every request: Request {
+    every outcome: Outcome {
+      if has_ended(before, request, outcome) and is_paid_for(before, request, outcome) {
+        has_ended(after, request, outcome) and is_paid_for(after, request, outcome)
+      }
+    }
+  }
+
+  // A release is final, and only a released favor is freed.
+  prove every round: Round {
+    every person: MemberId {
+      if is_released(before, round, person) { is_released(after, round, person) }
+    }
+  }
+
+  prove every round: Round {
+    every person: MemberId {
+      if has_favor_for(before, round, person) {
+        has_favor_for(after, round, person) or is_released(before, round, person)
+      }
+    }
+  }
+}

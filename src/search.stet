@@ -46,7 +46,7 @@ pub type Search {
 
 // A search never goes back to an earlier round, and never changes once it has ended.
 pub spec fn Search.follows(self, earlier: Search) -> Bool {
-  if earlier.stage is :ended(_) { return self == earlier }
+  if earlier.stage is :ended(_) { return identical(self, earlier) }
   @round.request == earlier.round.request and @round.number >= earlier.round.number
 }
 
@@ -136,8 +136,17 @@ fn Search.enter(edit self, stage: Stage, next: Next) -> Next {
 
 fn Search.end(edit self, outcome: Outcome) -> Next { @enter(:ended(outcome), :announce(outcome)) }
 
+// No introduction from this round has the member in it, and none ever will.
+pub spec fn Search.has_released(self, round: Int, member: MemberId) -> Bool {
+  round < @round.number
+    or @stage is :ended(:gave_up(_))
+    or (@stage is :ended(:introduced(whole)) and not whole.people.has(member))
+}
+
 // Returns whether the favor that a member held for a round was used, or none while it still may be.
 pub fn Search.verdict(self, round: Round, member: MemberId) -> Bool? {
+  claim (result == false) == @has_released(round.number, member)
+
   if round.number < @round.number { return false }
   :ended(outcome) = @stage else return none
   outcome is :introduced(whole) and whole.people.has(member)
