@@ -61,18 +61,52 @@ pub fn Association.parse(source: [u8]) -> Association {
   Association.of(json.decode_strict<File>(source))
 }
 
+spec fn File.names(self, id: MemberId, name: Str) -> Bool {
+  @members.get(Int(id)) is some(entry) and entry.name == name
+}
+
+spec fn File.names_all(self, ids: [MemberId], names: [Name]) -> Bool {
+  ids.size == names.size and every at, id in ids { @names(id, names[at]) }
+}
+
 pub fn Association.of(file: File) -> Association {
-  var ids = Map<Text, MemberId>()
-  for index, entry in file.members {
-    if ids.has(entry.name) { fail Problem.repeated_member(entry.name) }
-    ids[entry.name] = MemberId(index)
+  // Each member is just what their entry says, and a name means one member.
+  claim if succeeds {
+    result.members.size == file.members.size and file.members.all_distinct(entry => entry.name)
   }
 
+  claim if succeeds {
+    every index, member in result.members {
+      file.members.get(index) is some(entry)
+        and (member.name, member.favors, member.offline)
+          == (entry.name, entry.favors, entry.offline)
+        and file.names_all(member.contacts, entry.contacts)
+        and file.names_all(member.declines, entry.declines)
+    }
+  }
+
+  // So is each request. It's for a volunteer, and no other is for the same two people.
+  claim if succeeds {
+    result.requests.size == file.requests.size
+      and result.requests.all_distinct(made => (made.request.graduate, made.request.mentor))
+  }
+
+  claim if succeeds {
+    every index, made in result.requests {
+      file.requests.get(index) is some(entry)
+        and (made.request.max_links, made.start) == (entry.max_links, entry.start)
+        and file.names(made.request.graduate, entry.graduate)
+        and file.names(made.request.mentor, entry.mentor)
+        and file.members[Int(made.request.mentor)].is_mentor
+    }
+  }
+
+  ids = file.ids_by_name()
   members = file.members.map(entry => Member {
     name: entry.name,
     favors: entry.favors,
-    contacts: entry.contacts.map(name => id_of(ids, name)),
-    declines: entry.declines.map(name => id_of(ids, name)),
+    contacts: ids_of(ids, entry.contacts),
+    declines: ids_of(ids, entry.declines),
     offline: entry.offline,
   })
 
@@ -92,6 +126,28 @@ pub fn Association.of(file: File) -> Association {
   }
 
   Association { members, requests }
+}
+
+fn File.ids_by_name(self) -> Map<Text, MemberId> {
+  claim if succeeds {
+    @members.all_distinct(entry => entry.name) and every name, id in result { @names(id, name) }
+  }
+
+  var ids = Map<Text, MemberId>()
+  for index, entry in @members {
+    if ids.has(entry.name) { fail Problem.repeated_member(entry.name) }
+    ids[entry.name] = MemberId(index)
+  }
+
+  ids
+}
+
+fn ids_of(ids: Map<Text, MemberId>, names: [Name]) -> List<MemberId> {
+  claim if succeeds {
+    result.size == names.size and every at, id in result { ids.get(names[at]) == id }
+  }
+
+  names.map(name => id_of(ids, name))
 }
 
 fn id_of(ids: Map<Text, MemberId>, name: Name) -> MemberId {
