@@ -1,5 +1,6 @@
 // These tests run the real main on a simulated machine.
 import server/scenarios { CommandResult, run_command }
+import ./association { File, MemberEntry }
 
 const example: [u8] = embed "../examples/alumni.json"
 
@@ -73,5 +74,41 @@ test "the trace has a line for every message, and then the same report" with sce
     expect lines.count(line => line.contains("(lost: offline)")) == 14
     expect lines.any(line => line.ends_with("Ben to Ada: someone declined"))
     expect lines.any(line => line.ends_with("Cleo to Dev: will you join Ada -> Cleo?"))
+  })
+}
+
+fn entry_of(file: File, name: Str) -> MemberEntry {
+  file.members.first_where(entry => entry.name == name) else panic("no such member")
+}
+
+// The proofs start after the JSON is read, and stop before the report is worded. So this works from
+// nothing but the file and the printed names.
+test "each printed introduction is one that the file allows" (seed: Int) with scenarios {
+  file = invent.make(invent.Plan { members: 30, requests: 15, max_links: 3, seed })
+  with_tool(() => {
+    output = run_command("run - --repeats 50", input: json.encode(file)).stdout
+    endings = output.lines().filter(line => line.starts_with("  "))
+    expect endings.size == 15
+
+    var helpers = List<Text>()
+    for line in endings.filter(ending => ending.contains(" -> ")) {
+      people = line.trim().cut_text(" (tick").0.split_text(" -> ").map(name => entry_of(file, name))
+      (graduate, mentor) = (people[0].name, people[people.size - 1].name)
+      expect file.requests.any(
+        asked => asked.graduate == graduate
+          and asked.mentor == mentor
+          and people.size - 1 <= asked.max_links
+      )
+
+      for at in 1..people.size {
+        (previous, helper) = (people[at - 1], people[at])
+        helpers.push(helper.name)
+        expect helper.contacts.has(previous.name) and previous.contacts.has(helper.name)
+        expect not helper.declines.has(graduate) and not helper.declines.has(mentor)
+        expect helpers.count(name => name == helper.name) <= helper.favors
+      }
+    }
+
+    expect output.contains("did {helpers.size} favor")
   })
 }
