@@ -65,10 +65,10 @@ pub fn Agent.handle(edit self, input: Input) -> List<Action> {
     if action is :send(to, sent) and sent.body is :ask(_) { @lists(to) }
   }
 
-  claim every request, _ in @core.searches {
-    (old @core).searches.has(request) or input == :start(request)
-  }
+  // An agent can't make up a request, whose two ends would be places for a contact's name.
+  claim every action in result { action.request() == input.request() }
 
+  // A search is only announced as it ends.
   claim every action in result {
     if action is :announce(request, outcome) {
       result.size == 1 and @core.has_just_ended(old @core, request, outcome)
@@ -90,6 +90,10 @@ fn addressed(take intents: List<Intent>, contacts: Set<MemberId>) -> List<Action
 
   claim every reader: MemberId {
     without_others_mail(result, reader) == addressed_to(intents, reader, contacts.has(reader))
+  }
+
+  claim every action in result {
+    any intent in intents { intent.request() == action.request() }
   }
 
   claim if intents is [:act(_)] { result.size == 1 }
@@ -146,7 +150,7 @@ fn Core.decide(edit self, input: Input) -> List<Intent> {
     }
   }
 
-  claim every request, _ in @searches { (old @searches).has(request) or input == :start(request) }
+  claim every intent in result { intent.request() == input.request() }
   claim every intent in result {
     if intent is :act(:announce(request, outcome)) {
       result.size == 1 and @has_just_ended(old self, request, outcome)

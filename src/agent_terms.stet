@@ -1,6 +1,29 @@
 // The terms that an agent's claims use.
 part of agent
 
+pub spec fn Input.request(self) -> Request {
+  match self {
+    :start(request) => request
+    :receive(_, received) => received.round.request
+    :wake(:time_up(round) | :inquire(round, _)) => round.request
+  }
+}
+
+pub spec fn Action.request(self) -> Request {
+  match self {
+    :send(_, sent) => sent.round.request
+    :set_alarm(_, :time_up(round) | :inquire(round, _)) => round.request
+    :announce(request, _) => request
+  }
+}
+
+spec fn Intent.request(self) -> Request {
+  match self {
+    :act(action) => action.request()
+    :probe_contacts(round, _, _) => round.request
+  }
+}
+
 pub spec fn Input.chain(self) -> Chain? {
   :receive(_, received) = self else return none
   received.body.chain()

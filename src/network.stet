@@ -35,7 +35,7 @@ fn Agenda.add(edit self, at: Int, to: MemberId, input: Input, is_repeat: Bool = 
 }
 
 pub type Network {
-  alumni: ProofOnly<Association>,
+  alumni: ProofOnly<Association>,  // What the claims below judge the agents by.
   pub readonly agents: List<Agent>,
   pub readonly endings: List<Ending>,
   pub readonly traffic: Traffic,
@@ -67,12 +67,9 @@ pub type Network {
   claim every ending in @endings {
     if ending.outcome is :introduced(whole) { is_linked(@alumni.members, whole) }
   }
-  // Only the association's own requests are searched for, with the lengths that they ask for.
+  // Every message and ending is about one of the association's requests, with its own length.
   claim every delivery in @agenda.pending.items() {
-    if delivery.input is :start(request) { is_requested(@alumni, request) }
-  }
-  claim every member in @agents {
-    every request, _ in member.core.searches { is_requested(@alumni, request) }
+    is_requested(@alumni, delivery.input.request())
   }
   claim every ending in @endings { is_requested(@alumni, ending.request) }
   // A search ends at most once, and its graduate's agent remembers how.
@@ -136,6 +133,9 @@ pub fn Network.step(edit self) -> Step? {
     @agents[index].core.consents.remembers(earlier.core.consents)
   }
 
+  // An ending is never taken back.
+  claim (old @endings).is_prefix_of(@endings)
+
   delivery = try @agenda.pending.pop(is_earlier)
   (now, member) = (delivery.at, delivery.to)
 
@@ -162,6 +162,7 @@ pub fn Network.step(edit self) -> Step? {
 
 fn Network.carry_out(edit self, now: Int, actor: MemberId, action: Action) {
   proved require all_agreed(@agents, action.chain()) and action.is_faithful()
+  proved require is_requested(@alumni, action.request())
   proved require is_linked(@alumni.members, action.chain())
   proved require if action is :send(to, sent) {
     keeps_to_contacts(@alumni.members, actor, to, sent)
@@ -173,7 +174,7 @@ fn Network.carry_out(edit self, now: Int, actor: MemberId, action: Action) {
 
   proved require if action is :send(to, sent) { respects_favors(@agents, to, sent) }
   proved require if action is :announce(request, outcome) { is_paid_for(@agents, request, outcome) }
-  claim identical(@agents, old @agents)
+  claim identical(@agents, old @agents) and (old @endings).is_prefix_of(@endings)
 
   match action {
     :send(to, sent) => {

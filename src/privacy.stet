@@ -39,9 +39,11 @@ pub proof fn contacts_start_in_one_place(
   )
 }
 
-// Change an agent's address book in any way, apart from whether it lists the input's sender and one
-// reader. The agent still sends that reader the very same messages, whatever fields they have. It
-// also remembers the same things and sets the same alarms, so nothing can leak later.
+// Two agents differ only in their address books, which agree about the input's sender and one
+// reader. They send that reader the very same messages, whatever fields those have. They also
+// remember the same things and set the same alarms, so nothing can leak later.
+// - A core does learn of the contacts who write to it. `message.has_no_other_part` is what leaves
+//   it no place to list those.
 pub fn contacts_change_no_message(
   edit a: Agent,
   edit b: Agent,
