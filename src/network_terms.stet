@@ -1,4 +1,4 @@
-// The terms that the network's claims use.
+// The terms that the network's claims use, and a lemma about them.
 part of network
 
 // Whether this is an introduction that the person takes part in, as an introducer or the mentor.
@@ -107,13 +107,14 @@ proof fn turn_undoes_nothing(before: [Agent], after: [Agent], actor: MemberId, i
     }
   }
 
-  // A release is final, and only a released favor is freed.
+  // A release is final.
   prove every round: Round {
     every person: MemberId {
       if is_released(before, round, person) { is_released(after, round, person) }
     }
   }
 
+  // Only a released favor is freed.
   prove every round: Round {
     every person: MemberId {
       if has_favor_for(before, round, person) {
