@@ -8,6 +8,9 @@
 - **How much may a chain reveal?** Those who are asked see who agreed before them, and the graduate
   sees the finished chain. That shows up to two contacts of each person who agreed, even if those
   are all the contacts that they have. It isn't counted as carrying a contact list.
+- **May a probe show how near its sender is?** "I'm 1 link from the mentor" tells the sender's other
+  contacts that the two know each other, before anyone is asked. That's one contact for each end of a
+  request, and isn't counted as carrying a contact list, though many requests could add up to one.
 - **Who chooses the mentor?** The request names one volunteer, whose agent is the search's other end.
 
 ## Rules that must always hold

@@ -47,25 +47,45 @@ A request has a `graduate`, a `mentor`, a `max_links` and an optional `start` ti
 4. The mentor returns the finished chain, and the graduate's agent makes the introduction. Agents
    that hold a favor ask it whether theirs was used.
 
-src/agent.stet has the rules that each node follows, and src/network.stet has the simulation.
+src/agent.stet has the rules that each node follows, and src/network.stet has the simulation. An
+agent's messages are written by its core, which can't see the address book.
 
 ## What's proved, and what's tested
 Proved for every association, and any timing of delays, repeats and outages:
-- An introduction runs from its request's graduate to its mentor. Everyone in it after the graduate
-  has been asked about that request, and said yes.
-- Nobody appears twice in a chain, and no chain exceeds the requested length.
-- Nobody is asked twice about the same request.
-- A chain in a message names only the graduate, and people who have agreed to that request. The
-  message type has no other place for a name, apart from the request's two ends, so none carries a
-  contact list.
-- An agent never has more favors held or spent than its limit.
+- **The file.** If it's accepted, each agent has the contacts, `favors` and `declines` of its member's
+  entry, for the whole run. Every message and ending is about one of the file's requests.
+- **Consent.** An introduction runs from its request's graduate to its mentor, who is a volunteer.
+  Everyone in it after the graduate was asked about that request and said yes, and has neither end
+  in their `declines`.
+- **Chains.** Neighbors in a chain list each other. Nobody appears twice in one, and none exceeds
+  the requested length.
+- **Questions.** Nobody is asked twice about the same request. Every question that an agent asks is
+  recorded, and no step of a run forgets a question, a yes or a no.
+- **Favors.** Nobody is an introducer or the mentor in more introductions than their `favors`, and
+  no agent has more than that held or spent.
+- **Endings.** A search ends at most once, and its ending is never taken back.
+- **Contact lists.** The only names in a message are its request's two ends and, in a chain, people
+  who have agreed to that request. A new field or kind of message fails that proof. Also, what an
+  agent sends you doesn't depend on who is in its address book, apart from you and those who have
+  written to it (src/privacy.stet).
+
+Where the proofs stop:
+- They start from the decoded JSON, and end at the network's list of endings.
+- They say what never happens. Agents that introduced nobody would satisfy them, and so would
+  refusing every file.
+- Messages do depend on the contacts who have written to an agent. A chain shows its neighbors, and
+  a probe from one link away shows that its sender knows that end. It isn't proved that a message's
+  numbers, or the choice of which to send, tell no more about those contacts.
+- They assume that agents follow the rules. Messages aren't signed.
 
 Only tested, on hand-made and generated associations:
-- Neighbors in a chain know each other.
-- Every search ends exactly once. Each introduction uses a favor from each helper, and every other
+- Every search does end. A favor is only spent on an introduction that was made, and every other
   hold is freed. That's also tested on a network that loses any message and breaks every timeout.
 - A lone search with everyone online finds a shortest willing chain, if there's one. That's compared
   with a model that sees every address book, for requests of up to eight links.
-- Reading the file, giving each agent its member's data, and wording the output.
+- The reason that's given for a search, and when agents are offline.
+- Decoding the JSON, accepting a valid file, and wording the output. The printed introductions are
+  compared with the file by name.
 
-All of this assumes that agents follow the rules. Messages aren't signed.
+Checked at run time: an agent only holds a favor if it has room for it, and a message's chain is for
+that message's request. A slip in either would stop the program.
