@@ -45,6 +45,16 @@ fn File.outcomes(self) -> List<Text> {
   })
 }
 
+// Returns how many of 300 seeds lead to another number of introductions.
+fn File.runs_without(self, introductions: Int) -> Int {
+  alumni = Association.of(self)
+  List.filled_by(300, seed => seed).count(seed => {
+    var network = Network(alumni, Conditions { seed, repeat_percent: 0 })
+    while network.step() is not none {}
+    network.endings.count(ending => ending.outcome is :introduced(_)) != introductions
+  })
+}
+
 test "the shortest chain is chosen" {
   var file = town("GabcM GdeM")
   file.ask("G", "M", 6)
@@ -128,12 +138,26 @@ test "two searches that cross don't block each other in every sweep" {
   var file = town("Gab HbaN bM")
   file.ask("G", "M", 3)
   file.ask("H", "N", 3)
-  alumni = Association.of(file)
-  stuck = List.filled_by(300, seed => seed).count(seed => {
-    var network = Network(alumni, Conditions { seed, repeat_percent: 0 })
-    while network.step() is not none {}
-    network.endings.count(ending => ending.outcome is :introduced(_)) != 1
-  })
+  expect file.runs_without(introductions: 1) == 0
+}
 
-  expect stuck == 0
+test "a search that loses an introducer's last favor to a rival tries another way" {
+  var file = town("GaM GbM HaM HbM")
+  file.member("M").favors = 2
+  file.member("M").offline = [Outage { from: 150, until: 5000 }]
+  file.ask("G", "M", 2)
+  file.ask("H", "M", 2)
+  outcomes = file.outcomes().sorted()
+  expect outcomes == ["GaM", "HbM"] or outcomes == ["GbM", "HaM"]
+}
+
+// Three ticks online and three offline, for longer than three sweeps take.
+const bad_connection =
+  List.filled_by(300, turn => Outage { from: u32(6 * turn + 3), until: u32(6 * turn + 6) })
+
+test "a search whose chain goes quiet tries another way" {
+  var file = town("GaM GbM GcM GdM")
+  for name in ["a", "b", "c"] { file.member(name).offline = bad_connection }
+  file.ask("G", "M", 2)
+  expect file.runs_without(introductions: 1) == 0
 }
