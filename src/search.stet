@@ -65,6 +65,14 @@ pub fn Search.advance(edit self, round: Round, event: Event) -> Next {
   claim if (old @stage) is :ended(_) { result == :wait and self == old self }
   claim if result is :announce(outcome) { @stage == :ended(outcome) }
 
+  // Only the mentor, or a full-length round in which the probes never met, can make a search rest
+  // or give up. One chain's failure says nothing about the others.
+  claim if result is :rest | :announce(:gave_up(_)) {
+    event is :mentor_unavailable(_)
+      or (old @stage) is :inviting | :blocked(:mentor_full)
+      or ((old @stage) is :spreading and round.reach == round.request.max_links)
+  }
+
   // The agent expects nothing else of a meeting.
   claim if event is :met { result is :ask | :wait }
 
