@@ -34,9 +34,9 @@
   not be the shortest.
 - A search sweeps up to the requested length at most three times, with rests of 200 to 399 ticks. So
   it can miss a chain whose people are offline, or whose favors other searches hold, each time.
-- The reason given for a search is what the graduate's agent saw in its last round, so "no answer"
-  may mean that it was offline itself. "After N refusals" counts the introducers' refusals that got
-  back to it in time.
+- The reason given for a search is what the graduate's agent saw: what it last heard from the
+  mentor's, or else why its latest chain fell through. So "no answer" may mean that it was offline
+  itself. "After N refusals" counts the introducers' refusals that got back to it in time.
 - A held favor never expires. It's freed only when the graduate's agent says that it went unused.
 - A file is refused if it has an unknown field or name, two members with exactly the same name, a
   request for oneself or for someone who isn't a mentor, or the same graduate and mentor twice.

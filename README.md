@@ -43,7 +43,8 @@ A request has a `graduate`, a `mentor`, a `max_links` and an optional `start` ti
    probe only says how far its sender is from one end. Each agent remembers who it heard from.
 2. Where the probes meet, word goes back to the graduate. If they don't, the next round reaches further.
 3. A call for consent follows the trail to the mentor. Each agent asks its owner, or recalls their
-   answer, and holds a favor. After a refusal the round is run again, and that agent stays out of it.
+   answer, and holds a favor. If the chain is refused or goes quiet, the round is run again to find
+   another. An agent that refused, or had no favor left, stays out of it.
 4. The mentor returns the finished chain, and the graduate's agent makes the introduction. Agents
    that hold a favor ask it whether theirs was used.
 

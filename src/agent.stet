@@ -235,6 +235,7 @@ fn Core.on_invite(edit self, round: Round) -> List<Intent> {
 // finds another way.
 fn Core.on_probe(edit self, from: MemberId, round: Round, end: End, links: Int) -> List<Intent> {
   if not round.request.has_end(@id) and @known_refusal(round.request) is not none { return [] }
+  if @trails.get(round.request) is some(known) and known.sits_out(round) { return [] }
   @explore(round, end, Trail { via: from, links: links + 1 })
 }
 
@@ -297,8 +298,12 @@ fn Core.pass_on(self, round: Round, so_far: Chain) -> List<Intent> {
 fn Core.onward(self, request: Request) -> MemberId? { @trails.get(request)?.to_mentor?.via }
 
 fn Core.refuse(edit self, round: Round, refusal: Refusal) -> List<Intent> {
-  if @id != round.request.mentor { return @turn_back(round, refusal) }
-  [tell(round.request.graduate, round, :unavailable(refusal))]
+  if @id == round.request.mentor {
+    return [tell(round.request.graduate, round, :unavailable(refusal))]
+  }
+
+  @trails[round.request].has_refused = true
+  @turn_back(round, refusal)
 }
 
 // An introducer's refusal goes back a link at a time, so that it doesn't show who refused.

@@ -3,7 +3,7 @@ import ./samples { ann, bob, chain_through, graduate, mentor, request_within }
 
 const stranger = MemberId(9)
 const request = request_within(4)
-const round = Round { request, number: 7, reach: 4 }
+const round = Round { request, number: 7, sweep: 1, reach: 4 }
 
 fn anns_agent(favors: Size = 1, declines: [MemberId] = []) -> Agent {
   Agent(ann, [graduate, bob, mentor], favors, declines)
@@ -108,6 +108,22 @@ test "the owner isn't asked once another request has taken their last favor" {
   expect agent.core.consents.owner.asked == [request]
 }
 
+test "an agent that had no favor for a chain sits out the next try, but not the next sweep" {
+  var agent = anns_agent()
+  rival = Round { ..round, request: Request { graduate, mentor: bob, max_links: 4 } }
+  agent.hear_both_ends(rival)
+  agent.hear_both_ends()
+  _ = agent.hear(graduate, :ask(Chain(rival.request)), rival)
+  _ = agent.hear(graduate, :ask(Chain(request)))
+  _ = agent.hear(graduate, :verdict(false), rival)
+
+  again = Round { ..round, number: 8 }
+  expect agent.hear(graduate, :probe(:graduate, 0), again).is_empty()
+
+  later = Round { request, number: 9, sweep: 2, reach: 4 }
+  expect agent.hear(graduate, :probe(:graduate, 0), later).size == 2
+}
+
 test "the mentor's agent searches when invited, and sends the whole chain to the graduate" {
   var agent = Agent(mentor, [ann], 1, [])
   expect agent.hear(graduate, :invite)
@@ -118,7 +134,7 @@ test "the mentor's agent searches when invited, and sends the whole chain to the
 
 test "the graduate's agent starts a request once" {
   var agent = Agent(graduate, [ann], 0, [])
-  first = Round { request, number: 1, reach: 1 }
+  first = Round { request, number: 1, sweep: 1, reach: 1 }
   expect agent.handle(:start(request))
     == [send(mentor, first, :invite), :set_alarm(first.duration(), :time_up(first))]
   expect agent.handle(:start(request)).is_empty()
@@ -140,7 +156,7 @@ test "an agent asks about a held favor until it hears the verdict" {
 
 test "the graduate's agent gives no verdict on a round until it's over" {
   var agent = Agent(graduate, [ann], 0, [])
-  first = Round { request, number: 1, reach: 1 }
+  first = Round { request, number: 1, sweep: 1, reach: 1 }
   _ = agent.handle(:start(request))
   expect agent.hear(ann, :inquiry, first).is_empty()
 

@@ -6,8 +6,9 @@ import ./chain { Chain, Links, MemberId, Request }
 // Only their timeouts depend on that, so a later one can spoil a round but can't break a rule.
 pub const max_delay = 3
 
-// One attempt at a request, which looks for a chain of at most `reach` links.
-pub data Round { request: Request, number: Int, reach: Links }
+// One attempt at a request, which looks for a chain of at most `reach` links. If its chain falls
+// through, the next round has the same sweep and reach.
+pub data Round { request: Request, number: Int, sweep: Int, reach: Links }
 
 // How long a round can take: the invitation and its reply, the probes' way out and back, and the
 // way along the chain and back.
@@ -44,7 +45,8 @@ pub data Message { round: Round, body: Body }
 // Before you list it, ask what it could give away.
 pub proof fn has_no_other_part(a: Message, b: Message) {
   require is_same_request(a.round.request, b.round.request)
-  require a.round.number == b.round.number and a.round.reach == b.round.reach
+  require a.round.number == b.round.number
+  require a.round.sweep == b.round.sweep and a.round.reach == b.round.reach
   require say_the_same(a.body, b.body)
   claim identical(a, b)
 }

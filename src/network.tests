@@ -161,3 +161,23 @@ test "a search whose chain goes quiet tries another way" {
   file.ask("G", "M", 2)
   expect file.runs_without(introductions: 1) == 0
 }
+
+// When they've blocked each other on two bridges, only the third is free, and after that only the
+// first. Each search should lose a bridge at most once in a sweep.
+test "two searches that cross on any of three bridges don't chase each other round them" {
+  var file = town("GabcdefM GghijklM GmnopqrM Hf Hl Hr aN gN mN")
+  file.ask("G", "M", 7)
+  file.ask("H", "N", 7)
+  var network = Network(Association.of(file), Conditions { seed: each(0..60), repeat_percent: 0 })
+  var losses = Map<Request, Int>()
+  while network.step() is some(step) {
+    :receive(_, sent) = step.delivery.input else continue
+    request = sent.round.request
+    if sent.body is :turned_back(_) and step.delivery.to == request.graduate {
+      losses.increment(request)
+    }
+  }
+
+  expect losses.values().all(count => count <= 3 * search.max_sweeps)
+  expect network.endings.count(ending => ending.outcome is :introduced(_)) == 2
+}

@@ -1,9 +1,9 @@
 // The graduate's side of a request: which round to run next, and when to stop.
 //
 // A sweep is a series of rounds whose reach grows from one link to the requested length, so short
-// chains are tried first and the probes spread no further than they have to. A refusal repeats the
-// round without the person who refused. A sweep that comes to nothing is repeated after a rest, by
-// which time agents may be back online, and favors may have been freed.
+// chains are tried first and the probes spread no further than they have to. If a chain is refused
+// or goes quiet, the round is repeated to find another. A sweep that comes to nothing is repeated
+// after a rest, by which time agents may be back online, and favors may have been freed.
 import splitmix
 import ./chain { Chain, Links, MemberId, Request }
 import ./message { Refusal, Round }
@@ -11,7 +11,7 @@ import ./message { Refusal, Round }
 pub const max_sweeps = 3
 const min_rest_ticks = 200
 
-// Why a search ended with no introduction. This is what the graduate's agent saw in its last round.
+// Why a search ended with no introduction. This is only what the graduate's agent saw.
 pub type Reason =
   | mentor_declined
   | mentor_full
@@ -23,7 +23,7 @@ pub type Reason =
 
 pub type Outcome = introduced(Chain) | gave_up(Reason)
 
-pub type Stage = resting | inviting | spreading | asking | blocked(Reason) | ended(Outcome)
+pub type Stage = resting | inviting | spreading | asking | turned_away | ended(Outcome)
 
 pub type Event =
   | mentor_ready
@@ -40,8 +40,9 @@ pub type Search {
   pub readonly round: Round,
   pub readonly stage: Stage,
   pub readonly refusals: Int,
-  sweep: Int,
+  setback: Reason,  // Why the latest chain fell through, or :never_met if none was found.
 }
+  claim @round.reach <= @round.request.max_links
   claim every pub method { @follows(old self) }
 
 // A search never goes back to an earlier round, and never changes once it has ended.
@@ -52,7 +53,8 @@ pub spec fn Search.follows(self, earlier: Search) -> Bool {
 
 // A new search is waiting for the reply to its first invitation.
 pub fn Search.new(request: Request) -> Search {
-  Search { round: Round { request, number: 1, reach: 1 }, stage: :inviting, refusals: 0, sweep: 1 }
+  round = Round { request, number: 1, sweep: 1, reach: 1 }
+  Search { round, stage: :inviting, refusals: 0, setback: :never_met }
 }
 
 pub fn Search.advance(edit self, round: Round, event: Event) -> Next {
@@ -69,7 +71,7 @@ pub fn Search.advance(edit self, round: Round, event: Event) -> Next {
   // or give up. One chain's failure says nothing about the others.
   claim if result is :rest | :announce(:gave_up(_)) {
     event is :mentor_unavailable(_)
-      or (old @stage) is :inviting | :blocked(:mentor_full)
+      or (old @stage) is :inviting | :turned_away
       or ((old @stage) is :spreading and round.reach == round.request.max_links)
   }
 
@@ -84,12 +86,10 @@ pub fn Search.advance(edit self, round: Round, event: Event) -> Next {
     :agreed(whole) if @stage is :asking and whole.is_complete() => @end(:introduced(whole))
     :turned_back(:declined) if @stage is :asking => {
       @refusals += 1
-      @next_round(@round.reach)
-      @enter(:inviting, :invite)
+      @try_another_way(:refused)
     }
-    // Favors may only be held for now, so wait out the round, and don't race their holder again.
-    :turned_back(:no_favor) if @stage is :asking => @enter(:blocked(:no_favor), :wait)
-    :mentor_unavailable(:no_favor) => @enter(:blocked(:mentor_full), :wait)
+    :turned_back(:no_favor) if @stage is :asking => @try_another_way(:no_favor)
+    :mentor_unavailable(:no_favor) => @enter(:turned_away, :wait)
     :mentor_unavailable(:declined) => @end(:gave_up(:mentor_declined))
     :time_up => @time_up()
     :mentor_ready | :met | :agreed(_) | :turned_back(_) => :wait  // A repeat, or too late.
@@ -97,25 +97,33 @@ pub fn Search.advance(edit self, round: Round, event: Event) -> Next {
 }
 
 fn Search.time_up(edit self) -> Next {
-  reason: Reason = match @stage {
-    :resting => return @enter(:inviting, :invite)
-    :ended(_) => return :wait
-    :inviting => :mentor_silent
-    :spreading => if @refusals > 0 { :refused } else { :never_met }
-    :asking => :went_quiet
-    :blocked(why) => why
-  }
-
   max_links = @round.request.max_links
-  if @round.reach < max_links and reason is not :mentor_silent | :mentor_full {
-    @next_round(wider(@round.reach, max_links))
-    return @enter(:inviting, :invite)
+  match @stage {
+    :resting => @enter(:inviting, :invite)
+    :inviting => @end_sweep(:mentor_silent)
+    :turned_away => @end_sweep(:mentor_full)
+    :spreading if @round.reach < max_links => {
+      @next_round(@round.sweep, wider(@round.reach, max_links))
+      @enter(:inviting, :invite)
+    }
+    :spreading => @end_sweep(@setback)
+    :asking => @try_another_way(:went_quiet)
+    :ended(_) => :wait
   }
+}
 
-  if @sweep == max_sweeps { return @end(:gave_up(reason)) }
-  @sweep += 1
-  @next_round(1)
+fn Search.end_sweep(edit self, reason: Reason) -> Next {
+  if @round.sweep == max_sweeps { return @end(:gave_up(reason)) }
+  @next_round(@round.sweep + 1, reach: 1)
   @enter(:resting, :rest)
+}
+
+// This doesn't go on forever: whoever turned the chain back stays out of the new round, and a chain
+// only goes quiet when a message is lost or late.
+fn Search.try_another_way(edit self, setback: Reason) -> Next {
+  @setback = setback
+  @next_round(@round.sweep, @round.reach)
+  @enter(:inviting, :invite)
 }
 
 // Grows by one link as far as eight, and by a quarter after that, so that even a request with no
@@ -126,15 +134,17 @@ fn wider(reach: Links, max_links: Links) -> Links { min(reach + max(1, reach / 4
 // do the same again in the next sweep, so the length of a rest depends on the request.
 pub fn Search.rest_ticks(self) -> Int {
   var noise: u64 = 0
-  for part in [Int(@round.request.graduate), Int(@round.request.mentor), @sweep] {
+  for part in [Int(@round.request.graduate), Int(@round.request.mentor), @round.sweep] {
     noise = splitmix.mix((noise ^ u64.wrap(part)) +% splitmix.increment)
   }
 
   min_rest_ticks + Int(noise % min_rest_ticks)
 }
 
-fn Search.next_round(edit self, reach: Links) {
-  @round = Round { ..@round, number: @round.number + 1, reach }
+fn Search.next_round(edit self, sweep: Int, reach: Links) {
+  require reach <= @round.request.max_links
+
+  @round = Round { ..@round, number: @round.number + 1, sweep, reach }
 }
 
 fn Search.enter(edit self, stage: Stage, next: Next) -> Next {

@@ -43,10 +43,12 @@ test "there's no point in reaching further for a mentor who is silent or full" {
   expect run_out(search, [:mentor_unavailable(:no_favor)]) == ([1, 1, 1], :gave_up(:mentor_full))
 }
 
-test "a chain that goes quiet or has no favor to spare is given as the reason" {
-  search = Search(request_within(2))
-  expect run_out(search, [:mentor_ready, :met]).1 == :gave_up(:went_quiet)
-  expect run_out(search, [:mentor_ready, :met, :turned_back(:no_favor)]).1 == :gave_up(:no_favor)
+test "a chain that goes quiet or has no favor to spare is the reason if no other is found" {
+  (event, reason) =
+    each((Event.time_up, Reason.went_quiet), (Event.turned_back(:no_favor), Reason.no_favor))
+  var search = asking_search()
+  expect search.on(event) == :invite
+  expect run_out(search, [:mentor_ready]) == ([2, 1, 2, 1, 2], :gave_up(reason))
 }
 
 test "a refusal starts a new round at the same reach, and counts once" {
@@ -77,7 +79,7 @@ test "a complete chain is announced once, and uses only its own people's favors"
 test "a chain that arrives after its favors were freed isn't used" {
   var search = asking_search()
   late_round = search.round
-  expect search.on(:time_up) == :rest
+  expect search.on(:time_up) == :invite
 
   expect search.verdict(late_round, ann) == false
   expect search.advance(late_round, :agreed(through_ann)) == :wait

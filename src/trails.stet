@@ -14,6 +14,13 @@ pub data Trails {
   to_graduate: Trail? = none,
   to_mentor: Trail? = none,
   call: Call = :not_seen,
+  has_refused: Bool = false,  // Whether it was this agent that turned the call back.
+}
+
+// An agent that refused a chain sits out the rounds that look for another way, even if a favor has
+// come free. Otherwise, two searches could go on taking the same favors from each other.
+pub fn Trails.sits_out(self, later: Round) -> Bool {
+  @has_refused and later.sweep == @round.sweep and later.reach == @round.reach
 }
 
 // Keeps the trail if it's the shortest so far, and returns whether it was. Probes can overtake each

@@ -1,5 +1,5 @@
 // Words the messages of a run, one to a line. A line shows all that its message carries, apart from
-// the request's length and the round's reach, which only the invitation's line gives.
+// the request's length and the round's sweep and reach, which only the invitation's line gives.
 import ./association { Association }
 import ./message { Message }
 import ./network { Step }
@@ -18,7 +18,10 @@ pub fn line(alumni: Association, step: Step) -> Text? {
 fn wording(alumni: Association, sent: Message) -> Text {
   round = sent.round
   match sent.body {
-    :invite => "let's search within {round.reach} of {round.request.max_links.with_noun("link")}"
+    :invite => {
+      limit = round.request.max_links.with_noun("link")
+      "let's search within {round.reach} of {limit}, in sweep {round.sweep}"
+    }
     :ready => "searching"
     :unavailable(:declined) => "no, thank you"
     :unavailable(:no_favor) => "no place free"
