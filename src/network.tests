@@ -181,3 +181,10 @@ test "two searches that cross on any of three bridges don't chase each other rou
   expect losses.values().all(count => count <= 3 * search.max_sweeps)
   expect network.endings.count(ending => ending.outcome is :introduced(_)) == 2
 }
+
+test "a contact who passes a probe on and then goes offline doesn't hide the other ways" {
+  var file = town("GaeM Gbe Gce Gde")
+  for name in ["a", "b", "c"] { file.member(name).offline = bad_connection }
+  file.ask("G", "M", 3)
+  expect file.runs_without(introductions: 1) == 0
+}
