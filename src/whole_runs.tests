@@ -99,12 +99,12 @@ fn expect_rules_held(alumni: Association, agents: [Agent], endings: [(Request, O
   }
 }
 
-fn run_to_end(alumni: Association, conditions: Conditions) -> List<(Request, Outcome)> {
+fn run_to_end(alumni: Association, conditions: Conditions) -> Network {
   var running = Network(alumni, conditions)
   while running.step() is not none {}
   endings = running.endings.map(ending => (ending.request, ending.outcome))
   expect_rules_held(alumni, running.agents, endings)
-  endings
+  running
 }
 
 test "a lone search finds a shortest willing chain if there is one" (
@@ -114,8 +114,9 @@ test "a lone search finds a shortest willing chain if there is one" (
   var rng = random.new(seed)
   for _ in 0..10 {
     alumni = small_association(edit rng, requests: 1, has_outages: false)
-    (request, outcome) = run_to_end(alumni, Conditions { seed, repeat_percent })[0]
-    match outcome {
+    ending = run_to_end(alumni, Conditions { seed, repeat_percent }).endings[0]
+    request = ending.request
+    match ending.outcome {
       :introduced(whole) => expect shortest_willing_chain(alumni, request) == whole.people.size - 1
       :gave_up(reason) => {
         expect shortest_willing_chain(alumni, request) is none
@@ -132,6 +133,59 @@ test "the rules hold when searches compete and agents go offline" (
   var rng = random.new(seed)
   alumni = small_association(edit rng, requests: 10, has_outages: true)
   _ = run_to_end(alumni, Conditions { seed, repeat_percent })
+}
+
+// The first `links` + 1 members are a chain for the first request, and are always online, willing
+// and free. The rest offer detours and shortcuts, but may decline, drop out or be taken by a rival.
+fn around_a_reliable_chain(edit rng: random.Rng, links: Int) -> Association {
+  rivals = 4
+  names = List.filled_by(4 * links + 1, at => association.Name("m{at}"))
+  var members = names.map(name => MemberEntry { name, is_mentor: true, favors: 1, contacts: [] })
+  var pairs = List.filled_by(links, at => (at, at + 1))
+  for at in 0..=links { members[at].favors = rivals + 1 }
+
+  longest_skip = rng.between(2, 4)
+  for at in links + 1..names.size {
+    near = rng.below(links)
+    pairs.extend([(at, near), (at, min(near + rng.between(2, longest_skip), links))])
+    if rng.chance(0.2) { members[at].declines = [names[0]] }
+    period = rng.between(4, 12)
+    members[at].offline = List.filled_by(rng.below(100), turn => Outage {
+      from: u32(period * turn + period / 2),
+      until: u32(period * (turn + 1)),
+    })
+  }
+
+  for (a, b) in pairs {
+    members[a].contacts.push(names[b])
+    members[b].contacts.push(names[a])
+  }
+
+  max_links = rng.between(links, 8)
+  var requests: List<RequestEntry> = [
+    RequestEntry { graduate: names[0], mentor: names[links], max_links },
+  ]
+  for graduate in rng.sample(names[links + 1..], rivals) {
+    requests.push(RequestEntry { graduate, mentor: names[rng.between(1, links)], max_links })
+  }
+
+  Association.of(File { members, requests })
+}
+
+test "a search does as well as a reliable chain, whatever happens to everyone else" (
+  seed: Int,
+  repeat_percent: Percent,
+) {
+  var rng = random.new(seed)
+  for links in 1..=8 {
+    alumni = around_a_reliable_chain(edit rng, links)
+    finished = run_to_end(alumni, Conditions { seed, repeat_percent })
+    own = finished.agents[0].core.searches[alumni.requests[0].request]
+    expect own.stage is :ended(:introduced(whole)) and whole.people.size - 1 <= links
+
+    // No round that could reach the chain has overlooked it.
+    expect own.round.sweep == 1 and own.round.reach <= links
+  }
 }
 
 // Each agent has a twin that hears all that it does, and has one more contact, who never writes.
