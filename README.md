@@ -14,11 +14,11 @@ The first run prints this. `--trace` also prints every message, and `--help` lis
 options. The exit code is 0 however the searches end, and 2 for bad input.
 
     Introductions: 2
-      Ada -> Cleo -> Dev -> Mira (tick 79, after 1 refusal)
+      Ada -> Cleo -> Dev -> Mira (tick 78, after 1 refusal)
       Esme -> Gus -> Omar (tick 470)
 
     Other searches: 3
-      Finn seeking Noor: the mentor declined (tick 67)
+      Finn seeking Noor: the mentor declined (tick 66)
       Esme seeking Noor: no chain of available people was found within 3 links (tick 681)
       Finn seeking Mira: the mentor has no place free (tick 927)
 
@@ -41,7 +41,8 @@ A request has a `graduate`, a `mentor`, a `max_links` and an optional `start` ti
 ## How a search works
 1. The graduate's agent invites the mentor's to a round, and both send probes to their contacts. A
    probe only says how far its sender is from one end. Each agent remembers who it heard from.
-2. Where the probes meet, word goes back to the graduate. If they don't, the next round reaches further.
+2. Where the probes meet, the mentor's goes on to the graduate, by every way that's short enough. If
+   they don't meet, the next round reaches further.
 3. A call for consent follows the trail to the mentor. Each agent asks its owner, or recalls their
    answer, and holds a favor. If the chain is refused or goes quiet, the round is run again to find
    another. An agent that refused, or had no favor left, stays out of it.
@@ -84,6 +85,8 @@ Only tested, on hand-made and generated associations:
   hold is freed. That's also tested on a network that loses any message and breaks every timeout.
 - A lone search with everyone online finds a shortest willing chain, if there's one. That's compared
   with a model that sees every address book, for requests of up to eight links.
+- If a chain of up to eight links stays online, willing and free, a search that may go that far finds
+  it or one as short, whoever else declines, drops out or runs out of favors.
 - The reason that's given for a search, and when agents are offline.
 - Decoding the JSON, accepting a valid file, and wording the output. The printed introductions are
   compared with the file by name.

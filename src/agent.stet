@@ -248,15 +248,19 @@ fn Core.explore(edit self, round: Round, end: End, trail: Trail) -> List<Intent>
   is_far_end = trail.via is not none and round.request.has_end(@id)
   should_spread = known.should_spread(end, trail.links) and not is_far_end
   meeting = known.meeting()
+  is_mentors_half = known.to_mentor is some(onward) and known.should_spread(:mentor, onward.links)
 
   var intents = List<Intent>()
   if should_spread { intents.push(:probe_contacts(round, end, trail)) }
 
-  // Past the place where the searches meet, the mentor's probe follows the graduate's trail home.
+  // Past the place where the searches meet, the mentor's probe goes on toward the graduate. It goes
+  // to every contact, since the one that the graduate's came through may have dropped out.
   if meeting is some(met) {
     intents += match met.back.via {
-      some(back) => [tell(back, round, :probe(:mentor, met.onward.links))]
       none => @on_met(round)
+      some(back) if met.back.links == 1 => [tell(back, round, :probe(:mentor, met.onward.links))]
+      some(_) if is_mentors_half => []  // They've all been told.
+      some(_) => [:probe_contacts(round, :mentor, met.onward)]
     }
   }
 

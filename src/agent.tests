@@ -34,7 +34,14 @@ test "a probe goes on to the other contacts, once" {
 test "a probe stops halfway, until the other end's arrives" {
   var agent = anns_agent()
   expect agent.hear(bob, :probe(:graduate, 1)).is_empty()
-  expect agent.hear(mentor, :probe(:mentor, 1)) == [send(bob, round, :probe(:mentor, 2))]
+  expect agent.hear(mentor, :probe(:mentor, 1))
+    == [send(graduate, round, :probe(:mentor, 2)), send(bob, round, :probe(:mentor, 2))]
+}
+
+test "the graduate's own contact tells nobody else of a meeting" {
+  var agent = anns_agent()
+  _ = agent.hear(graduate, :probe(:graduate, 0))
+  expect agent.hear(bob, :probe(:mentor, 1)) == [send(graduate, round, :probe(:mentor, 2))]
 }
 
 test "a stranger is ignored, and so is an earlier round" {

@@ -10,11 +10,11 @@ fn with_tool(scene: fn()) {
 
 const example_report = """
   Introductions: 2
-    Ada -> Cleo -> Dev -> Mira (tick 79, after 1 refusal)
+    Ada -> Cleo -> Dev -> Mira (tick 78, after 1 refusal)
     Esme -> Gus -> Omar (tick 470)
 
   Other searches: 3
-    Finn seeking Noor: the mentor declined (tick 67)
+    Finn seeking Noor: the mentor declined (tick 66)
     Esme seeking Noor: no chain of available people was found within 3 links (tick 681)
     Finn seeking Mira: the mentor has no place free (tick 927)
 
