@@ -75,9 +75,10 @@ Where the proofs stop:
 - They start from the decoded JSON, and end at the network's list of endings.
 - They say what never happens. Agents that introduced nobody would satisfy them, and so would
   refusing every file.
-- Messages do depend on the contacts who have written to an agent. A chain shows its neighbors, and
-  a probe from one link away shows that its sender knows that end. It isn't proved that a message's
-  numbers, or the choice of which to send, tell no more about those contacts.
+- Messages do depend on the contacts who have written to an agent, and that may be all of them. A
+  chain shows its neighbors, and a probe from one link away shows that its sender knows that end.
+  Over many requests, those can add up to a whole address book. It isn't proved that a message's
+  numbers, or the choice of which to send, give no more away.
 - They assume that agents follow the rules. Messages aren't signed.
 
 Only tested, on hand-made and generated associations:
@@ -91,5 +92,4 @@ Only tested, on hand-made and generated associations:
 - Decoding the JSON, accepting a valid file, and wording the output. The printed introductions are
   compared with the file by name.
 
-Checked at run time: an agent only holds a favor if it has room for it, and a message's chain is for
-that message's request. A slip in either would stop the program.
+Checked at run time: a message's chain is for that message's request. A slip would stop the program.
