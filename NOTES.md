@@ -10,8 +10,18 @@
   are all the contacts that they have. It isn't counted as carrying a contact list.
 - **May a probe show how near its sender is?** "I'm 1 link from the mentor" tells the sender's other
   contacts that the two know each other, before anyone is asked. That's one contact for each end of a
-  request, and isn't counted as carrying a contact list, though many requests could add up to one.
+  request, and isn't counted as carrying a contact list, though many requests can add up to one.
+  With `invent --requests 60`, a contact can piece together 6 of the 60 address books that way.
 - **Who chooses the mentor?** The request names one volunteer, whose agent is the search's other end.
+- **Should a search wait for a favor that's only held?** Here held counts as spent, so a graduate can
+  be told that a mentor "has no place free" who ends the run with one. Waiting would leave a search
+  open for as long as the other graduate is offline.
+- **Is a limit like 1,000 links worth searching in full?** A failing search probes everyone again at
+  each reach, so on 20,000 members that limit takes ten times as long as 20 links. Bigger steps would
+  be quicker, but could give longer chains and longer holds.
+- **Are names that look alike one person?** Here "Ben", "ben" and "Ben " can be three members, so
+  someone who's entered twice can be in a chain twice. A name may also contain " -> ". Such files
+  could be refused instead.
 
 ## Rules that must always hold
 1. I'm only part of an introduction if I agreed to it.
@@ -33,11 +43,12 @@
 - A search's reach grows a link at a time up to eight, and then by a quarter, so a longer chain may
   not be the shortest.
 - A search sweeps up to the requested length at most three times, with rests of 200 to 399 ticks. So
-  it can miss a chain whose people are offline, or whose favors other searches hold, each time.
+  it can miss a chain whose people are offline, or whose favors are held for others, each time.
 - The reason given for a search is what the graduate's agent saw: what it last heard from the
   mentor's, or else why its latest chain fell through. So "no answer" may mean that it was offline
   itself. "After N refusals" counts the introducers' refusals that got back to it in time.
 - A held favor never expires. It's freed only when the graduate's agent says that it went unused.
+  Its holder asks at doubling intervals, so after an outage, it can stay held for as long again.
 - A file is refused if it has an unknown field or name, two members with exactly the same name, a
   request for oneself or for someone who isn't a mentor, or the same graduate and mentor twice.
 - `max_links` is 1 to 1,000,000,000, and a tick in the file is below 2^32.
