@@ -25,6 +25,9 @@ options. The exit code is 0 however the searches end, and 2 for bad input.
     People were asked 9 questions, and did 5 favors.
     Agents sent 137 messages. The network repeated 15, and lost 14 to offline agents.
 
+To compare results without their timing, `run --brief` prints just each request's line, in the file's
+order, without the indent or the closing part in parentheses. A trace still comes first.
+
 ## The association's file
 It's JSON, with a list of `members` and a list of `requests`, as in examples/alumni.json.
 

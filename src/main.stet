@@ -17,6 +17,7 @@ data RunOptions {
   seed: Int = 1,          // chooses the network's delays and repeats
   repeats: Percent = 10,  // how many messages in a hundred arrive twice
   trace: Bool,            // print every message as it arrives
+  brief: Bool,            // print just each request's result, in the file's order
 }
 
 Command is cli.Cli
@@ -33,7 +34,7 @@ fn run(file: cli.FileOrDash, options: RunOptions) -> u8 {
       if options.trace and transcript.line(alumni, step) is some(line) { add(line) }
     }
 
-    add(report.summary(alumni, running))
+    add(if options.brief { report.brief(alumni, running) } else { report.summary(alumni, running) })
   })
 }
 

@@ -42,6 +42,8 @@ test "an empty association has nothing to report" with scenarios {
   with_tool(() => {
     output = run_command("run -", input: `{"members": [], "requests": []}`).stdout
     expect output.starts_with("Introductions: 0\n\nOther searches: 0\n")
+    expect run_command("run - --brief", input: `{"members": [], "requests": []}`)
+      == CommandResult {}
   })
 }
 
@@ -75,6 +77,42 @@ test "the trace has a line for every message, and then the same report" with sce
     expect lines.any(line => line.ends_with("Ben to Ada: someone declined"))
     expect lines.any(line => line.ends_with("Cleo to Dev: will you join Ada -> Cleo?"))
   })
+}
+
+const example_brief = """
+  Ada -> Cleo -> Dev -> Mira
+  Esme -> Gus -> Omar
+  Finn seeking Noor: the mentor declined
+  Esme seeking Noor: no chain of available people was found within 3 links
+  Finn seeking Mira: the mentor has no place free
+
+  """
+
+test "a brief report takes the whole one's place, after any trace" with scenarios {
+  with_tool(() => {
+    expect run_command("run alumni.json --brief") == CommandResult { stdout: example_brief }
+    expect run_command("run alumni.json --brief --trace").stdout
+      == run_command("run alumni.json --trace").stdout.replace(example_report, example_brief)
+  })
+}
+
+fn expect_brief(input: Str, lines: [Str]) {
+  with_tool(() => {
+    expect run_command("run - --brief", input: input)
+      == CommandResult { stdout: lines.join("\n") + "\n" }
+  })
+}
+
+test "a brief report keeps a name's accents and parentheses" with scenarios {
+  file = `
+    {"members": [
+       {"name": "Ada", "favors": 0, "contacts": ["Jose (2019)"]},
+       {"name": "Jose (2019)", "favors": 1, "contacts": ["Ada", "José (2019)"]},
+       {"name": "José (2019)", "favors": 1, "contacts": ["Jose (2019)", "Mira"]},
+       {"name": "Mira", "favors": 1, "contacts": ["José (2019)"], "is_mentor": true}],
+     "requests": [{"graduate": "Ada", "mentor": "Mira", "max_links": 3}]}
+    `
+  expect_brief(file, ["Ada -> Jose (2019) -> José (2019) -> Mira"])
 }
 
 fn entry_of(file: File, name: Str) -> MemberEntry {

@@ -9,16 +9,27 @@ pub fn summary(alumni: Association, finished: Network) -> Text {
   for ending in finished.endings {
     request = ending.request
     refusals = finished.agents[Int(request.graduate)].core.searches[request].refusals
-    details = "({progress(ending, refusals)})"
+    line = "{describe(alumni, ending)} ({progress(ending, refusals)})"
     match ending.outcome {
-      :introduced(whole) => introduced.push("{route(alumni, whole)} {details}")
-      :gave_up(reason) => {
-        ended.push("{pair(alumni, request)}: {explain(reason, request)} {details}")
-      }
+      :introduced(_) => introduced.push(line)
+      :gave_up(_) => ended.push(line)
     }
   }
 
   section("Introductions", introduced) + section("Other searches", ended) + totals(finished)
+}
+
+// One line for each request, in the file's order.
+pub fn brief(alumni: Association, finished: Network) -> Text {
+  lines = Map.of(finished.endings, ending => (ending.request, describe(alumni, ending)))
+  alumni.requests.map(scheduled => "{lines[scheduled.request]}\n").join("")
+}
+
+fn describe(alumni: Association, ending: Ending) -> Text {
+  match ending.outcome {
+    :introduced(whole) => route(alumni, whole)
+    :gave_up(reason) => "{pair(alumni, ending.request)}: {explain(reason, ending.request)}"
+  }
 }
 
 fn section(title: Str, lines: [Text]) -> Text {
