@@ -115,6 +115,24 @@ test "a brief report keeps a name's accents and parentheses" with scenarios {
   expect_brief(file, ["Ada -> Jose (2019) -> José (2019) -> Mira"])
 }
 
+test "an unused favor can be had as soon as its graduate is back" with scenarios {
+  file = `
+    {"members": [
+       {"name": "Ada", "favors": 0, "contacts": ["Ben"], "offline": [{"from": 44, "until": BACK}]},
+       {"name": "Ben", "favors": 1, "contacts": ["Ada", "Cleo", "Mira"]},
+       {"name": "Cleo", "favors": 0, "contacts": ["Ben"]},
+       {"name": "Mira", "favors": 1, "contacts": ["Ben"], "is_mentor": true, "declines": ["Ada"]}],
+     "requests": [
+       {"graduate": "Ada", "mentor": "Mira", "max_links": 2},
+       {"graduate": "Cleo", "mentor": "Mira", "max_links": 2, "start": START}]}
+    `
+  (back, start) = each((8000, 11_000), (4_000_000_000, 4_000_000_000))
+  expect_brief(file.replace("BACK", "{back}").replace("START", "{start}"), [
+    "Ada seeking Mira: the mentor declined",
+    "Cleo -> Ben -> Mira",
+  ])
+}
+
 fn entry_of(file: File, name: Str) -> MemberEntry {
   file.members.first_where(entry => entry.name == name) else panic("no such member")
 }

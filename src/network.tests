@@ -133,6 +133,25 @@ test "a favor that a refused chain held goes to the next search" {
   expect file.outcomes() == ["mentor_declined", "HaN"]
 }
 
+test "a search gets through eight people whose favors were all left held" {
+  var file = town("HabcdefgMN Ga")
+  file.member("N").declines = ["H"]
+  file.member("H").offline = [Outage { from: 480, until: 1_000_000 }]
+  file.ask("H", "N", 9)
+  file.ask("G", "M", 8, start: 1_000_000)
+  expect file.outcomes() == ["mentor_declined", "GabcdefgM"]
+}
+
+// By the time `a` is back, G's rounds are so long that `a` expects no verdict for a long while.
+test "a favor that a long round left held goes to the next search" {
+  var file = town("GaM HaN")
+  file.member("M").declines = ["G"]
+  file.member("a").offline = [Outage { from: 0, until: 100_000 }]
+  file.ask("G", "M", 1_000_000)
+  file.ask("H", "N", 2, start: 130_000)
+  expect file.outcomes() == ["mentor_declined", "HaN"]
+}
+
 // Each search may hold the favor that the other needs next, and then both turn back.
 test "two searches that cross don't block each other in every sweep" {
   var file = town("Gab HbaN bM")
