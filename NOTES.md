@@ -16,6 +16,9 @@
 5. No message carries my contact list.
 6. I never do more favors than I offered.
 7. My search always ends, with one introduction through people who know each other, or with a reason.
+8. If my search starts after all the others have ended, and no agent is offline from then on, I'm
+   introduced whenever there's a willing chain within my limit, of up to eight links, whose people
+   each have a favor that no introduction has used.
 
 ## Other rules that a user would notice
 - A request names its mentor, whose agent is the search's other end.

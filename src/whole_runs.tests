@@ -188,6 +188,65 @@ test "a search does as well as a reliable chain, whatever happens to everyone el
   }
 }
 
+// The first `links` + 1 members know each other in a line. Rivals' searches pass through them, and
+// mostly fail. Rivals and helpers drop out, perhaps for very long, around the time of the verdicts.
+fn after_rivals(edit rng: random.Rng, links: Int) -> File {
+  rivals = 2 * links
+  names = List.filled_by(links + 1 + 2 * rivals, at => association.Name("m{at}"))
+  var members = names.map(name => MemberEntry { name, is_mentor: true, favors: 1, contacts: [] })
+  var pairs = List.filled_by(links, at => (at, at + 1)), requests = List<RequestEntry>()
+  for graduate in links + 1..names.size by 2 {
+    (helper, mentor) = (rng.between(1, links), graduate + 1)
+    pairs.extend([(graduate, helper), (helper, mentor)])
+    members[helper].favors = rng.between(1, 2)
+    if rng.chance(0.85) { members[mentor].declines = [names[graduate]] }
+    requests.push(RequestEntry { graduate: names[graduate], mentor: names[mentor], max_links: 2 })
+
+    for at in [graduate, helper] {
+      from = u32(rng.between(40, 70))
+      until = from + u32([20, 8000, 4_000_000_000][rng.below(3)])
+      if rng.chance(0.8) { members[at].offline = [Outage { from, until }] }
+    }
+  }
+
+  for (a, b) in pairs {
+    members[a].contacts.push(names[b])
+    members[b].contacts.push(names[a])
+  }
+
+  File { members, requests }
+}
+
+test "a search that has the network to itself can use any favor that no introduction did" (
+  seed: Int,
+  repeat_percent: Percent,
+) {
+  var rng = random.new(seed)
+  conditions = Conditions { seed, repeat_percent }
+  for links in 1..=8 {
+    var file = after_rivals(edit rng, links)
+    earlier = run_to_end(Association.of(file), conditions).endings
+    returns = file.members.flat_map(member => member.offline.map(outage => Int(outage.until)))
+    file.requests.push(RequestEntry {
+      graduate: file.members[0].name,
+      mentor: file.members[links].name,
+      max_links: links,
+      start: u32((earlier.map(ending => ending.at) + returns).max() else 0),
+    })
+
+    last = run_to_end(Association.of(file), conditions).endings[earlier.size]
+
+    // The model only sees the favors that are left.
+    for ending in earlier {
+      :introduced(whole) = ending.outcome else continue
+      for helper in whole.people[1..] { file.members[Int(helper)].favors -= 1 }
+    }
+
+    expect (last.outcome is :introduced(_))
+      == (shortest_willing_chain(Association.of(file), last.request) is not none)
+  }
+}
+
 // Each agent has a twin that hears all that it does, and has one more contact, who never writes.
 test "nobody can tell from their messages who else is in an address book" (seed: Int) {
   var rng = random.new(seed)
