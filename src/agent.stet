@@ -286,7 +286,7 @@ fn Core.on_ask(edit self, from: MemberId, round: Round, so_far: Chain) -> List<I
   // The owner isn't asked for a favor that they have no room for.
   if @known_refusal(round.request) is some(refusal) { return @refuse(round, refusal) }
   if not @consents.obtain(round.request) { return @refuse(round, :declined) }
-  @favors.hold(round.request, round.number)
+  @favors.hold(round)
   @pass_on(round, joined) + [inquire_after(round.duration(), round)]
 }
 

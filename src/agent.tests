@@ -23,6 +23,10 @@ fn Agent.hear_both_ends(edit self, during: Round = round) {
   _ = @hear(mentor, :probe(:mentor, 0), during)
 }
 
+fn Agent.has_every_favor(self) -> Bool {
+  @core.favors.held.is_empty() and @core.favors.spent.is_empty()
+}
+
 test "a probe goes on to the other contacts, once" {
   var agent = anns_agent()
   onward: Body = :probe(:graduate, 1)
@@ -59,7 +63,7 @@ test "a chain is ignored unless a contact at its end hands it over, and the owne
   expect agent.hear(stranger, :ask(chain_through(request, [stranger]))).is_empty()
   expect agent.hear(bob, :ask(chain_through(request, [stranger]))).is_empty()
   expect agent.hear(bob, :ask(chain_through(request, [ann, bob]))).is_empty()
-  expect agent.core.consents.owner.asked.is_empty() and agent.core.favors.given.is_empty()
+  expect agent.core.consents.owner.asked.is_empty() and agent.has_every_favor()
 
   expect agent.hear(bob, :ask(chain_through(request, [bob])))
     == [send(mentor, round, :ask(chain_through(request, [bob, ann])))]
@@ -90,7 +94,7 @@ test "an unwilling owner turns the chain back, and stays out of later rounds" {
     == [send(graduate, round, :turned_back(:declined))]
 
   expect agent.hear(graduate, :probe(:graduate, 0), Round { ..round, number: 8 }).is_empty()
-  expect agent.core.favors.given.is_empty()
+  expect agent.has_every_favor()
 }
 
 test "a refusal from further on is passed back once" {
@@ -157,7 +161,7 @@ test "an agent asks about a held favor until it hears the verdict" {
 
   was_used = each(true, false)
   _ = agent.hear(graduate, :verdict(was_used))
-  expect agent.core.favors.given.has(request) == was_used
+  expect agent.core.favors.spent.has(request) == was_used and agent.core.favors.held.is_empty()
   expect agent.handle(:wake(:inquire(round, 100))).is_empty()
 }
 

@@ -1,52 +1,52 @@
 // Keeps a member within their limit on favors. Joining a chain holds one, since the introduction
 // may be made at any moment after that, and only the graduate's verdict frees it again.
 import ./chain { Request }
+import ./message { Round }
 
 // A hold is for one round of a search, so that a late verdict on an earlier round can't free it.
-pub type Favor = held(round: Int) | spent
+pub type Favors {
+  pub readonly limit: Size,
+  pub readonly held: Map<Request, Round>,
+  pub readonly spent: Set<Request>,
+}
+  claim @held.size + @spent.size <= @limit
+  claim every request, round in @held { round.request == request and not @spent.has(request) }
 
-pub type Favors { pub readonly limit: Size, pub readonly given: Map<Request, Favor> }
-  claim @given.size <= @limit
-
-pub fn Favors.new(limit: Size) -> Favors { Favors { limit, given: Map() } }
+pub fn Favors.new(limit: Size) -> Favors { Favors { limit, held: Map(), spent: Set() } }
 
 // A request costs one favor, however many of its chains pass through this member.
 pub fn Favors.can_spare(self, request: Request) -> Bool {
-  @given.has(request) or @given.size < @limit
+  @held.size + @spent.size < @limit or @held.has(request) or @spent.has(request)
 }
 
 pub fn Favors.is_held(self, request: Request, round: Int) -> Bool {
-  @given.get(request) == :held(round)
+  @held.get(request)?.number == round
 }
 
 // The request's favor is spent, or is held for this round or a later one.
 pub spec fn Favors.covers(self, request: Request, round: Int) -> Bool {
-  match @given.get(request) {
-    none => false
-    some(:held(latest)) => round <= latest
-    some(:spent) => true
-  }
+  @spent.has(request) or (@held.get(request) is some(latest) and round <= latest.number)
 }
 
-pub fn Favors.hold(edit self, request: Request, round: Int) {
-  require @can_spare(request)
-  claim @covers(request, round)
+pub fn Favors.hold(edit self, round: Round) {
+  require @can_spare(round.request)
+  claim @covers(round.request, round.number)
 
-  is_newest = match @given.get(request) {
-    none => true
-    some(:held(earlier)) => earlier < round
-    some(:spent) => false
-  }
-
-  if is_newest { @given[request] = :held(round) }
+  if @spent.has(round.request) { return }
+  if @held.get(round.request) is some(latest) and round.number <= latest.number { return }
+  @held[round.request] = round
 }
 
 pub fn Favors.settle(edit self, request: Request, round: Int, was_used: Bool) {
   // A favor only comes back if it was held for this very round, and went unused.
-  claim every other, favor in (old self).given {
-    @given.has(other) or (other == request and favor == :held(round) and not was_used)
+  claim every other in (old self).spent { @spent.has(other) }
+  claim every other, during in (old self).held {
+    @held.has(other)
+      or @spent.has(other)
+      or (other == request and during.number == round and not was_used)
   }
 
   if not @is_held(request, round) { return }
-  if was_used { @given[request] = :spent } else { @given.swap_remove(request) }
+  @held.swap_remove(request)
+  if was_used { @spent.add(request) }
 }

@@ -3,9 +3,11 @@ import ./samples { bob, mentor, request_within }
 const first = request_within(3)
 const second = Request { graduate: bob, mentor, max_links: 3 }
 
+fn first_in(number: Int) -> Round { Round { request: first, number, sweep: 1, reach: 3 } }
+
 fn holding_the_only_favor(round: Int) -> Favors {
   var favors = Favors(1)
-  favors.hold(first, round)
+  favors.hold(first_in(round))
   favors
 }
 
@@ -24,16 +26,16 @@ test "a spent favor never comes back" {
   favors.settle(first, 2, was_used: true)
 
   round = each(1, 2, 3)
-  favors.hold(first, round)
+  favors.hold(first_in(round))
   favors.settle(first, round, was_used: false)
-  expect favors.given.get(first) == :spent
+  expect favors.spent.has(first) and favors.held.is_empty()
 }
 
 test "late messages from an earlier round don't free a newer hold" {
   var favors = holding_the_only_favor(round: 1)
-  favors.hold(first, 2)
+  favors.hold(first_in(2))
 
-  favors.hold(first, 1)
+  favors.hold(first_in(1))
   favors.settle(first, 1, was_used: false)
   expect favors.is_held(first, 2)
 }

@@ -95,10 +95,13 @@ pub proof fn favors_stay_within_offer(running: Network, index: Int) {
 
   // Each of those is for a different request, and each such request has one of their favors.
   helped = running.endings.filter(ending => ending.has_helper(MemberId(index)))
-  given = running.agents[index].core.favors.given
+  given = running.agents[index].core.favors
   prove helped.all_distinct(ending => ending.request)
-  prove every ending in helped { given.has(ending.request) }
-  pigeonhole(helped, ending => ending.request, given.entry_list().map(entry => entry.key))
+  prove every ending in helped {
+    given.held.has(ending.request) or given.spent.has(ending.request)
+  }
+
+  pigeonhole(helped, ending => ending.request, given.held.keys() + given.spent.keys())
 }
 
 pub fn Network.new(alumni: Association, conditions: Conditions) -> Network {

@@ -66,7 +66,7 @@ fn explain(reason: Reason, request: Request) -> Text {
 fn totals(finished: Network) -> Text {
   traffic = finished.traffic
   questions = finished.agents.sum(member => member.core.consents.owner.asked.size)
-  favors = finished.agents.sum(member => member.core.favors.given.size)
+  favors = finished.agents.sum(member => member.core.favors.spent.size)
   "People were asked {questions.with_noun("question")}, and did {favors.with_noun("favor")}.\n"
     + "Agents sent {traffic.sent.with_noun("message")}. The network repeated "
     + "{traffic.repeated.with_commas()}, and lost {traffic.lost.with_commas()} to offline agents.\n"

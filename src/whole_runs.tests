@@ -6,7 +6,6 @@ import ./association { Association, File, MemberEntry, Outage, RequestEntry }
 import ./chain { MemberId, Request }
 import ./network { Conditions, Network, Percent }
 import ./search { Outcome }
-import ./favors
 
 // Favors are scarce and refusals are common, so that searches get in each other's way. Some
 // contacts are one-sided or listed twice, and some members list themselves.
@@ -95,7 +94,8 @@ fn expect_rules_held(alumni: Association, agents: [Agent], endings: [(Request, O
 
     // Every favor that was used is counted, and no other is left held.
     expect favors_done[at] <= alumni.members[at].favors
-    expect each_agent.core.favors.given.values() == List.filled(favors_done[at], favors.Favor.spent)
+    favors = each_agent.core.favors
+    expect favors.spent.size == favors_done[at] and favors.held.is_empty()
   }
 }
 
