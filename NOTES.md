@@ -43,7 +43,10 @@
   mentor's, or else why its latest chain fell through. So "no answer" may mean that it was offline
   itself. "After N refusals" counts the introducers' refusals that got back to it in time.
 - A held favor never expires. It's freed only when the graduate's agent says that it went unused.
-  Its holder asks at doubling intervals, so after an outage, it can stay held for as long again.
+  Its holder asks at doubling intervals. It also asks about all its holds whenever they're in another
+  search's way, at most once in seven ticks, so many holds for offline graduates cost many messages.
+- A search doesn't wait for a held favor, except that a probe waits seven ticks for those answers. A
+  mentor's agent answers at once, and a place that it frees is found by the next sweep.
 - A file is refused if it has an unknown field or name, two members with exactly the same name, a
   request for oneself or for someone who isn't a mentor, or the same graduate and mentor twice.
 - `max_links` is 1 to 1,000,000,000, and a tick in the file is below 2^32.

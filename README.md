@@ -50,7 +50,7 @@ A request has a `graduate`, a `mentor`, a `max_links` and an optional `start` ti
    answer, and holds a favor. If the chain is refused or goes quiet, the round is run again to find
    another. An agent that refused, or had no favor left, stays out of it.
 4. The mentor returns the finished chain, and the graduate's agent makes the introduction. Agents
-   that hold a favor ask it whether theirs was used.
+   that hold a favor ask it whether theirs was used, and ask again when another search needs it.
 
 src/agent.stet has the rules that each node follows, and src/network.stet has the simulation. An
 agent's messages are written by its core, which can't see the address book.
@@ -91,6 +91,8 @@ Only tested, on hand-made and generated associations:
   with a model that sees every address book, for requests of up to eight links.
 - If a chain of up to eight links stays online, willing and free, a search that may go that far finds
   it or one as short, whoever else declines, drops out or runs out of favors.
+- A search that starts after all the others have ended, with nobody offline from then on, can use
+  every favor that no introduction did, on a chain of up to eight links.
 - The reason that's given for a search, and when agents are offline.
 - Decoding the JSON, accepting a valid file, and wording the output. The printed introductions are
   compared with the file by name.

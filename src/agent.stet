@@ -6,12 +6,19 @@ part agent_terms, privacy
 import ./chain { Chain, MemberId, Request }
 import ./consent { Consents }
 import ./favors { Favors }
-import ./message { Body, End, Message, Refusal, Round }
+import ./message { Body, End, Message, Refusal, Round, max_delay }
 import ./person { Person }
 import ./search { Event, Outcome, Search }
 import ./trails { Trail, Trails }
 
-pub type Alarm = time_up(Round) | inquire(Round, waited: Int)
+// Long enough for an inquiry and its verdict.
+const check_ticks = 2 * max_delay + 1
+
+pub type Alarm =
+  | time_up(Round)
+  | inquire(Round, waited: Int)
+  | end_check(Round)
+  | resume_probe(Round, from: MemberId, End, links: Int)
 
 pub type Input = start(Request) | receive(from: MemberId, Message) | wake(Alarm)
 
@@ -32,6 +39,7 @@ pub type Core {
   pub readonly favors: Favors,
   pub readonly searches: Map<Request, Search>,  // The owner's own requests.
   trails: Map<Request, Trails>,                 // For the latest round that has come by.
+  is_checking: Bool,                            // Whether it has just asked about all its holds.
 }
   claim every request, own in @searches { own.round.request == request and request.graduate == @id }
 
@@ -47,6 +55,7 @@ pub fn Agent.new(id: MemberId, contacts: [MemberId], favors: Size, declines: [Me
     favors: Favors(favors),
     searches: Map(),
     trails: Map(),
+    is_checking: false,
   }
 
   Agent { core, contacts: Set.of(contacts) }
@@ -66,7 +75,8 @@ pub fn Agent.handle(edit self, input: Input) -> List<Action> {
   }
 
   // An agent can't make up a request, whose two ends would be places for a contact's name.
-  claim every action in result { action.request() == input.request() }
+  claim every action in result { (old @core).knows_of(action.request(), input) }
+  claim every request, _ in @core.favors.held { (old @core).knows_of(request, input) }
 
   // A search is only announced as it ends.
   claim every action in result {
@@ -76,11 +86,18 @@ pub fn Agent.handle(edit self, input: Input) -> List<Action> {
   }
 
   // Probes and chains only pass between people who each list the other.
-  if input is :receive(from, received) and received.body is :probe(_, _) | :ask(_) {
-    if not @contacts.has(from) { return [] }
-  }
+  if input.neighbor() is some(from) and not @contacts.has(from) { return [] }
 
   addressed(@core.decide(input), @contacts)
+}
+
+// Returns who sent a probe or a call for consent, and so would be next to this member in a chain.
+fn Input.neighbor(self) -> MemberId? {
+  match self {
+    :receive(from, received) if received.body is :probe(_, _) | :ask(_) => from
+    :wake(:resume_probe(_, from, _, _)) => from
+    else => none
+  }
 }
 
 fn addressed(take intents: List<Intent>, contacts: Set<MemberId>) -> List<Action> {
@@ -146,11 +163,12 @@ fn Core.decide(edit self, input: Input) -> List<Intent> {
   // A trail only leads to someone who sent a probe.
   claim every request: Request {
     if @onward(request) is some(next) and (old self).onward(request) != next {
-      input is :receive(from, received) and received.body is :probe(_, _) and from == next
+      input.is_probe_from(next)
     }
   }
 
-  claim every intent in result { intent.request() == input.request() }
+  claim every intent in result { (old self).knows_of(intent.request(), input) }
+  claim every request, _ in @favors.held { (old self).knows_of(request, input) }
   claim every intent in result {
     if intent is :act(:announce(request, outcome)) {
       result.size == 1 and @has_just_ended(old self, request, outcome)
@@ -162,17 +180,24 @@ fn Core.decide(edit self, input: Input) -> List<Intent> {
     :receive(from, received) => @receive(from, received)
     :wake(:time_up(round)) => @advance(round, :time_up)
     :wake(:inquire(round, waited)) => @inquire(round, waited)
+    :wake(:end_check(_)) => {
+      @is_checking = false
+      []
+    }
+    :wake(:resume_probe(round, from, end, links)) => @on_probe(from, round, end, links)
   }
 }
 
 fn Core.receive(edit self, from: MemberId, received: Message) -> List<Intent> {
   round = received.round
   match received.body {
-    :invite => @on_invite(round)
+    :invite => @on_invite(round) + @check_holds(round)
     :ready => @advance(round, :mentor_ready)
     :unavailable(refusal) => @advance(round, :mentor_unavailable(refusal))
+    :probe(end, links) if @should_put_off_probe(round.request) =>
+      @check_holds(round) + [:act(:set_alarm(check_ticks, :resume_probe(round, from, end, links)))]
     :probe(end, links) => @on_probe(from, round, end, links)
-    :ask(so_far) => @on_ask(from, round, so_far)
+    :ask(so_far) => @on_ask(from, round, so_far) + @check_holds(round)
     :turned_back(refusal) => @turn_back(round, refusal)
     :agreed(whole) => @advance(round, :agreed(whole))
     :inquiry => @on_inquiry(from, round)
@@ -229,6 +254,12 @@ fn Core.on_invite(edit self, round: Round) -> List<Intent> {
   }
 
   [tell(graduate, round, :ready)] + @explore(round, :mentor, Trail { via: none, links: 0 })
+}
+
+// A probe waits once, while the holds in its way are checked. If it were dropped, each sweep would
+// only free the next person on a chain, and a search could run out of sweeps.
+fn Core.should_put_off_probe(self, request: Request) -> Bool {
+  @is_blocked_by_holds(request) and not request.has_end(@id)
 }
 
 // An agent that couldn't introduce anyone lets probes drop, which is how the round after a refusal
@@ -331,6 +362,27 @@ fn inquire_after(ticks: Int, round: Round) -> Intent {
 fn Core.inquire(self, round: Round, waited: Int) -> List<Intent> {
   if not @favors.is_held(round.request, round.number) { return [] }
   [tell(round.request.graduate, round, :inquiry), inquire_after(2 * waited, round)]
+}
+
+fn Core.is_blocked_by_holds(self, request: Request) -> Bool {
+  @favors.is_tied_up(request) and not @consents.has_declined(request)
+}
+
+// The next inquiry may be far off, so holds that are in another search's way are asked about now.
+// Searches that come by together share one check.
+fn Core.check_holds(edit self, blocked: Round) -> List<Intent> {
+  claim every intent in result {
+    match intent {
+      :act(:send(_, sent)) => sent.body is :inquiry and @favors.held.has(sent.round.request)
+      :act(:set_alarm(_, alarm)) => alarm.request() == blocked.request
+      else => false
+    }
+  }
+
+  if @is_checking or not @is_blocked_by_holds(blocked.request) { return [] }
+  @is_checking = true
+  @favors.held.values().map(round => tell(round.request.graduate, round, :inquiry))
+    + [:act(:set_alarm(check_ticks, :end_check(blocked)))]
 }
 
 fn Core.on_inquiry(self, from: MemberId, round: Round) -> List<Intent> {

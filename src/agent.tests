@@ -4,6 +4,7 @@ import ./samples { ann, bob, chain_through, graduate, mentor, request_within }
 const stranger = MemberId(9)
 const request = request_within(4)
 const round = Round { request, number: 7, sweep: 1, reach: 4 }
+const rival = Round { ..round, request: Request { graduate, mentor: bob, max_links: 4 } }
 
 fn anns_agent(favors: Size = 1, declines: [MemberId] = []) -> Agent {
   Agent(ann, [graduate, bob, mentor], favors, declines)
@@ -109,19 +110,17 @@ test "a refusal from further on is passed back once" {
 
 test "the owner isn't asked once another request has taken their last favor" {
   var agent = anns_agent()
-  rival = Round { ..round, request: Request { graduate, mentor: bob, max_links: 4 } }
   agent.hear_both_ends(rival)
   agent.hear_both_ends()
   _ = agent.hear(graduate, :ask(Chain(request)))
 
   expect agent.hear(graduate, :ask(Chain(rival.request)), rival)
-    == [send(graduate, rival, :turned_back(:no_favor))]
+    == [send(graduate, rival, :turned_back(:no_favor)), send(graduate, round, :inquiry)]
   expect agent.core.consents.owner.asked == [request]
 }
 
 test "an agent that had no favor for a chain sits out the next try, but not the next sweep" {
   var agent = anns_agent()
-  rival = Round { ..round, request: Request { graduate, mentor: bob, max_links: 4 } }
   agent.hear_both_ends(rival)
   agent.hear_both_ends()
   _ = agent.hear(graduate, :ask(Chain(rival.request)), rival)
@@ -173,4 +172,38 @@ test "the graduate's agent gives no verdict on a round until it's over" {
 
   _ = agent.handle(:wake(:time_up(first)))
   expect agent.hear(ann, :inquiry, first) == [send(ann, first, :verdict(false))]
+}
+
+// Returns Ann's agent, whose only favor is held for another request.
+fn tied_up_agent() -> Agent {
+  var agent = anns_agent()
+  agent.hear_both_ends(rival)
+  _ = agent.hear(graduate, :ask(Chain(rival.request)), rival)
+  agent
+}
+
+test "a probe waits once for the verdict on a hold, and only goes on if that frees the favor" {
+  var agent = tied_up_agent()
+  resume: Alarm = :resume_probe(round, graduate, :graduate, 0)
+  expect agent.handle(:receive(graduate, Message { round, body: :probe(:graduate, 0) }))
+    == [send(graduate, rival, :inquiry), :set_alarm(7, :end_check(round)), :set_alarm(7, resume)]
+
+  verdict: Bool? = each(none, true, false)
+  if verdict is some(was_used) { _ = agent.hear(graduate, :verdict(was_used), rival) }
+  onward: Body = :probe(:graduate, 1)
+  expect agent.handle(:wake(resume))
+    == if verdict == false { [send(bob, round, onward), send(mentor, round, onward)] } else { [] }
+  expect agent.core.favors.held.has(rival.request) == (verdict is none)
+}
+
+test "an agent checks the holds that are in a search's way, but not twice at once" {
+  var agent = tied_up_agent()
+  blocked = Round { ..round, request: Request { graduate, mentor: ann, max_links: 4 } }
+  body: Body = each(:invite, :ask(Chain(blocked.request)))
+  inquiry = send(graduate, rival, :inquiry)
+  expect agent.hear(graduate, body, blocked).has(inquiry)
+  expect not agent.hear(graduate, body, blocked).has(inquiry)
+
+  _ = agent.handle(:wake(:end_check(blocked)))
+  expect agent.hear(graduate, body, blocked).has(inquiry)
 }

@@ -1,18 +1,25 @@
 // The terms that an agent's claims use.
 part of agent
 
+pub spec fn Alarm.request(self) -> Request {
+  match self {
+    :time_up(round) | :inquire(round, _) | :end_check(round) | :resume_probe(round, _, _, _) =>
+      round.request
+  }
+}
+
 pub spec fn Input.request(self) -> Request {
   match self {
     :start(request) => request
     :receive(_, received) => received.round.request
-    :wake(:time_up(round) | :inquire(round, _)) => round.request
+    :wake(alarm) => alarm.request()
   }
 }
 
 pub spec fn Action.request(self) -> Request {
   match self {
     :send(_, sent) => sent.round.request
-    :set_alarm(_, :time_up(round) | :inquire(round, _)) => round.request
+    :set_alarm(_, alarm) => alarm.request()
     :announce(request, _) => request
   }
 }
@@ -21,6 +28,20 @@ spec fn Intent.request(self) -> Request {
   match self {
     :act(action) => action.request()
     :probe_contacts(round, _, _) => round.request
+  }
+}
+
+// The request is the input's, or one that the agent holds a favor for.
+pub spec fn Core.knows_of(self, request: Request, input: Input) -> Bool {
+  request == input.request() or @favors.held.has(request)
+}
+
+// The input is the member's probe, which has either just arrived or was put off.
+spec fn Input.is_probe_from(self, member: MemberId) -> Bool {
+  match self {
+    :receive(from, received) => received.body is :probe(_, _) and from == member
+    :wake(:resume_probe(_, from, _, _)) => from == member
+    else => false
   }
 }
 

@@ -19,6 +19,11 @@ pub fn Favors.can_spare(self, request: Request) -> Bool {
   @held.size + @spent.size < @limit or @held.has(request) or @spent.has(request)
 }
 
+// There's no favor to spare now, but a verdict could free one.
+pub fn Favors.is_tied_up(self, request: Request) -> Bool {
+  not @held.is_empty() and not @can_spare(request)
+}
+
 pub fn Favors.is_held(self, request: Request, round: Int) -> Bool {
   @held.get(request)?.number == round
 }

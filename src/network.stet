@@ -72,6 +72,9 @@ pub type Network {
     is_requested(@alumni, delivery.input.request())
   }
   claim every ending in @endings { is_requested(@alumni, ending.request) }
+  claim every member in @agents {
+    every request, _ in member.core.favors.held { is_requested(@alumni, request) }
+  }
   // A search ends at most once, and its graduate's agent remembers how.
   claim @endings.all_distinct(ending => ending.request)
   claim every ending in @endings { has_ended(@agents, ending.request, ending.outcome) }

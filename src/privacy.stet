@@ -42,6 +42,7 @@ pub proof fn contacts_start_in_one_place(
 // Two agents differ only in their address books, which agree about the input's sender and one
 // reader. They send that reader the very same messages, whatever fields those have. They also
 // remember the same things and set the same alarms, so nothing can leak later.
+// - A probe that was put off still has its sender.
 // - A core does learn of the contacts who write to it. `message.has_no_other_part` is what leaves
 //   it no place to list those.
 pub fn contacts_change_no_message(
@@ -52,7 +53,10 @@ pub fn contacts_change_no_message(
 ) -> ProofOnly<Bool> fails nothing {
   proved require differ_only_in_contacts(a, b)
   proved require a.contacts.has(reader) == b.contacts.has(reader)
-  proved require if input is :receive(from, _) { a.contacts.has(from) == b.contacts.has(from) }
+  proved require if input is :receive(from, _) | :wake(:resume_probe(_, from, _, _)) {
+    a.contacts.has(from) == b.contacts.has(from)
+  }
+
   claim result
 
   (from_a, from_b) = (a.handle(input), b.handle(input))
