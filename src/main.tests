@@ -133,6 +133,46 @@ test "an unused favor can be had as soon as its graduate is back" with scenarios
   ])
 }
 
+test "a mentor's place that's only held isn't reported as gone" with scenarios {
+  file = `
+    {"members": [
+       {"name": "Ada", "favors": 0, "contacts": ["Ben"], "offline": [{"from": 30, "until": 5000}]},
+       {"name": "Ben", "favors": 1, "contacts": ["Ada", "Mira"],
+        "offline": [{"from": 4000, "until": 9000}]},
+       {"name": "Cleo", "favors": 0, "contacts": ["Mira"]},
+       {"name": "Mira", "favors": 1, "contacts": ["Ben", "Cleo"], "is_mentor": true}],
+     "requests": [
+       {"graduate": "Ada", "mentor": "Mira", "max_links": 2},
+       {"graduate": "Cleo", "mentor": "Mira", "max_links": 1, "start": 100}]}
+    `
+  expect_brief(file, [
+    "Ada seeking Mira: a chain was found, but no answer came back along it",
+    "Cleo seeking Mira: the mentor's place is held for another search",
+  ])
+}
+
+test "a mentor who has spent every favor, or offered none, has no place free" with scenarios {
+  file = `
+    {"members": [
+       {"name": "Ada", "favors": 0, "contacts": ["Mira"]},
+       {"name": "Cleo", "favors": 0, "contacts": ["Mira"]},
+       {"name": "Dev", "favors": 0, "contacts": ["Mira"]},
+       {"name": "Mira", "favors": 1, "contacts": ["Ada", "Cleo", "Dev"], "is_mentor": true},
+       {"name": "Noor", "favors": 0, "contacts": [], "is_mentor": true}],
+     "requests": [
+       {"graduate": "Dev", "mentor": "Mira", "max_links": 1, "start": 6000},
+       {"graduate": "Ada", "mentor": "Mira", "max_links": 1},
+       {"graduate": "Cleo", "mentor": "Mira", "max_links": 1, "start": 100},
+       {"graduate": "Cleo", "mentor": "Noor", "max_links": 1}]}
+    `
+  expect_brief(file, [
+    "Dev seeking Mira: the mentor has no place free",
+    "Ada -> Mira",
+    "Cleo seeking Mira: the mentor has no place free",
+    "Cleo seeking Noor: the mentor has no place free",
+  ])
+}
+
 fn entry_of(file: File, name: Str) -> MemberEntry {
   file.members.first_where(entry => entry.name == name) else panic("no such member")
 }
