@@ -19,6 +19,8 @@
 8. If my search starts after all the others have ended, and no agent is offline from then on, I'm
    introduced whenever there's a willing chain within my limit, of up to eight links, whose people
    each have a favor that no introduction has used.
+9. I'm only told that a mentor has no place free if every favor that they offered went to an
+   introduction that was made.
 
 ## Other rules that a user would notice
 - A request names its mentor, whose agent is the search's other end.

@@ -107,6 +107,14 @@ pub proof fn favors_stay_within_offer(running: Network, index: Int) {
   pigeonhole(helped, ending => ending.request, given.held.keys() + given.spent.keys())
 }
 
+// A mentor is only said to have no place free if every favor that their entry offers went to an
+// introduction.
+pub proof fn full_means_every_favor_was_used(running: Network, told: Ending) {
+  require running.endings.has(told) and told.outcome is :gave_up(:mentor_full)
+  claim running.alumni.members.get(Int(told.request.mentor)) is some(mentor)
+    and running.endings.count(ending => ending.has_helper(told.request.mentor)) == mentor.favors
+}
+
 pub fn Network.new(alumni: Association, conditions: Conditions) -> Network {
   claim identical(result.alumni, alumni)
 

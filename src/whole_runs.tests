@@ -88,6 +88,13 @@ fn expect_rules_held(alumni: Association, agents: [Agent], endings: [(Request, O
     }
   }
 
+  for (request, outcome) in endings {
+    mentor = Int(request.mentor)
+    if outcome is :gave_up(:mentor_full) {
+      expect favors_done[mentor] == alumni.members[mentor].favors
+    }
+  }
+
   for at, each_agent in agents {
     asked = each_agent.core.consents.owner.asked
     expect Set.of(asked).size == asked.size
@@ -245,6 +252,20 @@ test "a search that has the network to itself can use any favor that no introduc
     expect (last.outcome is :introduced(_))
       == (shortest_willing_chain(Association.of(file), last.request) is not none)
   }
+}
+
+test "the rules hold for searches whose mentors are still waiting for verdicts" (
+  seed: Int,
+  repeat_percent: Percent,
+) {
+  var rng = random.new(seed)
+  var file = after_rivals(edit rng, links: 4)
+  for at in 1..=4 {
+    (graduate, mentor) = (file.members[at - 1].name, file.members[at].name)
+    file.requests.push(RequestEntry { graduate, mentor, max_links: 1, start: u32(rng.below(100)) })
+  }
+
+  _ = run_to_end(Association.of(file), Conditions { seed, repeat_percent })
 }
 
 // Each agent has a twin that hears all that it does, and has one more contact, who never writes.
