@@ -1,9 +1,6 @@
 # Notes
 
 ## Open questions about the spec
-- **Should a search wait for a favor that's only held?** Here held counts as spent, so a graduate can
-  be told that a mentor "has no place free" who ends the run with one. Waiting would leave a search
-  open for as long as the other graduate is offline.
 - **Are names that look alike one person?** Here "Ben", "ben" and "Ben " can be three members, so
   someone who's entered twice can be in a chain twice. A name may also contain " -> ". Such files
   could be refused instead.
@@ -44,6 +41,9 @@
 - The reason given for a search is what the graduate's agent saw: what it last heard from the
   mentor's, or else why its latest chain fell through. So "no answer" may mean that it was offline
   itself. "After N refusals" counts the introducers' refusals that got back to it in time.
+- "The mentor's place is held for another search" means that their agent had no favor to spare when
+  it last answered, and that at least one was only held. That one may turn out to have been used.
+  This reason stands even if the agent is silent in later sweeps, where any other becomes "no answer".
 - A held favor never expires. It's freed only when the graduate's agent says that it went unused.
   Its holder asks at doubling intervals. It also asks about all its holds whenever they're in another
   search's way, at most once in seven ticks, so many holds for offline graduates cost many messages.

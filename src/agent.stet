@@ -6,7 +6,7 @@ part agent_terms, privacy
 import ./chain { Chain, MemberId, Request }
 import ./consent { Consents }
 import ./favors { Favors }
-import ./message { Body, End, Message, Refusal, Round, max_delay }
+import ./message { Body, End, MentorRefusal, Message, Refusal, Round, max_delay }
 import ./person { Person }
 import ./search { Event, Outcome, Search }
 import ./trails { Trail, Trails }
@@ -248,12 +248,9 @@ fn Core.advance(edit self, round: Round, event: Event) -> List<Intent> {
 // ---- Searching from both ends ----
 
 fn Core.on_invite(edit self, round: Round) -> List<Intent> {
-  graduate = round.request.graduate
-  if @known_refusal(round.request) is some(refusal) {
-    return [tell(graduate, round, :unavailable(refusal))]
-  }
-
-  [tell(graduate, round, :ready)] + @explore(round, :mentor, Trail { via: none, links: 0 })
+  if @known_refusal(round.request) is some(refusal) { return @turn_away(round, refusal) }
+  [tell(round.request.graduate, round, :ready)]
+    + @explore(round, :mentor, Trail { via: none, links: 0 })
 }
 
 // A probe waits once, while the holds in its way are checked. If it were dropped, each sweep would
@@ -333,12 +330,19 @@ fn Core.pass_on(self, round: Round, so_far: Chain) -> List<Intent> {
 fn Core.onward(self, request: Request) -> MemberId? { @trails.get(request)?.to_mentor?.via }
 
 fn Core.refuse(edit self, round: Round, refusal: Refusal) -> List<Intent> {
-  if @id == round.request.mentor {
-    return [tell(round.request.graduate, round, :unavailable(refusal))]
-  }
-
+  if @id == round.request.mentor { return @turn_away(round, refusal) }
   @trails[round.request].has_refused = true
   @turn_back(round, refusal)
+}
+
+// The mentor's refusal goes straight to the graduate.
+fn Core.turn_away(self, round: Round, refusal: Refusal) -> List<Intent> {
+  answer: MentorRefusal = match refusal {
+    :declined => :declined
+    :no_favor => if @favors.is_tied_up(round.request) { :held } else { :no_favor }
+  }
+
+  [tell(round.request.graduate, round, :unavailable(answer))]
 }
 
 // An introducer's refusal goes back a link at a time, so that it doesn't show who refused.

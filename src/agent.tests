@@ -207,3 +207,20 @@ test "an agent checks the holds that are in a search's way, but not twice at onc
   _ = agent.handle(:wake(:end_check(blocked)))
   expect agent.hear(graduate, body, blocked).has(inquiry)
 }
+
+test "the mentor's agent says that a place is held, until every favor is spent" {
+  var agent = Agent(mentor, [ann, bob], 2, [])
+  others =
+    [ann, bob].map(other => Round { ..round, request: Request { ..request, graduate: other } })
+  for other in others {
+    _ = agent.hear(other.request.graduate, :invite, other)
+    _ = agent.hear(other.request.graduate, :ask(Chain(other.request)), other)
+  }
+
+  for other in others {
+    expect agent.hear(graduate, :invite).first() == send(graduate, round, :unavailable(:held))
+    _ = agent.hear(other.request.graduate, :verdict(true), other)
+  }
+
+  expect agent.hear(graduate, :invite) == [send(graduate, round, :unavailable(:no_favor))]
+}

@@ -18,15 +18,18 @@ pub type End = graduate | mentor
 
 pub type Refusal = declined | no_favor
 
+// A mentor only has no favor once they're all spent, since one that's held may still come free.
+pub type MentorRefusal = declined | no_favor | held
+
 pub type Body =
-  | invite                  // graduate to mentor: start searching from your end
-  | ready                   // mentor to graduate: I have
-  | unavailable(Refusal)    // mentor to graduate
-  | probe(End, links: Int)  // between contacts: I'm this many links from that end
-  | ask(Chain)              // along the chain: these people agree, so do you?
-  | turned_back(Refusal)    // back along the chain, without saying who refused
-  | agreed(Chain)           // mentor to graduate: everyone has
-  | inquiry                 // to the graduate: was my favor used?
+  | invite                      // graduate to mentor: start searching from your end
+  | ready                       // mentor to graduate: I have
+  | unavailable(MentorRefusal)  // mentor to graduate
+  | probe(End, links: Int)      // between contacts: I'm this many links from that end
+  | ask(Chain)                  // along the chain: these people agree, so do you?
+  | turned_back(Refusal)        // back along the chain, without saying who refused
+  | agreed(Chain)               // mentor to graduate: everyone has
+  | inquiry                     // to the graduate: was my favor used?
   | verdict(was_used: Bool)
 
 pub fn Body.chain(self) -> read Chain? {
@@ -61,7 +64,7 @@ spec fn say_the_same(a: Body, b: Body) -> Bool {
     :agreed(one) => b is :agreed(other) and is_same_chain(one, other)
     // These name nobody.
     :invite | :ready | :inquiry | :verdict(true | false) | :probe(:graduate | :mentor, _) => a == b
-    :unavailable(:declined | :no_favor) | :turned_back(:declined | :no_favor) => a == b
+    :unavailable(:declined | :no_favor | :held) | :turned_back(:declined | :no_favor) => a == b
   }
 }
 

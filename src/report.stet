@@ -55,6 +55,7 @@ fn explain(reason: Reason, request: Request) -> Text {
   match reason {
     :mentor_declined => "the mentor declined"
     :mentor_full => "the mentor has no place free"
+    :mentor_held => "the mentor's place is held for another search"
     :mentor_silent => "no answer came from the mentor's agent"
     :never_met => "no chain of available people was found within {limit}"
     :refused => "someone declined, and no other way was found within {limit}"

@@ -6,7 +6,7 @@
 // after a rest, by which time agents may be back online, and favors may have been freed.
 import splitmix
 import ./chain { Chain, Links, MemberId, Request }
-import ./message { Refusal, Round }
+import ./message { MentorRefusal, Refusal, Round }
 
 pub const max_sweeps = 3
 const min_rest_ticks = 200
@@ -15,6 +15,7 @@ const min_rest_ticks = 200
 pub type Reason =
   | mentor_declined
   | mentor_full
+  | mentor_held
   | mentor_silent
   | never_met
   | refused
@@ -27,7 +28,7 @@ pub type Stage = resting | inviting | spreading | asking | turned_away | ended(O
 
 pub type Event =
   | mentor_ready
-  | mentor_unavailable(Refusal)
+  | mentor_unavailable(MentorRefusal)
   | met
   | turned_back(Refusal)
   | agreed(Chain)
@@ -40,7 +41,8 @@ pub type Search {
   pub readonly round: Round,
   pub readonly stage: Stage,
   pub readonly refusals: Int,
-  setback: Reason,  // Why the latest chain fell through, or :never_met if none was found.
+  setback: Reason,      // Why the latest chain fell through, or :never_met if none was found.
+  is_place_held: Bool,  // Whether that was the last answer from the mentor's agent.
 }
   claim @round.reach <= @round.request.max_links
   claim every pub method { @follows(old self) }
@@ -54,7 +56,7 @@ pub spec fn Search.follows(self, earlier: Search) -> Bool {
 // A new search is waiting for the reply to its first invitation.
 pub fn Search.new(request: Request) -> Search {
   round = Round { request, number: 1, sweep: 1, reach: 1 }
-  Search { round, stage: :inviting, refusals: 0, setback: :never_met }
+  Search { round, stage: :inviting, refusals: 0, setback: :never_met, is_place_held: false }
 }
 
 pub fn Search.advance(edit self, round: Round, event: Event) -> Next {
@@ -81,7 +83,10 @@ pub fn Search.advance(edit self, round: Round, event: Event) -> Next {
   if round != @round or @stage is :ended(_) { return :wait }
 
   match event {
-    :mentor_ready if @stage is :inviting => @enter(:spreading, :spread)
+    :mentor_ready if @stage is :inviting => {
+      @is_place_held = false
+      @enter(:spreading, :spread)
+    }
     :met if @stage is :spreading => @enter(:asking, :ask)
     :agreed(whole) if @stage is :asking and whole.is_complete() => @end(:introduced(whole))
     :turned_back(:declined) if @stage is :asking => {
@@ -89,7 +94,12 @@ pub fn Search.advance(edit self, round: Round, event: Event) -> Next {
       @try_another_way(:refused)
     }
     :turned_back(:no_favor) if @stage is :asking => @try_another_way(:no_favor)
-    :mentor_unavailable(:no_favor) => @enter(:turned_away, :wait)
+    // A spent favor never comes back, so this can't be newer than word that the mentor is full.
+    :mentor_unavailable(:held) if @stage is :turned_away => :wait
+    :mentor_unavailable(:held | :no_favor) => {
+      @is_place_held = event is :mentor_unavailable(:held)
+      @enter(:turned_away, :wait)
+    }
     :mentor_unavailable(:declined) => @end(:gave_up(:mentor_declined))
     :time_up => @time_up()
     :mentor_ready | :met | :agreed(_) | :turned_back(_) => :wait  // A repeat, or too late.
@@ -100,6 +110,7 @@ fn Search.time_up(edit self) -> Next {
   max_links = @round.request.max_links
   match @stage {
     :resting => @enter(:inviting, :invite)
+    :inviting | :turned_away if @is_place_held => @end_sweep(:mentor_held)
     :inviting => @end_sweep(:mentor_silent)
     :turned_away => @end_sweep(:mentor_full)
     :spreading if @round.reach < max_links => {

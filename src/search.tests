@@ -43,6 +43,22 @@ test "there's no point in reaching further for a mentor who is silent or full" {
   expect run_out(search, [:mentor_unavailable(:no_favor)]) == ([1, 1, 1], :gave_up(:mentor_full))
 }
 
+test "a place is said to be held only if that was the mentor's last answer" {
+  (held, full) = (Event.mentor_unavailable(:held), Event.mentor_unavailable(:no_favor))
+  var search = Search(request_within(1))
+  expect search.on(held) == :wait and search.on(:time_up) == :rest
+  expect search.on(:time_up) == :invite
+
+  expect run_out(search, [held]) == ([1, 1], :gave_up(:mentor_held))
+  expect run_out(search, []).1 == :gave_up(:mentor_held)
+  expect run_out(search, [:mentor_ready, :met, held]).1 == :gave_up(:mentor_held)
+  expect run_out(search, [:mentor_ready]).1 == :gave_up(:never_met)
+  expect run_out(search, each([held, full], [full, held])).1 == :gave_up(:mentor_full)
+
+  expect search.on(:mentor_ready) == :spread
+  expect run_out(search, []).1 == :gave_up(:mentor_silent)
+}
+
 test "a chain that goes quiet or has no favor to spare is the reason if no other is found" {
   (event, reason) =
     each((Event.time_up, Reason.went_quiet), (Event.turned_back(:no_favor), Reason.no_favor))

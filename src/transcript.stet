@@ -25,6 +25,7 @@ fn wording(alumni: Association, sent: Message) -> Text {
     :ready => "searching"
     :unavailable(:declined) => "no, thank you"
     :unavailable(:no_favor) => "no place free"
+    :unavailable(:held) => "my place is held for another search"
     :probe(end, 0) => "I'm the {end.name}"
     :probe(end, links) => "I'm {links.with_noun("link")} from the {end.name}"
     :ask(so_far) => "will you join {report.route(alumni, so_far)}?"
