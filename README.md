@@ -68,6 +68,8 @@ Proved for every association, and any timing of delays, repeats and outages:
   recorded, and no step of a run forgets a question, a yes or a no.
 - **Favors.** Nobody is an introducer or the mentor in more introductions than their `favors`, and
   no agent has more than that held or spent.
+- **Full mentors.** A search only ends with "no place free" if its mentor has taken part in as many
+  introductions for others as their `favors`.
 - **Endings.** A search ends at most once, and its ending is never taken back.
 - **Contact lists.** The only names in a message are its request's two ends and, in a chain, people
   who have agreed to that request. A new field or kind of message fails that proof. Also, what an
@@ -93,7 +95,7 @@ Only tested, on hand-made and generated associations:
   it or one as short, whoever else declines, drops out or runs out of favors.
 - A search that starts after all the others have ended, with nobody offline from then on, can use
   every favor that no introduction did, on a chain of up to eight links.
-- The reason that's given for a search, and when agents are offline.
+- Which reason is given for a search, beyond the rule about full mentors, and when agents are offline.
 - Decoding the JSON, accepting a valid file, and wording the output. The printed introductions are
   compared with the file by name.
 

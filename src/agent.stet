@@ -42,6 +42,9 @@ pub type Core {
   is_checking: Bool,                            // Whether it has just asked about all its holds.
 }
   claim every request, own in @searches { own.round.request == request and request.graduate == @id }
+  claim every request: Request {
+    if @favors.held.has(request) or @favors.spent.has(request) { request.graduate != @id }
+  }
 
 pub type Agent { pub readonly core: Core, contacts: Set<MemberId> }
   claim every request: Request {
@@ -85,6 +88,16 @@ pub fn Agent.handle(edit self, input: Input) -> List<Action> {
     }
   }
 
+  // Every search that ends is announced.
+  claim every request: Request {
+    if @core.outcome(request) is some(outcome) and (old @core).outcome(request) is none {
+      result == [:announce(request, outcome)]
+    }
+  }
+
+  claim @core.believes_only_what_it_hears(old @core, input)
+  claim every action in result { @core.speaks_truly(action, input) }
+
   // Probes and chains only pass between people who each list the other.
   if input.neighbor() is some(from) and not @contacts.has(from) { return [] }
 
@@ -113,11 +126,14 @@ fn addressed(take intents: List<Intent>, contacts: Set<MemberId>) -> List<Action
     any intent in intents { intent.request() == action.request() }
   }
 
-  claim if intents is [:act(_)] { result.size == 1 }
+  claim if intents is [:act(action)] { result == [action] }
 
   var actions = List<Action>()
   for at, intent in take intents {
-    invariant if (old intents) is [:act(_)] { actions.size == at }
+    invariant if (old intents) is [:act(only)] {
+      actions == if at == 0 { [] } else { [only] }
+    }
+
     invariant every reader: MemberId {
       without_others_mail(actions, reader)
         == addressed_to((old intents)[..at], reader, contacts.has(reader))
@@ -173,6 +189,17 @@ fn Core.decide(edit self, input: Input) -> List<Intent> {
     if intent is :act(:announce(request, outcome)) {
       result.size == 1 and @has_just_ended(old self, request, outcome)
     }
+  }
+
+  claim every request: Request {
+    if @outcome(request) is some(outcome) and (old self).outcome(request) is none {
+      result == [:act(:announce(request, outcome))]
+    }
+  }
+
+  claim @believes_only_what_it_hears(old self, input)
+  claim every intent in result {
+    if intent is :act(action) { @speaks_truly(action, input) }
   }
 
   match input {
@@ -305,6 +332,8 @@ fn Core.on_met(edit self, round: Round) -> List<Intent> {
 }
 
 fn Core.on_ask(edit self, from: MemberId, round: Round, so_far: Chain) -> List<Intent> {
+  proved require so_far.request == round.request
+
   if so_far.last() != from { return [] }
   joined = so_far.extended(@id) else return []
   edit known = @trails.get(round.request) else return []

@@ -74,6 +74,7 @@ pub spec fn Agent.follows(self, earlier: Agent) -> Bool {
 spec fn Core.follows(self, earlier: Core) -> Bool {
   @id == earlier.id
     and @favors.limit == earlier.favors.limit
+    and @favors.spent.size >= earlier.favors.spent.size
     and @consents.remembers(earlier.consents)
     and every request, before in earlier.searches {
       @searches.get(request) is some(own) and own.follows(before)
@@ -128,6 +129,46 @@ pub spec fn Core.can_vouch_for(self, action: Action, input: Input) -> Bool {
       and received.body == :agreed(whole)
       and @searches.get(request)?.round == received.round
     :announce(_, :gave_up(_)) | :set_alarm(_, _) => true
+  }
+}
+
+pub spec fn Core.believes_mentor_full(self, request: Request) -> Bool {
+  @searches.get(request) is some(own) and own.believes_mentor_full()
+}
+
+pub spec fn Core.is_full(self) -> Bool { @favors.spent.size == @favors.limit }
+
+// The owner's search ended in an introduction that has the member in it.
+pub spec fn Core.has_used(self, request: Request, member: MemberId) -> Bool {
+  @outcome(request) is some(:introduced(whole)) and whole.people.has(member)
+}
+
+spec fn Input.says(self, request: Request, body: Body) -> Bool {
+  self is :receive(_, received) and received.round.request == request and received.body == body
+}
+
+// An agent only counts a favor as spent, or a mentor as full, when it's told so.
+pub spec fn Core.believes_only_what_it_hears(self, earlier: Core, input: Input) -> Bool {
+  (every request in @favors.spent {
+    earlier.favors.spent.has(request) or input.says(request, :verdict(true))
+  })
+    and every request: Request {
+      if @believes_mentor_full(request) {
+        earlier.believes_mentor_full(request) or input.says(request, :unavailable(:no_favor))
+      }
+    }
+}
+
+// It only says those things when they're so. Whoever is invited answers as the mentor.
+pub spec fn Core.speaks_truly(self, action: Action, input: Input) -> Bool {
+  :send(to, sent) = action else return true
+  request = sent.round.request
+  match sent.body {
+    :invite => to == request.mentor
+    :unavailable(:no_favor) =>
+      @is_full() and (@id == request.mentor or input.says(request, :invite))
+    :verdict(true) => @has_used(request, to)
+    else => true
   }
 }
 

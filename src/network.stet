@@ -83,6 +83,11 @@ pub type Network {
     if delivery.input is :receive(_, sent) { respects_favors(@agents, delivery.to, sent) }
   }
   claim every ending in @endings { is_paid_for(@agents, ending.request, ending.outcome) }
+  // Nobody is wrongly told that a mentor is full, or that a favor was used.
+  claim every delivery in @agenda.pending.items() {
+    if delivery.input is :receive(_, sent) { is_true(@agents, delivery.to, sent) }
+  }
+  claim beliefs_are_true(@agents)
   // Nobody helps to introduce someone whom their entry declines.
   claim every ending in @endings {
     every index, member in @alumni.members {
@@ -110,13 +115,32 @@ pub proof fn favors_stay_within_offer(running: Network, index: Int) {
 // A mentor is only said to have no place free if every favor that their entry offers went to an
 // introduction.
 pub proof fn full_means_every_favor_was_used(running: Network, told: Ending) {
+  require running.lists_every_ending()
   require running.endings.has(told) and told.outcome is :gave_up(:mentor_full)
   claim running.alumni.members.get(Int(told.request.mentor)) is some(mentor)
     and running.endings.count(ending => ending.has_helper(told.request.mentor)) == mentor.favors
+
+  // The mentor has spent every favor, and each is for a different one of those introductions.
+  index = Int(told.request.mentor)
+  prove is_full(running.agents, told.request.mentor)
+  helped = running.endings.filter(ending => ending.has_helper(told.request.mentor))
+  spent = running.agents[index].core.favors.spent
+  prove every request in spent {
+    any ending in running.endings {
+      ending.request == request and ending.has_helper(told.request.mentor)
+    }
+  }
+
+  prove every request in spent {
+    any ending in helped { ending.request == request }
+  }
+
+  pigeonhole(spent.keys(), request => request, helped.map(ending => ending.request))
+  favors_stay_within_offer(running, index)
 }
 
 pub fn Network.new(alumni: Association, conditions: Conditions) -> Network {
-  claim identical(result.alumni, alumni)
+  claim identical(result.alumni, alumni) and result.lists_every_ending()
 
   var agents = List<Agent>(), agenda = Agenda {}
   for index, member in alumni.members {
@@ -149,6 +173,7 @@ pub fn Network.step(edit self) -> Step? {
 
   // An ending is never taken back.
   claim (old @endings).is_prefix_of(@endings)
+  claim if (old self).lists_every_ending() { @lists_every_ending() }
 
   delivery = try @agenda.pending.pop(is_earlier)
   (now, member) = (delivery.at, delivery.to)
@@ -165,8 +190,10 @@ pub fn Network.step(edit self) -> Step? {
 
   actions = @agents[Int(member)].handle(delivery.input)
   proof turn_undoes_nothing(old @agents, @agents, member, delivery.input)
+  proof turn_keeps_the_truth(old @agents, @agents, member, delivery.input)
   for at, action in actions {
     invariant if at == 0 { @endings == old @endings }
+    invariant if at > 0 and actions is [:announce(request, _)] { has_ending(@endings, request) }
 
     @carry_out(now, member, action)
   }
@@ -186,9 +213,13 @@ fn Network.carry_out(edit self, now: Int, actor: MemberId, action: Action) {
     has_ended(@agents, request, outcome) and every ending in @endings { ending.request != request }
   }
 
-  proved require if action is :send(to, sent) { respects_favors(@agents, to, sent) }
+  proved require if action is :send(to, sent) {
+    respects_favors(@agents, to, sent) and is_true(@agents, to, sent)
+  }
+
   proved require if action is :announce(request, outcome) { is_paid_for(@agents, request, outcome) }
   claim identical(@agents, old @agents) and (old @endings).is_prefix_of(@endings)
+  claim if action is :announce(request, _) { has_ending(@endings, request) }
 
   match action {
     :send(to, sent) => {

@@ -1,4 +1,4 @@
-// The terms that the network's claims use, and a lemma about them.
+// The terms that the network's claims use, and lemmas about them.
 part of network
 
 // Whether this is an introduction that the person takes part in, as an introducer or the mentor.
@@ -120,6 +120,75 @@ proof fn turn_undoes_nothing(before: [Agent], after: [Agent], actor: MemberId, i
       if has_favor_for(before, round, person) {
         has_favor_for(after, round, person) or is_released(before, round, person)
       }
+    }
+  }
+}
+
+spec fn is_full(agents: [Agent], person: MemberId) -> Bool {
+  agents.get(Int(person)) is some(deputy) and deputy.core.is_full()
+}
+
+spec fn was_used(agents: [Agent], request: Request, person: MemberId) -> Bool {
+  agents.get(Int(request.graduate)) is some(leader) and leader.core.has_used(request, person)
+}
+
+// A message only says that a mentor is full, or that a favor was used, if that's so.
+spec fn is_true(agents: [Agent], to: MemberId, sent: Message) -> Bool {
+  request = sent.round.request
+  match sent.body {
+    :invite => to == request.mentor
+    :unavailable(:no_favor) => is_full(agents, request.mentor)
+    :verdict(true) => was_used(agents, request, to)
+    else => true
+  }
+}
+
+// The same goes for what each agent believes.
+spec fn beliefs_are_true(agents: [Agent]) -> Bool {
+  every index, deputy in agents {
+    (every request in deputy.core.favors.spent { was_used(agents, request, MemberId(index)) })
+      and every request: Request {
+        if deputy.core.believes_mentor_full(request) { is_full(agents, request.mentor) }
+      }
+  }
+}
+
+spec fn has_ending(endings: [Ending], request: Request) -> Bool {
+  any ending in endings { ending.request == request }
+}
+
+// Every search that has ended is on the list of endings. This isn't a claim on the type, since it
+// doesn't hold partway through a step. A new network meets it, and each step keeps it.
+pub spec fn Network.lists_every_ending(self) -> Bool {
+  every request: Request {
+    if @agents.get(Int(request.graduate)) is some(leader)
+        and leader.core.outcome(request) is not none {
+      has_ending(@endings, request)
+    }
+  }
+}
+
+proof fn turn_keeps_the_truth(before: [Agent], after: [Agent], actor: MemberId, input: Input) {
+  require after.size == before.size and 0 <= Int(actor) < before.size
+  require every index, earlier in before { index == Int(actor) or identical(after[index], earlier) }
+  require after[Int(actor)].follows(before[Int(actor)])
+  require after[Int(actor)].core.believes_only_what_it_hears(before[Int(actor)].core, input)
+  require beliefs_are_true(before)
+  require if input is :receive(_, sent) { is_true(before, actor, sent) }
+  claim beliefs_are_true(after)
+  claim every to: MemberId {
+    every sent: Message {
+      if is_true(before, to, sent) { is_true(after, to, sent) }
+    }
+  }
+
+  prove every person: MemberId {
+    if is_full(before, person) { is_full(after, person) }
+  }
+
+  prove every request: Request {
+    every person: MemberId {
+      if was_used(before, request, person) { was_used(after, request, person) }
     }
   }
 }

@@ -45,12 +45,17 @@ pub type Search {
   is_place_held: Bool,  // Whether that was the last answer from the mentor's agent.
 }
   claim @round.reach <= @round.request.max_links
+  claim @setback is not :mentor_full
   claim every pub method { @follows(old self) }
 
 // A search never goes back to an earlier round, and never changes once it has ended.
 pub spec fn Search.follows(self, earlier: Search) -> Bool {
   if earlier.stage is :ended(_) { return identical(self, earlier) }
   @round.request == earlier.round.request and @round.number >= earlier.round.number
+}
+
+pub spec fn Search.believes_mentor_full(self) -> Bool {
+  (@stage is :turned_away and not @is_place_held) or @stage is :ended(:gave_up(:mentor_full))
 }
 
 // A new search is waiting for the reply to its first invitation.
@@ -132,6 +137,8 @@ fn Search.end_sweep(edit self, reason: Reason) -> Next {
 // This doesn't go on forever: whoever turned the chain back stays out of the new round, and a chain
 // only goes quiet when a message is lost or late.
 fn Search.try_another_way(edit self, setback: Reason) -> Next {
+  require setback is not :mentor_full
+
   @setback = setback
   @next_round(@round.sweep, @round.reach)
   @enter(:inviting, :invite)
