@@ -173,6 +173,26 @@ test "a mentor who has spent every favor, or offered none, has no place free" wi
   ])
 }
 
+test "a file is refused if someone is in it twice, or a name reads as two people" with scenarios {
+  file = `
+    {"members": [
+       {"name": "Ada", "favors": 0, "contacts": ["FIRST"]},
+       {"name": "FIRST", "favors": 1, "contacts": ["Ada", "SECOND"]},
+       {"name": "SECOND", "favors": 1, "contacts": ["FIRST", "Mira"]},
+       {"name": "Mira", "favors": 1, "contacts": ["SECOND"], "is_mentor": true}],
+     "requests": [{"graduate": "Ada", "mentor": "Mira", "max_links": 3}]}
+    `
+  (first, second, complaint) = each(
+    ("Ben", "ben ", "two members are called"),
+    ("Jos\u{e9}", "Jose\u{301}", "two members are called"),
+    ("Ben", "Cleo -> Dev", "->"),
+  )
+  with_tool(() => {
+    refused = run_command("run -", input: file.replace("FIRST", first).replace("SECOND", second))
+    expect refused.exit_code == 2 and refused.stdout == "" and refused.stderr.contains(complaint)
+  })
+}
+
 fn entry_of(file: File, name: Str) -> MemberEntry {
   file.members.first_where(entry => entry.name == name) else panic("no such member")
 }
