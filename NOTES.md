@@ -1,9 +1,7 @@
 # Notes
 
 ## Open questions about the spec
-- **Are names that look alike one person?** Here "Ben", "ben" and "Ben " can be three members, so
-  someone who's entered twice can be in a chain twice. A name may also contain " -> ". Such files
-  could be refused instead.
+None.
 
 ## Rules that must always hold
 1. I'm only part of an introduction if I agreed to it.
@@ -49,7 +47,7 @@
   search's way, at most once in seven ticks, so many holds for offline graduates cost many messages.
 - A search doesn't wait for a held favor, except that a probe waits seven ticks for those answers. A
   mentor's agent answers at once, and a place that it frees is found by the next sweep.
-- A file is refused if it has an unknown field or name, two members with exactly the same name, a
-  request for oneself or for someone who isn't a mentor, or the same graduate and mentor twice.
+- A file is refused if it has an unknown field or name, names that README.md rules out, a request
+  for oneself or for someone who isn't a mentor, or the same graduate and mentor twice.
 - `max_links` is 1 to 1,000,000,000, and a tick in the file is below 2^32.
 - The same file and options always give the same output.

@@ -41,6 +41,11 @@ It's JSON, with a list of `members` and a list of `requests`, as in examples/alu
 
 A request has a `graduate`, a `mentor`, a `max_links` and an optional `start` tick.
 
+Names are referred to and printed exactly as they're entered. A file is refused if a name contains
+`->`, or if two members' names differ only in case, in whitespace at either end, or in whether an
+accented letter is one character or two. Accents count, so Jose and José are two people. Other
+look-alikes aren't caught, such as a Cyrillic letter for a Latin one, or two spaces inside a name.
+
 ## How a search works
 1. The graduate's agent invites the mentor's to a round, and both send probes to their contacts. A
    probe only says how far its sender is from one end. Each agent remembers who it heard from.
@@ -58,7 +63,8 @@ agent's messages are written by its core, which can't see the address book.
 ## What's proved, and what's tested
 Proved for every association, and any timing of delays, repeats and outages:
 - **The file.** If it's accepted, each agent has the contacts, `favors` and `declines` of its member's
-  entry, for the whole run. Every message and ending is about one of the file's requests.
+  entry, for the whole run. Every message and ending is about one of the file's requests. No two
+  members' names are alike, as Stet's `unicode.name_key` judges. What it treats as alike is only tested.
 - **Consent.** An introduction runs from its request's graduate to its mentor, who is a volunteer.
   Everyone in it after the graduate was asked about that request and said yes, and has neither end
   in their `declines`.

@@ -3,7 +3,9 @@ import json { Json }
 import unicode
 import ./chain { Links, MemberId, Request }
 
-pub type Name = Text where is_name(it), "must be one line of text, and not blank"
+pub type Name = Text
+  where is_name(it), "must be one line of text, and not blank",
+    not it.contains("->"), "can't contain ->, which reads as two people"
 
 fn is_name(text: Str) -> Bool {
   not unicode.trim(text).is_empty() and not text.chars.any(c => c.is_unsafe_to_print())
@@ -75,6 +77,12 @@ pub fn Association.of(file: File) -> Association {
     result.members.size == file.members.size and file.members.all_distinct(entry => entry.name)
   }
 
+  // Nobody is entered twice, in another case, with stray spaces or with an accent typed
+  // differently.
+  claim if succeeds {
+    result.members.all_distinct(member => unicode.name_key(member.name))
+  }
+
   claim if succeeds {
     every index, member in result.members {
       file.members.get(index) is some(entry)
@@ -133,9 +141,11 @@ fn File.ids_by_name(self) -> Map<Text, MemberId> {
     @members.all_distinct(entry => entry.name) and every name, id in result { @names(id, name) }
   }
 
-  var ids = Map<Text, MemberId>()
+  claim if succeeds { @members.all_distinct(entry => unicode.name_key(entry.name)) }
+
+  var ids = Map<Text, MemberId>(), keys = Set<Text>()
   for index, entry in @members {
-    if ids.has(entry.name) { fail Problem.repeated_member(entry.name) }
+    if not keys.add(unicode.name_key(entry.name)) { fail Problem.repeated_member(entry.name) }
     ids[entry.name] = MemberId(index)
   }
 

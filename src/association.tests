@@ -36,6 +36,32 @@ test "every name belongs to exactly one member" {
   expect parse_edited(`"mentor": "Ben"`, `"mentor": "Cy"`) fails Problem.unknown_member("Cy")
 }
 
+fn of_names(names: [Name]) -> Association {
+  members = names.map(name => MemberEntry { name, favors: 0, contacts: [] })
+  Association.of(File { members, requests: [] })
+}
+
+test "case, whitespace at either end and the way an accent is typed don't make another person" {
+  spelling = each("Jos\u{e9}", "jos\u{e9}", "JOS\u{c9}", "Jose\u{301}", "JOSE\u{301}")
+  twin = Name("{each("", " ", "\u{a0}")}{spelling}{each("", "  ", "\u{3000}")}")
+  expect of_names(["Jos\u{e9}", "Ada", twin]) fails Problem.repeated_member(_)
+  expect of_names([twin, "Ada", "Jos\u{e9}"]) fails Problem.repeated_member(_)
+}
+
+test "accents and spaces inside a name do" {
+  expect of_names(["Jose", "Jos\u{e9}", "Jose\u{300}", "Jo se", "Jo  se"]).members.size == 5
+}
+
+test "a name is kept, and has to be referred to, exactly as it's entered" {
+  expect parse_edited("Ben", " Be\u{301}N ").name(MemberId(1)) == " Be\u{301}N "
+  expect parse_edited(`["Ben"]`, `["ben"]`) fails Problem.unknown_member("ben")
+}
+
+test "a name can't contain an arrow, but may contain its halves" {
+  expect parse_edited("Ada", each("A->da", "->", "Ada->")) fails json.Error { .. }
+  expect parse_edited("Ada", ">A- >da-").name(MemberId(0)) == ">A- >da-"
+}
+
 test "a request is for someone else who has volunteered, and is made once" {
   expect parse_edited("true", "false") fails Problem.not_a_mentor("Ben")
   expect parse_edited(`"graduate": "Ada"`, `"graduate": "Ben"`) fails Problem.own_mentor("Ben")

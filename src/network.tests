@@ -62,7 +62,7 @@ test "the shortest chain is chosen" {
 }
 
 test "a probe that arrives first by a detour doesn't hide the short way" {
-  var file = town("GabcM Gda Gea Gfa Gga Gha Gia")
+  var file = town("GabcM Gda Gea Gfa Gha Gia Gja")
   file.ask("G", "M", 6)
   expect file.outcomes() == ["GabcM"]
 }
@@ -134,12 +134,12 @@ test "a favor that a refused chain held goes to the next search" {
 }
 
 test "a search gets through eight people whose favors were all left held" {
-  var file = town("HabcdefgMN Ga")
+  var file = town("HabcdefiMN Ga")
   file.member("N").declines = ["H"]
   file.member("H").offline = [Outage { from: 480, until: 1_000_000 }]
   file.ask("H", "N", 9)
   file.ask("G", "M", 8, start: 1_000_000)
-  expect file.outcomes() == ["mentor_declined", "GabcdefgM"]
+  expect file.outcomes() == ["mentor_declined", "GabcdefiM"]
 }
 
 // By the time `a` is back, G's rounds are so long that `a` expects no verdict for a long while.
@@ -184,7 +184,7 @@ test "a search whose chain goes quiet tries another way" {
 // When they've blocked each other on two bridges, only the third is free, and after that only the
 // first. Each search should lose a bridge at most once in a sweep.
 test "two searches that cross on any of three bridges don't chase each other round them" {
-  var file = town("GabcdefM GghijklM GmnopqrM Hf Hl Hr aN gN mN")
+  var file = town("GabcdefM GopqrstM GuvwxyzM Hf Ht Hz aN oN uN")
   file.ask("G", "M", 7)
   file.ask("H", "N", 7)
   var network = Network(Association.of(file), Conditions { seed: each(0..60), repeat_percent: 0 })
