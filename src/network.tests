@@ -152,6 +152,41 @@ test "a favor that a long round left held goes to the next search" {
   expect file.outcomes() == ["mentor_declined", "HaN"]
 }
 
+// Adds a search along a route of three people, which leaves the middle one's favor held.
+fn File.leave_held(edit self, route: Str, start: u32, until: u32) {
+  (graduate, mentor) = (route[..1], route[2..])
+  @member(mentor).declines = [association.Name(graduate)]
+  @member(graduate).offline = [Outage { from: start + 44, until }]
+  @ask(graduate, mentor, 2, start)
+}
+
+// H and J each have a probe put off at the start of a 400-link round, by an agent that then goes
+// offline. If those went on afterward, their calls for consent would outlive their searches, and
+// take M's place before each of G's later sweeps.
+test "a probe that was put off doesn't come back after an outage to take a later search's favor" {
+  (round_start, round_end) = (u32(17_073), u32(20_683))
+  crowds = [0x4e00, 0x5000].map(first => {
+    List.filled_by(397, at => "{Char.of(u32(first + at)) else panic("not a letter")}").join("")
+  })
+
+  var file = town("Ha{crowds[0]}MN HcN paq Jb{crowds[1]}MO JdO rbs tMu GM")
+  for (graduate, holder, shortcut, mentor, lead) in [
+    ("H", "a", "c", "N", 1400),
+    ("J", "b", "d", "O", 1100),
+  ] {
+    file.member(holder).offline = [Outage { from: round_start + 12, until: round_end - u32(lead) }]
+    file.member(shortcut).offline = [Outage { from: 0, until: round_end }]
+    file.member(mentor).declines = [association.Name(graduate)]
+    file.ask(graduate, mentor, 400, start: 100)
+  }
+
+  for route in ["paq", "rbs"] { file.leave_held(route, 0, round_start) }
+  file.leave_held("tMu", round_end - 500, round_end)
+  file.member("M").offline = [Outage { from: round_end, until: round_end + 30 }]
+  file.ask("G", "M", 1, start: round_end + 30)
+  expect file.outcomes().has("GM")
+}
+
 // Each search may hold the favor that the other needs next, and then both turn back.
 test "two searches that cross don't block each other in every sweep" {
   var file = town("Gab HbaN bM")
