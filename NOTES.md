@@ -1,7 +1,11 @@
 # Notes
 
 ## Open questions about the spec
-None.
+- **May a search sweep more than three times to keep rule 8?** A call for consent can still be on its
+  way after its search has ended. One that's hundreds of ticks late could take a favor again after a
+  later search has had it freed, and a search that lost all three sweeps to such holds would give up.
+  That needs chains of about a hundred links, on which message after message was lost and then
+  repeated, and no run has shown it. More sweeps would let rivals keep each other from ending (rule 7).
 
 ## Rules that must always hold
 1. I'm only part of an introduction if I agreed to it.
@@ -45,8 +49,9 @@ None.
 - A held favor never expires. It's freed only when the graduate's agent says that it went unused.
   Its holder asks at doubling intervals. It also asks about all its holds whenever they're in another
   search's way, at most once in seven ticks, so many holds for offline graduates cost many messages.
-- A search doesn't wait for a held favor, except that a probe waits seven ticks for those answers. A
-  mentor's agent answers at once, and a place that it frees is found by the next sweep.
+- A search doesn't wait for a held favor, except that a probe waits seven ticks for those answers. It's
+  dropped if its agent is offline by then. A mentor's agent answers at once, and a place that it frees
+  is found by the next sweep.
 - A file is refused if it has an unknown field or name, names that README.md rules out, a request
   for oneself or for someone who isn't a mentor, or the same graduate and mentor twice.
 - `max_links` is 1 to 1,000,000,000, and a tick in the file is below 2^32.

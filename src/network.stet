@@ -182,6 +182,8 @@ pub fn Network.step(edit self) -> Step? {
     // An agent keeps its memory while it's offline, and catches up on its own work afterward.
     match delivery.input {
       :receive(_, _) => @traffic.lost += 1
+      // A probe that went on so late could start a call for consent that outlives its search.
+      :wake(:resume_probe(_, _, _, _)) => {}
       :start(_) | :wake(_) => @agenda.add(outage.until, member, delivery.input)
     }
 
