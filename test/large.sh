@@ -16,3 +16,7 @@ check() {
 
 check 10000 2000 8
 check 1000 200 1000000000
+
+# The brief report of that last run has the same lines.
+"$PROGRAM" run town.json --repeats 50 --brief | sort > brief
+sed -n 's/^  \(.*\) (tick.*/\1/p' out | sort | cmp - brief
