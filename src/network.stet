@@ -101,9 +101,10 @@ pub proof fn favors_stay_within_offer(running: Network, index: Int) {
   claim running.endings.count(ending => ending.has_helper(MemberId(index)))
     <= running.alumni.members[index].favors
 
-  // Each of those is for a different request, and each such request has one of their favors.
   helped = running.endings.filter(ending => ending.has_helper(MemberId(index)))
   given = running.agents[index].core.favors
+
+  // Each of those is for a different request, and each such request has one of their favors.
   prove helped.all_distinct(ending => ending.request)
   prove every ending in helped {
     given.held.has(ending.request) or given.spent.has(ending.request)

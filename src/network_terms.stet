@@ -182,10 +182,6 @@ proof fn turn_keeps_the_truth(before: [Agent], after: [Agent], actor: MemberId, 
     }
   }
 
-  prove every person: MemberId {
-    if is_full(before, person) { is_full(after, person) }
-  }
-
   prove every request: Request {
     every person: MemberId {
       if was_used(before, request, person) { was_used(after, request, person) }
