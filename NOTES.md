@@ -5,7 +5,7 @@
   way after its search has ended. One that's hundreds of ticks late could take a favor again after a
   later search has had it freed, and a search that lost all three sweeps to such holds would give up.
   That needs chains of about a hundred links, on which message after message was lost and then
-  repeated, and no run has shown it. More sweeps would let rivals keep each other from ending (rule 7).
+  repeated, and no run has shown it. More sweeps could let rivals keep each other from ending (rule 7).
 
 ## Rules that must always hold
 1. I'm only part of an introduction if I agreed to it.
@@ -45,7 +45,7 @@
   itself. "After N refusals" counts the introducers' refusals that got back to it in time.
 - "The mentor's place is held for another search" means that their agent had no favor to spare when
   it last answered, and that at least one was only held. That one may turn out to have been used.
-  This reason stands even if the agent is silent in later sweeps, where any other becomes "no answer".
+  The reason stands if the agent then falls silent. After any other answer, that gives "no answer".
 - A held favor never expires. It's freed only when the graduate's agent says that it went unused.
   Its holder asks at doubling intervals. It also asks about all its holds whenever they're in another
   search's way, at most once in seven ticks, so many holds for offline graduates cost many messages.
