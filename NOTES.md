@@ -1,35 +1,45 @@
 # Notes
 
 ## Open questions about the spec
-- **May a search sweep more than three times to keep rule 8?** A call for consent can still be on its
-  way after its search has ended. One that's hundreds of ticks late could take a favor again after a
-  later search has had it freed, and a search that lost all three sweeps to such holds would give up.
-  That needs chains of about a hundred links, on which message after message was lost and then
-  repeated, and no run has shown it. More sweeps could let rivals keep each other from ending (rule 7).
+None.
 
 ## Rules that must always hold
-1. I'm only part of an introduction if I agreed to it.
+1. I'm only part of an introduction if I agreed to it. I'm never in a chain to a mentor whom I didn't
+   agree to help with.
 2. Nobody appears twice in a chain.
-3. I'm never asked twice about the same request.
+3. I'm never asked twice about the same request, however many mentors it lists.
 4. My chain is never longer than I asked for.
 5. No message carries my contact list.
 6. I never do more favors than I offered.
-7. My search always ends, with one introduction through people who know each other, or with a reason.
+7. My search always ends, with one introduction through people who know each other, or with a reason
+   for each mentor on my list. It never makes two.
 8. If my search starts after all the others have ended, and no agent is offline from then on, I'm
    introduced whenever there's a willing chain within my limit, of up to eight links, whose people
-   each have a favor that no introduction has used.
+   each have a favor that no introduction has used. I get the first mentor on my list who has such a
+   chain, unless a longer one within my limit gets me a better mentor.
+   - Known limit: a call for consent that's hundreds of ticks late can outlive its search, and take a
+     favor again after mine has had it freed. A mentor's turn that lost all three sweeps to such holds
+     would fail. That needs chains of about a hundred links, on which message after message was lost
+     and then repeated, and no run has shown it.
 9. I'm only told that a mentor has no place free if every favor that they offered went to an
    introduction that was made.
+10. A mentor's turn that's over never leads to an introduction, whatever arrives late.
+11. A request costs me one favor if I'm in its introduction after the graduate, and otherwise none. A
+    favor that I hold from one of its turns never stands in the way of another.
 
 ## Other rules that a user would notice
-- A request names its mentor, whose agent is the search's other end.
+- A request's mentors take turns as the search's other end. A turn begins in the tick that the last
+  one ends. A trace's round numbers run on through the turns, and its sweeps start again in each.
 - A chain's length counts links, so graduate, introducer, mentor is two.
-- Consent is given to a request, and covers every chain that's tried for it. A person is told the
-  graduate and the mentor, and can't make their answer depend on who else helps.
+- A person is asked when a call for consent first needs them. They're told the graduate and the whole
+  list, and say which mentors they'd help with. That covers every chain that's tried for the request,
+  as an introducer or as the mentor, and can't depend on who else helps.
+- An introducer whose earlier answer rules out a mentor stays out of that turn, which isn't a refusal.
+  A mentor whose answer as an introducer rules themselves out declines as soon as they're invited.
 - A chain may show its own members, and a probe may show how near its sender is to one end. Neither
   counts as carrying a contact list, though README.md warns that they can add up to one.
 - A link counts only if both people list each other. Graduate and mentor may be linked directly.
-- The graduate isn't asked and spends no favor. The mentor is asked last, and their no ends the search.
+- The graduate isn't asked and spends no favor. The mentor is asked last, and their no ends their turn.
 - People answer at once. Nobody is asked while all their favors are held or spent.
 - Any agent can write to the graduate's or the mentor's, so the graduate learns of everyone who
   agreed, even on a chain that failed. An introducer's refusal doesn't name who refused.
@@ -38,11 +48,11 @@
 - A search's reach grows a link at a time up to eight, and then by a quarter, so a longer chain may
   not be the shortest. A failing search probes everyone again at each reach, so a huge `max_links` is
   slow: on 20,000 members, 1,000 links takes ten times as long as 20.
-- A search sweeps up to the requested length at most three times, with rests of 200 to 399 ticks. So
+- A turn sweeps up to the requested length at most three times, with rests of 200 to 399 ticks. So
   it can miss a chain whose people are offline, or whose favors are held for others, each time.
-- The reason given for a search is what the graduate's agent saw: what it last heard from the
-  mentor's, or else why its latest chain fell through. So "no answer" may mean that it was offline
-  itself. "After N refusals" counts the introducers' refusals that got back to it in time.
+- The reason given for a mentor is what the graduate's agent saw in that turn: what it last heard from
+  the mentor's, or else why its latest chain fell through. So "no answer" may mean that it was offline
+  itself. "After N refusals" counts the introducers' refusals that got back to it in time, in all turns.
 - "The mentor's place is held for another search" means that their agent had no favor to spare when
   it last answered, and that at least one was only held. That one may turn out to have been used.
   The reason stands if the agent then falls silent. After any other answer, that gives "no answer".
@@ -53,6 +63,7 @@
   dropped if its agent is offline by then. A mentor's agent answers at once, and a place that it frees
   is found by the next sweep.
 - A file is refused if it has an unknown field or name, names that README.md rules out, a request
-  for oneself or for someone who isn't a mentor, or the same graduate and mentor twice.
+  for oneself or for someone who isn't a mentor, or the same graduate and mentor twice, within a list
+  or across requests. A null `mentor` or `mentors` is refused too, and doesn't count as left out.
 - `max_links` is 1 to 1,000,000,000, and a tick in the file is below 2^32.
 - The same file and options always give the same output.
