@@ -77,7 +77,7 @@ pub fn Agent.handle(edit self, input: Input) -> List<Action> {
     if action is :send(to, sent) and sent.body is :ask(_) { @lists(to) }
   }
 
-  // An agent can't make up a request, whose two ends would be places for a contact's name.
+  // An agent can't make up a request, whose list of mentors would be a place for contacts' names.
   claim every action in result { (old @core).knows_of(action.request(), input) }
   claim every request, _ in @core.favors.held { (old @core).knows_of(request, input) }
 
@@ -221,7 +221,7 @@ fn Core.receive(edit self, from: MemberId, received: Message) -> List<Intent> {
     :invite => @on_invite(round) + @check_holds(round)
     :ready => @advance(round, :mentor_ready)
     :unavailable(refusal) => @advance(round, :mentor_unavailable(refusal))
-    :probe(end, links) if @should_put_off_probe(round.request) =>
+    :probe(end, links) if @should_put_off_probe(round) =>
       @check_holds(round) + [:act(:set_alarm(check_ticks, :resume_probe(round, from, end, links)))]
     :probe(end, links) => @on_probe(from, round, end, links)
     :ask(so_far) => @on_ask(from, round, so_far) + @check_holds(round)
@@ -240,9 +240,9 @@ fn tell(to: MemberId, round: Round, body: Body) -> Intent {
 }
 
 // Returns why this agent already knows that it can't help, without troubling its owner.
-fn Core.known_refusal(self, request: Request) -> Refusal? {
-  if @consents.has_declined(request) { return :declined }
-  if @favors.can_spare(request) { none } else { :no_favor }
+fn Core.known_refusal(self, round: Round) -> Refusal? {
+  if @consents.has_declined(round.request, round.mentor) { return :declined }
+  if @favors.can_spare(round.request) { none } else { :no_favor }
 }
 
 // ---- Leading a search, as the graduate ----
@@ -255,7 +255,7 @@ fn Core.start(edit self, request: Request) -> List<Intent> {
 }
 
 fn invite(round: Round) -> List<Intent> {
-  [tell(round.request.mentor, round, :invite), :act(:set_alarm(round.duration(), :time_up(round)))]
+  [tell(round.mentor, round, :invite), :act(:set_alarm(round.duration(), :time_up(round)))]
 }
 
 fn Core.advance(edit self, round: Round, event: Event) -> List<Intent> {
@@ -266,7 +266,7 @@ fn Core.advance(edit self, round: Round, event: Event) -> List<Intent> {
     :wait => []
     :invite => invite(current)
     :spread => @explore(current, :graduate, Trail { via: none, links: 0 })
-    :ask => @pass_on(current, Chain(current.request))
+    :ask => @pass_on(current, Chain(current.request, current.mentor))
     :rest => [:act(:set_alarm(own.rest_ticks(), :time_up(current)))]
     :announce(outcome) => [:act(:announce(current.request, outcome))]
   }
@@ -275,21 +275,21 @@ fn Core.advance(edit self, round: Round, event: Event) -> List<Intent> {
 // ---- Searching from both ends ----
 
 fn Core.on_invite(edit self, round: Round) -> List<Intent> {
-  if @known_refusal(round.request) is some(refusal) { return @turn_away(round, refusal) }
+  if @known_refusal(round) is some(refusal) { return @turn_away(round, refusal) }
   [tell(round.request.graduate, round, :ready)]
     + @explore(round, :mentor, Trail { via: none, links: 0 })
 }
 
 // A probe waits once, while the holds in its way are checked. If it were dropped, each sweep would
 // only free the next person on a chain, and a search could run out of sweeps.
-fn Core.should_put_off_probe(self, request: Request) -> Bool {
-  @is_blocked_by_holds(request) and not request.has_end(@id)
+fn Core.should_put_off_probe(self, round: Round) -> Bool {
+  @is_blocked_by_holds(round) and not round.has_end(@id)
 }
 
 // An agent that couldn't introduce anyone lets probes drop, which is how the round after a refusal
 // finds another way.
 fn Core.on_probe(edit self, from: MemberId, round: Round, end: End, links: Int) -> List<Intent> {
-  if not round.request.has_end(@id) and @known_refusal(round.request) is not none { return [] }
+  if not round.has_end(@id) and @known_refusal(round) is not none { return [] }
   if @trails.get(round.request) is some(known) and known.sits_out(round) { return [] }
   @explore(round, end, Trail { via: from, links: links + 1 })
 }
@@ -300,7 +300,7 @@ fn Core.explore(edit self, round: Round, end: End, trail: Trail) -> List<Intent>
   if known.round.number < round.number { known = Trails { round } }
   if known.round != round or not known.improve(end, trail) { return [] }
 
-  is_far_end = trail.via is not none and round.request.has_end(@id)
+  is_far_end = trail.via is not none and round.has_end(@id)
   should_spread = known.should_spread(end, trail.links) and not is_far_end
   meeting = known.meeting()
   is_mentors_half = known.to_mentor is some(onward) and known.should_spread(:mentor, onward.links)
@@ -328,11 +328,15 @@ fn Core.explore(edit self, round: Round, end: End, trail: Trail) -> List<Intent>
 // recursion.
 fn Core.on_met(edit self, round: Round) -> List<Intent> {
   edit own = @searches.get(round.request) else return []
-  if own.advance(round, :met) is :ask { @pass_on(round, Chain(round.request)) } else { [] }
+  if own.advance(round, :met) is :ask {
+    @pass_on(round, Chain(round.request, round.mentor))
+  } else {
+    []
+  }
 }
 
 fn Core.on_ask(edit self, from: MemberId, round: Round, so_far: Chain) -> List<Intent> {
-  proved require so_far.request == round.request
+  proved require so_far.request == round.request and so_far.mentor == round.mentor
 
   if so_far.last() != from { return [] }
   joined = so_far.extended(@id) else return []
@@ -341,8 +345,8 @@ fn Core.on_ask(edit self, from: MemberId, round: Round, so_far: Chain) -> List<I
   known.call = :came_from(from)
 
   // The owner isn't asked for a favor that they have no room for.
-  if @known_refusal(round.request) is some(refusal) { return @refuse(round, refusal) }
-  if not @consents.obtain(round.request) { return @refuse(round, :declined) }
+  if @known_refusal(round) is some(refusal) { return @refuse(round, refusal) }
+  if not @consents.obtain(round.request, round.mentor) { return @refuse(round, :declined) }
   @favors.hold(round)
   @pass_on(round, joined) + [inquire_after(round.duration(), round)]
 }
@@ -359,7 +363,7 @@ fn Core.pass_on(self, round: Round, so_far: Chain) -> List<Intent> {
 fn Core.onward(self, request: Request) -> MemberId? { @trails.get(request)?.to_mentor?.via }
 
 fn Core.refuse(edit self, round: Round, refusal: Refusal) -> List<Intent> {
-  if @id == round.request.mentor { return @turn_away(round, refusal) }
+  if @id == round.mentor { return @turn_away(round, refusal) }
   @trails[round.request].has_refused = true
   @turn_back(round, refusal)
 }
@@ -397,8 +401,8 @@ fn Core.inquire(self, round: Round, waited: Int) -> List<Intent> {
   [tell(round.request.graduate, round, :inquiry), inquire_after(2 * waited, round)]
 }
 
-fn Core.is_blocked_by_holds(self, request: Request) -> Bool {
-  @favors.is_tied_up(request) and not @consents.has_declined(request)
+fn Core.is_blocked_by_holds(self, round: Round) -> Bool {
+  @favors.is_tied_up(round.request) and not @consents.has_declined(round.request, round.mentor)
 }
 
 // The next inquiry may be far off, so holds that are in another search's way are asked about now.
@@ -412,7 +416,7 @@ fn Core.check_holds(edit self, blocked: Round) -> List<Intent> {
     }
   }
 
-  if @is_checking or not @is_blocked_by_holds(blocked.request) { return [] }
+  if @is_checking or not @is_blocked_by_holds(blocked) { return [] }
   @is_checking = true
   @favors.held.values().map(round => tell(round.request.graduate, round, :inquiry))
     + [:act(:set_alarm(check_ticks, :end_check(blocked)))]

@@ -2,9 +2,16 @@
 import ./samples { ann, bob, chain_through, graduate, mentor, request_within }
 
 const stranger = MemberId(9)
-const request = request_within(4)
-const round = Round { request, number: 7, sweep: 1, reach: 4 }
-const rival = Round { ..round, request: Request { graduate, mentor: bob, max_links: 4 } }
+
+fn request() -> Request { request_within(4) }
+
+fn round() -> Round {
+  Round { request: request(), mentor, number: 7, sweep: 1, reach: 4 }
+}
+
+fn rival() -> Round {
+  Round { ..round(), request: Request(graduate, [bob], 4), mentor: bob }
+}
 
 fn anns_agent(favors: Size = 1, declines: [MemberId] = []) -> Agent {
   Agent(ann, [graduate, bob, mentor], favors, declines)
@@ -15,11 +22,11 @@ fn send(to: MemberId, during: Round, body: Body) -> Action {
 }
 
 // Returns just the messages that the agent sends in reply.
-fn Agent.hear(edit self, from: MemberId, body: Body, during: Round = round) -> List<Action> {
+fn Agent.hear(edit self, from: MemberId, body: Body, during: Round = round()) -> List<Action> {
   @handle(:receive(from, Message { round: during, body })).filter(action => action is :send(_, _))
 }
 
-fn Agent.hear_both_ends(edit self, during: Round = round) {
+fn Agent.hear_both_ends(edit self, during: Round = round()) {
   _ = @hear(graduate, :probe(:graduate, 0), during)
   _ = @hear(mentor, :probe(:mentor, 0), during)
 }
@@ -32,7 +39,7 @@ test "a probe goes on to the other contacts, once" {
   var agent = anns_agent()
   onward: Body = :probe(:graduate, 1)
   expect agent.hear(graduate, :probe(:graduate, 0))
-    == [send(bob, round, onward), send(mentor, round, onward)]
+    == [send(bob, round(), onward), send(mentor, round(), onward)]
   expect agent.hear(graduate, :probe(:graduate, 0)).is_empty()
 }
 
@@ -40,34 +47,34 @@ test "a probe stops halfway, until the other end's arrives" {
   var agent = anns_agent()
   expect agent.hear(bob, :probe(:graduate, 1)).is_empty()
   expect agent.hear(mentor, :probe(:mentor, 1))
-    == [send(graduate, round, :probe(:mentor, 2)), send(bob, round, :probe(:mentor, 2))]
+    == [send(graduate, round(), :probe(:mentor, 2)), send(bob, round(), :probe(:mentor, 2))]
 }
 
 test "the graduate's own contact tells nobody else of a meeting" {
   var agent = anns_agent()
   _ = agent.hear(graduate, :probe(:graduate, 0))
-  expect agent.hear(bob, :probe(:mentor, 1)) == [send(graduate, round, :probe(:mentor, 2))]
+  expect agent.hear(bob, :probe(:mentor, 1)) == [send(graduate, round(), :probe(:mentor, 2))]
 }
 
 test "a stranger is ignored, and so is an earlier round" {
   var agent = anns_agent()
   expect agent.hear(stranger, :probe(:graduate, 0)).is_empty()
 
-  agent.hear_both_ends(Round { ..round, number: 8 })
-  expect agent.hear(graduate, each(:probe(:graduate, 0), :ask(Chain(request)))).is_empty()
+  agent.hear_both_ends(Round { ..round(), number: 8 })
+  expect agent.hear(graduate, each(:probe(:graduate, 0), :ask(Chain(request(), mentor)))).is_empty()
   expect agent.core.consents.owner.asked.is_empty()
 }
 
 test "a chain is ignored unless a contact at its end hands it over, and the owner can join it" {
   var agent = anns_agent()
   agent.hear_both_ends()
-  expect agent.hear(stranger, :ask(chain_through(request, [stranger]))).is_empty()
-  expect agent.hear(bob, :ask(chain_through(request, [stranger]))).is_empty()
-  expect agent.hear(bob, :ask(chain_through(request, [ann, bob]))).is_empty()
+  expect agent.hear(stranger, :ask(chain_through(request(), [stranger]))).is_empty()
+  expect agent.hear(bob, :ask(chain_through(request(), [stranger]))).is_empty()
+  expect agent.hear(bob, :ask(chain_through(request(), [ann, bob]))).is_empty()
   expect agent.core.consents.owner.asked.is_empty() and agent.has_every_favor()
 
-  expect agent.hear(bob, :ask(chain_through(request, [bob])))
-    == [send(mentor, round, :ask(chain_through(request, [bob, ann])))]
+  expect agent.hear(bob, :ask(chain_through(request(), [bob])))
+    == [send(mentor, round(), :ask(chain_through(request(), [bob, ann])))]
 }
 
 test "an agent with no favor to spare passes no probe on" {
@@ -78,96 +85,100 @@ test "an agent with no favor to spare passes no probe on" {
 test "a willing owner joins the chain in each round, and is asked only in the first" {
   var agent = anns_agent()
   for number in 7..9 {
-    current = Round { ..round, number }
+    current = Round { ..round(), number }
     agent.hear_both_ends(current)
-    expect agent.hear(graduate, :ask(Chain(request)), current)
-      == [send(mentor, current, :ask(chain_through(request, [ann])))]
-    expect agent.hear(graduate, :ask(Chain(request)), current).is_empty()
+    expect agent.hear(graduate, :ask(Chain(request(), mentor)), current)
+      == [send(mentor, current, :ask(chain_through(request(), [ann])))]
+    expect agent.hear(graduate, :ask(Chain(request(), mentor)), current).is_empty()
   }
 
-  expect agent.core.consents.owner.asked == [request] and agent.core.favors.is_held(request, 8)
+  expect agent.core.consents.owner.asked == [request()] and agent.core.favors.is_held(request(), 8)
 }
 
 test "an unwilling owner turns the chain back, and stays out of later rounds" {
   var agent = anns_agent(declines: [graduate])
   agent.hear_both_ends()
-  expect agent.hear(graduate, :ask(Chain(request)))
-    == [send(graduate, round, :turned_back(:declined))]
+  expect agent.hear(graduate, :ask(Chain(request(), mentor)))
+    == [send(graduate, round(), :turned_back(:declined))]
 
-  expect agent.hear(graduate, :probe(:graduate, 0), Round { ..round, number: 8 }).is_empty()
+  expect agent.hear(graduate, :probe(:graduate, 0), Round { ..round(), number: 8 }).is_empty()
   expect agent.has_every_favor()
 }
 
 test "a refusal from further on is passed back once" {
   var agent = anns_agent()
   agent.hear_both_ends()
-  _ = agent.hear(graduate, :ask(Chain(request)))
+  _ = agent.hear(graduate, :ask(Chain(request(), mentor)))
 
   refusal: Body = :turned_back(each(Refusal.all))
-  expect agent.hear(mentor, refusal) == [send(graduate, round, refusal)]
+  expect agent.hear(mentor, refusal) == [send(graduate, round(), refusal)]
   expect agent.hear(mentor, refusal).is_empty()
 }
 
 test "the owner isn't asked once another request has taken their last favor" {
   var agent = anns_agent()
-  agent.hear_both_ends(rival)
+  agent.hear_both_ends(rival())
   agent.hear_both_ends()
-  _ = agent.hear(graduate, :ask(Chain(request)))
+  _ = agent.hear(graduate, :ask(Chain(request(), mentor)))
 
-  expect agent.hear(graduate, :ask(Chain(rival.request)), rival)
-    == [send(graduate, rival, :turned_back(:no_favor)), send(graduate, round, :inquiry)]
-  expect agent.core.consents.owner.asked == [request]
+  expect agent.hear(graduate, :ask(Chain(rival().request, bob)), rival())
+    == [send(graduate, rival(), :turned_back(:no_favor)), send(graduate, round(), :inquiry)]
+  expect agent.core.consents.owner.asked == [request()]
 }
 
 test "an agent that had no favor for a chain sits out the next try, but not the next sweep" {
   var agent = anns_agent()
-  agent.hear_both_ends(rival)
+  agent.hear_both_ends(rival())
   agent.hear_both_ends()
-  _ = agent.hear(graduate, :ask(Chain(rival.request)), rival)
-  _ = agent.hear(graduate, :ask(Chain(request)))
-  _ = agent.hear(graduate, :verdict(false), rival)
+  _ = agent.hear(graduate, :ask(Chain(rival().request, bob)), rival())
+  _ = agent.hear(graduate, :ask(Chain(request(), mentor)))
+  _ = agent.hear(graduate, :verdict(false), rival())
 
-  again = Round { ..round, number: 8 }
+  again = Round { ..round(), number: 8 }
   expect agent.hear(graduate, :probe(:graduate, 0), again).is_empty()
 
-  later = Round { request, number: 9, sweep: 2, reach: 4 }
+  later = Round { request: request(), mentor, number: 9, sweep: 2, reach: 4 }
   expect agent.hear(graduate, :probe(:graduate, 0), later).size == 2
 }
 
 test "the mentor's agent searches when invited, and sends the whole chain to the graduate" {
   var agent = Agent(mentor, [ann], 1, [])
   expect agent.hear(graduate, :invite)
-    == [send(graduate, round, :ready), send(ann, round, :probe(:mentor, 0))]
-  expect agent.hear(ann, :ask(chain_through(request, [ann])))
-    == [send(graduate, round, :agreed(chain_through(request, [ann, mentor])))]
+    == [send(graduate, round(), :ready), send(ann, round(), :probe(:mentor, 0))]
+  expect agent.hear(ann, :ask(chain_through(request(), [ann])))
+    == [send(graduate, round(), :agreed(chain_through(request(), [ann, mentor])))]
 }
 
 test "the graduate's agent starts a request once" {
   var agent = Agent(graduate, [ann], 0, [])
-  first = Round { request, number: 1, sweep: 1, reach: 1 }
-  expect agent.handle(:start(request))
+  first = Round { request: request(), mentor, number: 1, sweep: 1, reach: 1 }
+  expect agent.handle(:start(request()))
     == [send(mentor, first, :invite), :set_alarm(first.duration(), :time_up(first))]
-  expect agent.handle(:start(request)).is_empty()
+  expect agent.handle(:start(request())).is_empty()
 }
 
 test "an agent asks about a held favor until it hears the verdict" {
   var agent = anns_agent()
   agent.hear_both_ends()
-  actions = agent.handle(:receive(graduate, Message { round, body: :ask(Chain(request)) }))
-  expect actions.has(:set_alarm(round.duration(), :inquire(round, round.duration())))
-  expect agent.handle(:wake(:inquire(round, 50)))
-    == [send(graduate, round, :inquiry), :set_alarm(100, :inquire(round, 100))]
+  actions = agent.handle(:receive(graduate, Message {
+    round: round(),
+    body: :ask(Chain(request(), mentor)),
+  }))
+
+  expect actions.has(:set_alarm(round().duration(), :inquire(round(), round().duration())))
+  expect agent.handle(:wake(:inquire(round(), 50)))
+    == [send(graduate, round(), :inquiry), :set_alarm(100, :inquire(round(), 100))]
 
   was_used = each(true, false)
   _ = agent.hear(graduate, :verdict(was_used))
-  expect agent.core.favors.spent.has(request) == was_used and agent.core.favors.held.is_empty()
-  expect agent.handle(:wake(:inquire(round, 100))).is_empty()
+  expect agent.core.favors.spent.has(request()) == was_used and agent.core.favors.held.is_empty()
+  expect agent.handle(:wake(:inquire(round(), 100))).is_empty()
 }
 
 test "the graduate's agent gives no verdict on a round until it's over" {
   var agent = Agent(graduate, [ann], 0, [])
-  first = Round { request, number: 1, sweep: 1, reach: 1 }
-  _ = agent.handle(:start(request))
+  first = Round { request: request(), mentor, number: 1, sweep: 1, reach: 1 }
+  _ = agent.handle(:start(request()))
   expect agent.hear(ann, :inquiry, first).is_empty()
 
   _ = agent.handle(:wake(:time_up(first)))
@@ -177,30 +188,39 @@ test "the graduate's agent gives no verdict on a round until it's over" {
 // Returns Ann's agent, whose only favor is held for another request.
 fn tied_up_agent() -> Agent {
   var agent = anns_agent()
-  agent.hear_both_ends(rival)
-  _ = agent.hear(graduate, :ask(Chain(rival.request)), rival)
+  agent.hear_both_ends(rival())
+  _ = agent.hear(graduate, :ask(Chain(rival().request, bob)), rival())
   agent
 }
 
 test "a probe waits once for the verdict on a hold, and only goes on if that frees the favor" {
   var agent = tied_up_agent()
-  resume: Alarm = :resume_probe(round, graduate, :graduate, 0)
-  expect agent.handle(:receive(graduate, Message { round, body: :probe(:graduate, 0) }))
-    == [send(graduate, rival, :inquiry), :set_alarm(7, :end_check(round)), :set_alarm(7, resume)]
+  resume: Alarm = :resume_probe(round(), graduate, :graduate, 0)
+  expect agent.handle(:receive(graduate, Message { round: round(), body: :probe(:graduate, 0) }))
+    == [
+      send(graduate, rival(), :inquiry),
+      :set_alarm(7, :end_check(round())),
+      :set_alarm(7, resume),
+    ]
 
   verdict: Bool? = each(none, true, false)
-  if verdict is some(was_used) { _ = agent.hear(graduate, :verdict(was_used), rival) }
+  if verdict is some(was_used) { _ = agent.hear(graduate, :verdict(was_used), rival()) }
   onward: Body = :probe(:graduate, 1)
   expect agent.handle(:wake(resume))
-    == if verdict == false { [send(bob, round, onward), send(mentor, round, onward)] } else { [] }
-  expect agent.core.favors.held.has(rival.request) == (verdict is none)
+    == if verdict == false {
+      [send(bob, round(), onward), send(mentor, round(), onward)]
+    } else {
+      []
+    }
+
+  expect agent.core.favors.held.has(rival().request) == (verdict is none)
 }
 
 test "an agent checks the holds that are in a search's way, but not twice at once" {
   var agent = tied_up_agent()
-  blocked = Round { ..round, request: Request { graduate, mentor: ann, max_links: 4 } }
-  body: Body = each(:invite, :ask(Chain(blocked.request)))
-  inquiry = send(graduate, rival, :inquiry)
+  blocked = Round { ..round(), request: Request(graduate, [ann], 4), mentor: ann }
+  body: Body = each(:invite, :ask(Chain(blocked.request, ann)))
+  inquiry = send(graduate, rival(), :inquiry)
   expect agent.hear(graduate, body, blocked).has(inquiry)
   expect not agent.hear(graduate, body, blocked).has(inquiry)
 
@@ -211,16 +231,16 @@ test "an agent checks the holds that are in a search's way, but not twice at onc
 test "the mentor's agent says that a place is held, until every favor is spent" {
   var agent = Agent(mentor, [ann, bob], 2, [])
   others =
-    [ann, bob].map(other => Round { ..round, request: Request { ..request, graduate: other } })
+    [ann, bob].map(other => Round { ..round(), request: Request { ..request(), graduate: other } })
   for other in others {
     _ = agent.hear(other.request.graduate, :invite, other)
-    _ = agent.hear(other.request.graduate, :ask(Chain(other.request)), other)
+    _ = agent.hear(other.request.graduate, :ask(Chain(other.request, mentor)), other)
   }
 
   for other in others {
-    expect agent.hear(graduate, :invite).first() == send(graduate, round, :unavailable(:held))
+    expect agent.hear(graduate, :invite).first() == send(graduate, round(), :unavailable(:held))
     _ = agent.hear(other.request.graduate, :verdict(true), other)
   }
 
-  expect agent.hear(graduate, :invite) == [send(graduate, round, :unavailable(:no_favor))]
+  expect agent.hear(graduate, :invite) == [send(graduate, round(), :unavailable(:no_favor))]
 }

@@ -58,10 +58,10 @@ pub spec fn Action.chain(self) -> Chain? {
   }
 }
 
-// An introduction joins the two people that its request names.
+// An introduction joins its request's graduate to one of the mentors that it lists.
 pub spec fn Action.is_faithful(self) -> Bool {
   :announce(request, :introduced(whole)) = self else return true
-  whole.request == request and whole.is_complete()
+  whole.request == request and request.mentors.has(whole.mentor) and whole.is_complete()
 }
 
 pub spec fn Agent.lists(self, other: MemberId) -> Bool { @contacts.has(other) }
@@ -122,7 +122,7 @@ pub spec fn Core.can_vouch_for(self, action: Action, input: Input) -> Bool {
           and received.body is :ask(so_far)
           and so_far.people.last() == from
           and carried.people == so_far.people + [@id]
-          and @consents.has_agreed(carried.request)
+          and @consents.has_agreed(carried.request, carried.mentor)
           and @favors.covers(carried.request, sent.round.number))
     }
     :announce(request, :introduced(whole)) => input is :receive(_, received)
@@ -132,8 +132,8 @@ pub spec fn Core.can_vouch_for(self, action: Action, input: Input) -> Bool {
   }
 }
 
-pub spec fn Core.believes_mentor_full(self, request: Request) -> Bool {
-  @searches.get(request) is some(own) and own.believes_mentor_full()
+pub spec fn Core.believes_full(self, request: Request, mentor: MemberId) -> Bool {
+  @searches.get(request) is some(own) and own.believes_full(mentor)
 }
 
 pub spec fn Core.is_full(self) -> Bool { @favors.spent.size == @favors.limit }
@@ -147,14 +147,21 @@ spec fn Input.says(self, request: Request, body: Body) -> Bool {
   self is :receive(_, received) and received.round.request == request and received.body == body
 }
 
+spec fn Input.says_in_turn(self, request: Request, mentor: MemberId, body: Body) -> Bool {
+  @says(request, body) and self is :receive(_, received) and received.round.mentor == mentor
+}
+
 // An agent only counts a favor as spent, or a mentor as full, when it's told so.
 pub spec fn Core.believes_only_what_it_hears(self, earlier: Core, input: Input) -> Bool {
   (every request in @favors.spent {
     earlier.favors.spent.has(request) or input.says(request, :verdict(true))
   })
     and every request: Request {
-      if @believes_mentor_full(request) {
-        earlier.believes_mentor_full(request) or input.says(request, :unavailable(:no_favor))
+      every mentor: MemberId {
+        if @believes_full(request, mentor) {
+          earlier.believes_full(request, mentor)
+            or input.says_in_turn(request, mentor, :unavailable(:no_favor))
+        }
       }
     }
 }
@@ -164,9 +171,9 @@ pub spec fn Core.speaks_truly(self, action: Action, input: Input) -> Bool {
   :send(to, sent) = action else return true
   request = sent.round.request
   match sent.body {
-    :invite => to == request.mentor
-    :unavailable(:no_favor) =>
-      @is_full() and (@id == request.mentor or input.says(request, :invite))
+    :invite => to == sent.round.mentor
+    :unavailable(:no_favor) => @is_full()
+      and (@id == sent.round.mentor or input.says_in_turn(request, sent.round.mentor, :invite))
     :verdict(true) => @has_used(request, to)
     else => true
   }

@@ -96,7 +96,7 @@ pub fn Association.of(file: File) -> Association {
   // So is each request. It's for a volunteer, and no other is for the same two people.
   claim if succeeds {
     result.requests.size == file.requests.size
-      and result.requests.all_distinct(made => (made.request.graduate, made.request.mentor))
+      and result.requests.all_distinct(made => (made.request.graduate, made.request.mentors[0]))
   }
 
   claim if succeeds {
@@ -104,8 +104,8 @@ pub fn Association.of(file: File) -> Association {
       file.requests.get(index) is some(entry)
         and (made.request.max_links, made.start) == (entry.max_links, entry.start)
         and file.names(made.request.graduate, entry.graduate)
-        and file.names(made.request.mentor, entry.mentor)
-        and file.members[Int(made.request.mentor)].is_mentor
+        and file.names(made.request.mentors[0], entry.mentor)
+        and file.members[Int(made.request.mentors[0])].is_mentor
     }
   }
 
@@ -129,7 +129,7 @@ pub fn Association.of(file: File) -> Association {
       fail Problem.repeated_request(entry.graduate, entry.mentor)
     }
 
-    request = Request { graduate, mentor, max_links: entry.max_links }
+    request = Request(graduate, [mentor], entry.max_links)
     requests.push(Scheduled { request, start: entry.start })
   }
 

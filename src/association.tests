@@ -26,8 +26,7 @@ test "names become ids" {
     offline: [Outage { from: 5, until: 9 }],
   }
 
-  expect parsed.requests
-    == [Scheduled { request: Request { graduate: ada, mentor: ben, max_links: 3 }, start: 7 }]
+  expect parsed.requests == [Scheduled { request: Request(ada, [ben], 3), start: 7 }]
 }
 
 test "every name belongs to exactly one member" {

@@ -6,12 +6,21 @@ pub type MemberId = distinct Int
 // keep the timeouts, which grow with the length, from overflowing.
 pub type Links = Int where 1 <= it <= 1_000_000_000
 
-pub data Request { graduate: MemberId, mentor: MemberId, max_links: Links } where graduate != mentor
+// The mentors are listed best first. Every message has its request, so they all share one list.
+pub data Request { graduate: MemberId, mentors: Frozen<List<MemberId>>, max_links: Links }
+  where mentors.size >= 1 and not mentors.has(graduate)
 
-pub fn Request.has_end(self, member: MemberId) -> Bool { member == @graduate or member == @mentor }
+pub fn Request.new(graduate: MemberId, take mentors: List<MemberId>, max_links: Links) -> Request {
+  Request { graduate, mentors: Frozen.of(mentors), max_links }
+}
 
-// The people who have agreed to a request so far, in order from the graduate.
-pub type Chain { pub readonly request: Request, pub readonly people: List<MemberId> }
+// The people who have agreed so far to help with one of a request's mentors, in order from the
+// graduate.
+pub type Chain {
+  pub readonly request: Request,
+  pub readonly mentor: MemberId,
+  pub readonly people: List<MemberId>,
+}
   claim @people.size >= 1 and @people[0] == @request.graduate
   // No chain exceeds the requested length.
   claim @people.size - 1 <= @request.max_links
@@ -20,22 +29,24 @@ pub type Chain { pub readonly request: Request, pub readonly people: List<Member
     every earlier in 0..later { @people[earlier] != @people[later] }
   }
 
-pub fn Chain.new(request: Request) -> Chain { Chain { request, people: [request.graduate] } }
+pub fn Chain.new(request: Request, mentor: MemberId) -> Chain {
+  Chain { request, mentor, people: [request.graduate] }
+}
 
 pub fn Chain.links(self) -> Int { @people.size - 1 }
 
 pub fn Chain.last(self) -> MemberId { @people[@people.size - 1] }
 
-pub fn Chain.is_complete(self) -> Bool { @last() == @request.mentor }
+pub fn Chain.is_complete(self) -> Bool { @last() == @mentor }
 
 // Returns none if the member is already in the chain, or the chain can't grow.
 pub fn Chain.extended(self, member: MemberId) -> Chain? {
   claim (result is none)
     == (@people.has(member) or @links() == @request.max_links or @is_complete())
   claim if result is some(longer) {
-    longer.request == @request and longer.people == @people + [member]
+    longer.request == @request and longer.mentor == @mentor and longer.people == @people + [member]
   }
 
   if @people.has(member) or @links() >= @request.max_links or @is_complete() { return none }
-  Chain { request: @request, people: @people + [member] }
+  Chain { request: @request, mentor: @mentor, people: @people + [member] }
 }

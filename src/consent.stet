@@ -1,12 +1,13 @@
 // An agent's memory of what its owner has said, which spares them from being asked again.
-import ./chain { Request }
+import ./chain { MemberId, Request }
 import ./person { Person }
 
-pub type Consents { pub readonly owner: Person, answers: Map<Request, Bool> }
+// An answer lists the mentors that the owner would help with.
+pub type Consents { pub readonly owner: Person, answers: Map<Request, List<MemberId>> }
   claim every request in @owner.asked { @answers.has(request) }
   // Every answer on file is one that the owner was asked for, and gave.
-  claim every request, is_yes in @answers {
-    @owner.asked.has(request) and is_yes == @owner.is_willing(request)
+  claim every request, answer in @answers {
+    @owner.asked.has(request) and @owner.would_answer(request, answer)
   }
   claim every method { @remembers(old self) }
 
@@ -23,18 +24,21 @@ pub fn Consents.new(take owner: Person) -> Consents {
   Consents { owner, answers: Map() }
 }
 
-pub fn Consents.has_agreed(self, request: Request) -> Bool { @answers.get(request) == true }
+pub fn Consents.has_agreed(self, request: Request, mentor: MemberId) -> Bool {
+  @answers.get(request) is some(answer) and answer.has(mentor)
+}
 
-pub fn Consents.has_declined(self, request: Request) -> Bool { @answers.get(request) == false }
+pub fn Consents.has_declined(self, request: Request, mentor: MemberId) -> Bool {
+  @answers.get(request) is some(answer) and not answer.has(mentor)
+}
 
-// Returns whether the owner agrees to the request, and asks them only the first time.
-pub fn Consents.obtain(edit self, request: Request) -> Bool {
-  claim result == (old self).owner.is_willing(request)
-  claim result == @has_agreed(request)
-  claim result != @has_declined(request)
+// Returns whether the owner agrees to help with this mentor. They're only asked the first time that
+// the request comes by, since their answer covers its whole list.
+pub fn Consents.obtain(edit self, request: Request, mentor: MemberId) -> Bool {
+  claim result == (request.mentors.has(mentor) and (old self).owner.is_willing(request, mentor))
+  claim result == @has_agreed(request, mentor)
+  claim result != @has_declined(request, mentor)
 
-  if @answers.get(request) is some(is_yes) { return is_yes }
-  is_yes = @owner.ask(request)
-  @answers[request] = is_yes
-  is_yes
+  if not @answers.has(request) { @answers[request] = @owner.ask(request) }
+  @has_agreed(request, mentor)
 }

@@ -1,9 +1,11 @@
 import ./samples { bob, mentor, request_within }
 
-const first = request_within(3)
-const second = Request { graduate: bob, mentor, max_links: 3 }
+fn first() -> Request { request_within(3) }
+fn second() -> Request { Request(bob, [mentor], 3) }
 
-fn first_in(number: Int) -> Round { Round { request: first, number, sweep: 1, reach: 3 } }
+fn first_in(number: Int) -> Round {
+  Round { request: first(), mentor, number, sweep: 1, reach: 3 }
+}
 
 fn holding_the_only_favor(round: Int) -> Favors {
   var favors = Favors(1)
@@ -11,24 +13,24 @@ fn holding_the_only_favor(round: Int) -> Favors {
   favors
 }
 
-expect not Favors(0).can_spare(first)
+expect not Favors(0).can_spare(first())
 
 test "a held favor isn't offered to another request until it's freed" {
   var favors = holding_the_only_favor(round: 1)
-  expect favors.can_spare(first) and not favors.can_spare(second)
+  expect favors.can_spare(first()) and not favors.can_spare(second())
 
-  favors.settle(first, 1, was_used: false)
-  expect favors.can_spare(second)
+  favors.settle(first(), 1, was_used: false)
+  expect favors.can_spare(second())
 }
 
 test "a spent favor never comes back" {
   var favors = holding_the_only_favor(round: 2)
-  favors.settle(first, 2, was_used: true)
+  favors.settle(first(), 2, was_used: true)
 
   round = each(1, 2, 3)
   favors.hold(first_in(round))
-  favors.settle(first, round, was_used: false)
-  expect favors.spent.has(first) and favors.held.is_empty()
+  favors.settle(first(), round, was_used: false)
+  expect favors.spent.has(first()) and favors.held.is_empty()
 }
 
 test "late messages from an earlier round don't free a newer hold" {
@@ -36,6 +38,6 @@ test "late messages from an earlier round don't free a newer hold" {
   favors.hold(first_in(2))
 
   favors.hold(first_in(1))
-  favors.settle(first, 1, was_used: false)
-  expect favors.is_held(first, 2)
+  favors.settle(first(), 1, was_used: false)
+  expect favors.is_held(first(), 2)
 }

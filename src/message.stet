@@ -1,14 +1,19 @@
-// All that agents can say to each other. The only names in a message are the two ends of its
-// request, and the people in a chain. There's no place for an address book.
+// All that agents can say to each other. The only names in a message are its request's graduate
+// and mentors, and the people in a chain. There's no place for an address book.
 import ./chain { Chain, Links, MemberId, Request }
 
 // Time is counted in ticks. A message takes at least one, and agents expect it within this many.
 // Only their timeouts depend on that, so a later one can spoil a round but can't break a rule.
 pub const max_delay = 3
 
-// One attempt at a request, which looks for a chain of at most `reach` links. If its chain falls
-// through, the next round has the same sweep and reach.
-pub data Round { request: Request, number: Int, sweep: Int, reach: Links }
+// One attempt at a request, which looks for a chain of at most `reach` links to the mentor whose
+// turn it is. If its chain falls through, the next round has the same mentor, sweep and reach.
+pub data Round { request: Request, mentor: MemberId, number: Int, sweep: Int, reach: Links }
+  where request.mentors.has(mentor)
+
+pub fn Round.has_end(self, member: MemberId) -> Bool {
+  member == @request.graduate or member == @mentor
+}
 
 // How long a round can take: the invitation and its reply, the probes' way out and back, and the
 // way along the chain and back.
@@ -41,21 +46,25 @@ pub fn Body.chain(self) -> read Chain? {
 }
 
 pub data Message { round: Round, body: Body }
-  where if body.chain() is some(carried) { carried.request == round.request } else { true }
+  where if body.chain() is some(carried) {
+    carried.request == round.request and carried.mentor == round.mentor
+  } else {
+    true
+  }
 
 // A message has no part but the ones that are listed here, so it has no place for a list of names,
 // such as those of the contacts that an agent has heard from. A new field or case fails this proof.
 // Before you list it, ask what it could give away.
 pub proof fn has_no_other_part(a: Message, b: Message) {
   require is_same_request(a.round.request, b.round.request)
-  require a.round.number == b.round.number
+  require a.round.mentor == b.round.mentor and a.round.number == b.round.number
   require a.round.sweep == b.round.sweep and a.round.reach == b.round.reach
   require say_the_same(a.body, b.body)
   claim identical(a, b)
 }
 
 spec fn is_same_request(a: Request, b: Request) -> Bool {
-  a.graduate == b.graduate and a.mentor == b.mentor and a.max_links == b.max_links
+  a.graduate == b.graduate and a.mentors == b.mentors and a.max_links == b.max_links
 }
 
 spec fn say_the_same(a: Body, b: Body) -> Bool {
@@ -69,5 +78,5 @@ spec fn say_the_same(a: Body, b: Body) -> Bool {
 }
 
 spec fn is_same_chain(a: Chain, b: Chain) -> Bool {
-  is_same_request(a.request, b.request) and a.people == b.people
+  is_same_request(a.request, b.request) and a.mentor == b.mentor and a.people == b.people
 }

@@ -7,7 +7,7 @@ import ./agent { Action, Agent, Input }
 import ./association { Association, Member, Outage }
 import ./chain { Chain, MemberId, Request }
 import ./message { Message, Round, max_delay }
-import ./search { Outcome }
+import ./search { Outcome, Reason }
 
 // A repeat may come long after the original, when its round is over.
 const max_repeat_delay = 100
@@ -48,13 +48,15 @@ pub type Network {
   claim @agents.size == @alumni.members.size
   claim every index, member in @agents { Int(member.core.id) == index }
   claim every index, member in @agents { acts_for(member, @alumni.members[index]) }
-  // No message names anyone but its request's two ends, and people who have agreed to that request.
+  // No message names anyone but its request's graduate and mentors, and people who have agreed to
+  // help with the mentor whose turn it is.
   claim every delivery in @agenda.pending.items() { all_agreed(@agents, delivery.input.chain()) }
   // An introduction is made only after everyone in its chain agrees.
   claim every ending in @endings {
     if ending.outcome is :introduced(whole) {
       whole.request == ending.request
-        and whole.people.last() == ending.request.mentor
+        and ending.request.mentors.has(whole.mentor)
+        and whole.people.last() == whole.mentor
         and all_agreed(@agents, whole)
     }
   }
@@ -91,7 +93,9 @@ pub type Network {
   // Nobody helps to introduce someone whom their entry declines.
   claim every ending in @endings {
     every index, member in @alumni.members {
-      if ending.has_helper(MemberId(index)) { would_agree(member, ending.request) }
+      if ending.outcome is :introduced(whole) and ending.has_helper(MemberId(index)) {
+        would_agree(member, ending.request, whole.mentor)
+      }
     }
   }
 
@@ -115,21 +119,19 @@ pub proof fn favors_stay_within_offer(running: Network, index: Int) {
 
 // A mentor is only said to have no place free if every favor that their entry offers went to an
 // introduction.
-pub proof fn full_means_every_favor_was_used(running: Network, told: Ending) {
+pub proof fn full_means_every_favor_was_used(running: Network, told: Ending, mentor: MemberId) {
   require running.lists_every_ending()
-  require running.endings.has(told) and told.outcome is :gave_up(:mentor_full)
-  claim running.alumni.members.get(Int(told.request.mentor)) is some(mentor)
-    and running.endings.count(ending => ending.has_helper(told.request.mentor)) == mentor.favors
+  require running.endings.has(told) and gives_reason(running.agents, told, mentor, :mentor_full)
+  claim running.alumni.members.get(Int(mentor)) is some(entry)
+    and running.endings.count(ending => ending.has_helper(mentor)) == entry.favors
 
   // The mentor has spent every favor, and each is for a different one of those introductions.
-  index = Int(told.request.mentor)
-  prove is_full(running.agents, told.request.mentor)
-  helped = running.endings.filter(ending => ending.has_helper(told.request.mentor))
+  index = Int(mentor)
+  prove is_full(running.agents, mentor)
+  helped = running.endings.filter(ending => ending.has_helper(mentor))
   spent = running.agents[index].core.favors.spent
   prove every request in spent {
-    any ending in running.endings {
-      ending.request == request and ending.has_helper(told.request.mentor)
-    }
+    any ending in running.endings { ending.request == request and ending.has_helper(mentor) }
   }
 
   prove every request in spent {

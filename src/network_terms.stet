@@ -6,18 +6,19 @@ spec fn Ending.has_helper(self, person: MemberId) -> Bool {
   @outcome is :introduced(whole) and whole.people.has(person) and person != @request.graduate
 }
 
-// Everyone in the chain, apart from the graduate who made the request, was asked and said yes.
+// Everyone in the chain, apart from the graduate who made the request, was asked and said yes to
+// its mentor.
 spec fn all_agreed(agents: [Agent], carried: Chain?) -> Bool {
   some(whole) = carried else return true
   every person in whole.people {
     person == whole.request.graduate
       or (0 <= Int(person) < agents.size
-        and agents[Int(person)].core.consents.has_agreed(whole.request))
+        and agents[Int(person)].core.consents.has_agreed(whole.request, whole.mentor))
   }
 }
 
-spec fn would_agree(member: Member, request: Request) -> Bool {
-  not member.declines.has(request.graduate) and not member.declines.has(request.mentor)
+spec fn would_agree(member: Member, request: Request, mentor: MemberId) -> Bool {
+  not member.declines.has(request.graduate) and not member.declines.has(mentor)
 }
 
 // The agent has this member's contacts, limit on favors and objections.
@@ -25,7 +26,10 @@ spec fn acts_for(deputy: Agent, member: Member) -> Bool {
   deputy.core.favors.limit == member.favors
     and (every other: MemberId { deputy.lists(other) == member.contacts.has(other) })
     and every request: Request {
-      deputy.core.consents.owner.is_willing(request) == would_agree(member, request)
+      every mentor: MemberId {
+        deputy.core.consents.owner.is_willing(request, mentor)
+          == would_agree(member, request, mentor)
+      }
     }
 }
 
@@ -53,6 +57,13 @@ spec fn is_requested(alumni: Association, request: Request) -> Bool {
 
 spec fn has_ended(agents: [Agent], request: Request, outcome: Outcome) -> Bool {
   agents.get(Int(request.graduate)) is some(leader) and leader.core.outcome(request) == outcome
+}
+
+// The search that had this ending gives this reason for the mentor.
+spec fn gives_reason(agents: [Agent], ending: Ending, mentor: MemberId, reason: Reason) -> Bool {
+  leader = agents.get(Int(ending.request.graduate)) else return false
+  own = leader.core.searches.get(ending.request) else return false
+  ending.outcome == :gave_up(reason) and mentor == own.round.mentor
 }
 
 spec fn is_released(agents: [Agent], round: Round, person: MemberId) -> Bool {
@@ -136,8 +147,8 @@ spec fn was_used(agents: [Agent], request: Request, person: MemberId) -> Bool {
 spec fn is_true(agents: [Agent], to: MemberId, sent: Message) -> Bool {
   request = sent.round.request
   match sent.body {
-    :invite => to == request.mentor
-    :unavailable(:no_favor) => is_full(agents, request.mentor)
+    :invite => to == sent.round.mentor
+    :unavailable(:no_favor) => is_full(agents, sent.round.mentor)
     :verdict(true) => was_used(agents, request, to)
     else => true
   }
@@ -148,7 +159,9 @@ spec fn beliefs_are_true(agents: [Agent]) -> Bool {
   every index, deputy in agents {
     (every request in deputy.core.favors.spent { was_used(agents, request, MemberId(index)) })
       and every request: Request {
-        if deputy.core.believes_mentor_full(request) { is_full(agents, request.mentor) }
+        every mentor: MemberId {
+          if deputy.core.believes_full(request, mentor) { is_full(agents, mentor) }
+        }
       }
   }
 }

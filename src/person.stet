@@ -13,20 +13,28 @@ pub spec fn Person.remembers(self, earlier: Person) -> Bool {
   earlier.asked.is_prefix_of(@asked) and identical(@declines, earlier.declines)
 }
 
-// This person turns down any request whose graduate or mentor is in `declines`.
+// This person won't help with a graduate or a mentor who is in `declines`.
 pub fn Person.new(declines: [MemberId]) -> Person {
   Person { declines: Set.of(declines), asked: [] }
 }
 
-pub spec fn Person.is_willing(self, request: Request) -> Bool {
-  not @declines.has(request.graduate) and not @declines.has(request.mentor)
+pub spec fn Person.is_willing(self, request: Request, mentor: MemberId) -> Bool {
+  not @declines.has(request.graduate) and not @declines.has(mentor)
 }
 
-pub fn Person.ask(edit self, request: Request) -> Bool {
+pub spec fn Person.would_answer(self, request: Request, answer: [MemberId]) -> Bool {
+  every mentor: MemberId {
+    answer.has(mentor) == (request.mentors.has(mentor) and @is_willing(request, mentor))
+  }
+}
+
+// Returns those of the request's mentors that the person would help with.
+pub fn Person.ask(edit self, request: Request) -> List<MemberId> {
   proved require not @asked.has(request)
-  claim result == @is_willing(request)
+  claim @would_answer(request, result)
   claim @asked == old @asked + [request]
 
   @asked.push(request)
-  not (@declines.has(request.graduate) or @declines.has(request.mentor))
+  if @declines.has(request.graduate) { return [] }
+  request.mentors.filter(mentor => not @declines.has(mentor))
 }

@@ -1,6 +1,6 @@
 // Words the results of a run. The simulation can look inside every agent, which no agent can do.
 import ./association { Association }
-import ./chain { Chain, Request }
+import ./chain { Chain, Links, MemberId, Request }
 import ./network { Ending, Network }
 import ./search { Reason }
 
@@ -26,9 +26,11 @@ pub fn brief(alumni: Association, finished: Network) -> Text {
 }
 
 fn describe(alumni: Association, ending: Ending) -> Text {
+  request = ending.request
   match ending.outcome {
     :introduced(whole) => route(alumni, whole)
-    :gave_up(reason) => "{pair(alumni, ending.request)}: {explain(reason, ending.request)}"
+    :gave_up(reason) =>
+      "{pair(alumni, request, request.mentors[0])}: {explain(reason, request.max_links)}"
   }
 }
 
@@ -40,8 +42,8 @@ pub fn route(alumni: Association, people: Chain) -> Text {
   people.people.map(person => alumni.name(person)).join(" -> ")
 }
 
-pub fn pair(alumni: Association, request: Request) -> Text {
-  "{alumni.name(request.graduate)} seeking {alumni.name(request.mentor)}"
+pub fn pair(alumni: Association, request: Request, mentor: MemberId) -> Text {
+  "{alumni.name(request.graduate)} seeking {alumni.name(mentor)}"
 }
 
 fn progress(ending: Ending, refusals: Int) -> Text {
@@ -50,8 +52,8 @@ fn progress(ending: Ending, refusals: Int) -> Text {
 }
 
 // An agent can't tell a missing link from one that's offline or out of favors, so these don't say.
-fn explain(reason: Reason, request: Request) -> Text {
-  limit = request.max_links.with_noun("link")
+fn explain(reason: Reason, max_links: Links) -> Text {
+  limit = max_links.with_noun("link")
   match reason {
     :mentor_declined => "the mentor declined"
     :mentor_full => "the mentor has no place free"

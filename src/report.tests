@@ -1,14 +1,10 @@
-import ./samples { request_within }
-
-const request = request_within(2)
-
 test explain {
-  :mentor_declined, request => "the mentor declined"
-  :mentor_full, request     => "the mentor has no place free"
-  :mentor_held, request     => "the mentor's place is held for another search"
-  :mentor_silent, request   => "no answer came from the mentor's agent"
-  :never_met, request       => "no chain of available people was found within 2 links"
-  :refused, request         => "someone declined, and no other way was found within 2 links"
-  :no_favor, request        => "a chain was found, but someone on it had no favor left"
-  :went_quiet, request      => "a chain was found, but no answer came back along it"
+  :mentor_declined, 2 => "the mentor declined"
+  :mentor_full, 2     => "the mentor has no place free"
+  :mentor_held, 2     => "the mentor's place is held for another search"
+  :mentor_silent, 2   => "no answer came from the mentor's agent"
+  :never_met, 2       => "no chain of available people was found within 2 links"
+  :refused, 2         => "someone declined, and no other way was found within 2 links"
+  :no_favor, 2        => "a chain was found, but someone on it had no favor left"
+  :went_quiet, 2      => "a chain was found, but no answer came back along it"
 }

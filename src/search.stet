@@ -54,13 +54,15 @@ pub spec fn Search.follows(self, earlier: Search) -> Bool {
   @round.request == earlier.round.request and @round.number >= earlier.round.number
 }
 
-pub spec fn Search.believes_mentor_full(self) -> Bool {
-  (@stage is :turned_away and not @is_place_held) or @stage is :ended(:gave_up(:mentor_full))
+pub spec fn Search.believes_full(self, mentor: MemberId) -> Bool {
+  mentor == @round.mentor
+    and ((@stage is :turned_away and not @is_place_held)
+      or @stage is :ended(:gave_up(:mentor_full)))
 }
 
 // A new search is waiting for the reply to its first invitation.
 pub fn Search.new(request: Request) -> Search {
-  round = Round { request, number: 1, sweep: 1, reach: 1 }
+  round = Round { request, mentor: request.mentors[0], number: 1, sweep: 1, reach: 1 }
   Search { round, stage: :inviting, refusals: 0, setback: :never_met, is_place_held: false }
 }
 
@@ -152,7 +154,7 @@ fn wider(reach: Links, max_links: Links) -> Links { min(reach + max(1, reach / 4
 // do the same again in the next sweep, so the length of a rest depends on the request.
 pub fn Search.rest_ticks(self) -> Int {
   var noise: u64 = 0
-  for part in [Int(@round.request.graduate), Int(@round.request.mentor), @round.sweep] {
+  for part in [Int(@round.request.graduate), Int(@round.mentor), @round.sweep] {
     noise = splitmix.mix((noise ^ u64.wrap(part)) +% splitmix.increment)
   }
 

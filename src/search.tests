@@ -24,7 +24,7 @@ fn run_out(take search: Search, events: [Event]) -> (List<Int>, Outcome) {
   }
 }
 
-const through_ann = chain_through(request_within(2), [ann, mentor])
+fn through_ann() -> Chain { chain_through(request_within(2), [ann, mentor]) }
 
 test "a search that never meets sweeps three times" {
   expect run_out(Search(request_within(3)), [:mentor_ready])
@@ -87,8 +87,8 @@ test "a complete chain is announced once, and uses only its own people's favors"
   expect search.on(:agreed(chain_through(request_within(2), [ann]))) == :wait
   expect search.verdict(search.round, ann) is none
 
-  expect search.on(:agreed(through_ann)) == :announce(:introduced(through_ann))
-  expect search.on(each(:agreed(through_ann), :time_up)) == :wait
+  expect search.on(:agreed(through_ann())) == :announce(:introduced(through_ann()))
+  expect search.on(each(:agreed(through_ann()), :time_up)) == :wait
   expect search.verdict(search.round, ann) == true and search.verdict(search.round, bob) == false
 }
 
@@ -98,5 +98,5 @@ test "a chain that arrives after its favors were freed isn't used" {
   expect search.on(:time_up) == :invite
 
   expect search.verdict(late_round, ann) == false
-  expect search.advance(late_round, :agreed(through_ann)) == :wait
+  expect search.advance(late_round, :agreed(through_ann())) == :wait
 }

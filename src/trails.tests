@@ -1,7 +1,7 @@
-import ./samples { ann, bob, request_within }
+import ./samples { ann, bob, mentor, request_within }
 
 fn trails_within(reach: Int) -> Trails {
-  Trails { round: Round { request: request_within(9), number: 1, sweep: 1, reach } }
+  Trails { round: Round { request: request_within(9), mentor, number: 1, sweep: 1, reach } }
 }
 
 test "only a shorter trail replaces the one that's known" {

@@ -46,7 +46,8 @@ fn know_each_other(alumni: Association, a: MemberId, b: MemberId) -> Bool {
 
 fn would_agree(alumni: Association, person: MemberId, request: Request) -> Bool {
   member = alumni.members[Int(person)]
-  member.favors > 0 and member.declines.all(id => id != request.graduate and id != request.mentor)
+  member.favors > 0
+    and member.declines.all(id => id != request.graduate and id != request.mentors[0])
 }
 
 // The fewest links to the mentor, found by someone who can read every address book and mind.
@@ -58,7 +59,7 @@ fn shortest_willing_chain(alumni: Association, request: Request) -> Int? {
       person => would_agree(alumni, person, request)
         and reached.any(earlier => know_each_other(alumni, earlier, person))
     )
-    if reached.has(request.mentor) { return links }
+    if reached.has(request.mentors[0]) { return links }
   }
 
   none
@@ -73,12 +74,12 @@ fn expect_rules_held(alumni: Association, agents: [Agent], endings: [(Request, O
   var favors_done = List.filled(agents.size, 0)
   for (request, outcome) in endings {
     if outcome is :gave_up(:mentor_declined) {
-      expect not would_agree(alumni, request.mentor, request)
+      expect not would_agree(alumni, request.mentors[0], request)
     }
 
     :introduced(whole) = outcome else continue
     people = whole.people
-    expect people.first() == request.graduate and people.last() == request.mentor
+    expect people.first() == request.graduate and people.last() == request.mentors[0]
     expect Set.of(people).size == people.size and people.size - 1 <= request.max_links
     for at in 1..people.size {
       expect know_each_other(alumni, people[at - 1], people[at])
@@ -89,7 +90,7 @@ fn expect_rules_held(alumni: Association, agents: [Agent], endings: [(Request, O
   }
 
   for (request, outcome) in endings {
-    mentor = Int(request.mentor)
+    mentor = Int(request.mentors[0])
     if outcome is :gave_up(:mentor_full) {
       expect favors_done[mentor] == alumni.members[mentor].favors
     }
