@@ -16,7 +16,8 @@ pub type Percent = Int where 0 <= it <= 100
 
 pub data Conditions { seed: Int, repeat_percent: Percent }
 
-pub data Delivery { at: Int, order: Int, to: MemberId, input: Input, is_repeat: Bool }
+// The input is boxed since moving deliveries within the agenda takes much of a large run's time.
+pub data Delivery { at: Int, order: Int, to: MemberId, input: Box<Input>, is_repeat: Bool }
 
 fn is_earlier(a: Delivery, b: Delivery) -> Bool { (a.at, a.order) < (b.at, b.order) }
 
@@ -30,7 +31,7 @@ pub data Traffic { sent: Int = 0, repeated: Int = 0, lost: Int = 0 }
 type Agenda { pending: Heap<Delivery> = Heap(), added: Int = 0 }
 
 fn Agenda.add(edit self, at: Int, to: MemberId, input: Input, is_repeat: Bool = false) {
-  @pending.push(Delivery { at, order: @added, to, input, is_repeat }, is_earlier)
+  @pending.push(Delivery { at, order: @added, to, input: Box.of(input), is_repeat }, is_earlier)
   @added += 1
 }
 
