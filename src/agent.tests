@@ -244,3 +244,42 @@ test "the mentor's agent says that a place is held, until every favor is spent" 
 
   expect agent.hear(graduate, :invite) == [send(graduate, round(), :unavailable(:no_favor))]
 }
+
+// Returns a round from each turn of one request, with the same sweep and reach.
+fn two_turns(second_choice: MemberId) -> (Round, Round) {
+  first = Round { ..round(), request: Request(graduate, [mentor, second_choice], 4) }
+  (first, Round { ..first, mentor: second_choice, number: first.number + 4 })
+}
+
+// Plays a round as far as its call for consent, and returns the agent's reply to that.
+fn Agent.hear_call(edit self, during: Round) -> List<Action> {
+  @hear_both_ends(during)
+  @hear(graduate, :ask(Chain(during.request, during.mentor)), during)
+}
+
+test "an owner's one answer decides whether their agent takes part in the next turn" {
+  (first, second) = two_turns(bob)
+  declined = each(graduate, mentor, bob, stranger)
+  var agent = anns_agent(declines: [declined])
+  _ = agent.hear_call(first)
+
+  reply = agent.hear_call(second)
+  if declined == graduate or declined == bob {
+    expect reply.is_empty()
+  } else {
+    expect reply is [:send(_, sent)] and sent.body is :ask(joined) and joined.mentor == bob
+    expect agent.core.favors.held.values() == [second]
+  }
+
+  expect agent.core.consents.owner.asked == [first.request]
+}
+
+test "an owner's answer as an introducer covers their own turn as the mentor" {
+  (first, own_turn) = two_turns(ann)
+  (declined, answer) = each((stranger, Body.ready), (ann, Body.unavailable(:declined)))
+  var agent = anns_agent(declines: [declined])
+  _ = agent.hear_call(first)
+
+  expect agent.core.favors.held.values() == [first]
+  expect agent.hear(graduate, :invite, own_turn).first() == send(graduate, own_turn, answer)
+}

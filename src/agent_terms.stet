@@ -54,7 +54,7 @@ pub spec fn Action.chain(self) -> Chain? {
   match self {
     :send(_, sent) => sent.body.chain()
     :announce(_, :introduced(whole)) => whole
-    :announce(_, :gave_up(_)) | :set_alarm(_, _) => none
+    :announce(_, :gave_up) | :set_alarm(_, _) => none
   }
 }
 
@@ -128,7 +128,7 @@ pub spec fn Core.can_vouch_for(self, action: Action, input: Input) -> Bool {
     :announce(request, :introduced(whole)) => input is :receive(_, received)
       and received.body == :agreed(whole)
       and @searches.get(request)?.round == received.round
-    :announce(_, :gave_up(_)) | :set_alarm(_, _) => true
+    :announce(_, :gave_up) | :set_alarm(_, _) => true
   }
 }
 

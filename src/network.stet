@@ -7,7 +7,7 @@ import ./agent { Action, Agent, Input }
 import ./association { Association, Member, Outage }
 import ./chain { Chain, MemberId, Request }
 import ./message { Message, Round, max_delay }
-import ./search { Outcome, Reason }
+import ./search { Miss, Outcome, Search }
 
 // A repeat may come long after the original, when its round is over.
 const max_repeat_delay = 100
@@ -120,9 +120,9 @@ pub proof fn favors_stay_within_offer(running: Network, index: Int) {
 
 // A mentor is only said to have no place free if every favor that their entry offers went to an
 // introduction.
-pub proof fn full_means_every_favor_was_used(running: Network, told: Ending, mentor: MemberId) {
+pub proof fn full_means_every_favor_was_used(running: Network, told: Request, mentor: MemberId) {
   require running.lists_every_ending()
-  require running.endings.has(told) and gives_reason(running.agents, told, mentor, :mentor_full)
+  require has_missed(running.agents, told, Miss { mentor, reason: :mentor_full })
   claim running.alumni.members.get(Int(mentor)) is some(entry)
     and running.endings.count(ending => ending.has_helper(mentor)) == entry.favors
 
@@ -165,6 +165,11 @@ pub fn Network.new(alumni: Association, conditions: Conditions) -> Network {
     repeat_percent: conditions.repeat_percent,
     rng: random.new(conditions.seed),
   }
+}
+
+// Returns the search for a request that has started.
+pub fn Network.search_for(self, request: Request) -> read Search {
+  @agents[Int(request.graduate)].core.searches[request]
 }
 
 // Makes the next delivery. Returns none once every search has ended and every favor is settled.

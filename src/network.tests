@@ -41,7 +41,7 @@ fn File.outcomes(self) -> List<Text> {
   while network.step() is not none {}
   network.endings.map(ending => match ending.outcome {
     :introduced(whole) => whole.people.map(person => alumni.name(person)).join("")
-    :gave_up(reason) => "{reason.name}"
+    :gave_up => network.search_for(ending.request).misses.map(miss => miss.reason.name).join(" ")
   })
 }
 

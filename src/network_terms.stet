@@ -59,11 +59,9 @@ spec fn has_ended(agents: [Agent], request: Request, outcome: Outcome) -> Bool {
   agents.get(Int(request.graduate)) is some(leader) and leader.core.outcome(request) == outcome
 }
 
-// The search that had this ending gives this reason for the mentor.
-spec fn gives_reason(agents: [Agent], ending: Ending, mentor: MemberId, reason: Reason) -> Bool {
-  leader = agents.get(Int(ending.request.graduate)) else return false
-  own = leader.core.searches.get(ending.request) else return false
-  ending.outcome == :gave_up(reason) and mentor == own.round.mentor
+spec fn has_missed(agents: [Agent], request: Request, miss: Miss) -> Bool {
+  leader = agents.get(Int(request.graduate)) else return false
+  leader.core.searches.get(request) is some(own) and own.misses.has(miss)
 }
 
 spec fn is_released(agents: [Agent], round: Round, person: MemberId) -> Bool {

@@ -1,18 +1,17 @@
 // Words the results of a run. The simulation can look inside every agent, which no agent can do.
 import ./association { Association }
-import ./chain { Chain, Links, MemberId, Request }
+import ./chain { Chain, Links }
 import ./network { Ending, Network }
-import ./search { Reason }
+import ./search { Miss, Reason }
 
 pub fn summary(alumni: Association, finished: Network) -> Text {
   var introduced = List<Text>(), ended = List<Text>()
   for ending in finished.endings {
-    request = ending.request
-    refusals = finished.agents[Int(request.graduate)].core.searches[request].refusals
-    line = "{describe(alumni, ending)} ({progress(ending, refusals)})"
+    own = finished.search_for(ending.request)
+    line = "{describe(alumni, ending, own.misses)} ({progress(ending, own.refusals)})"
     match ending.outcome {
       :introduced(_) => introduced.push(line)
-      :gave_up(_) => ended.push(line)
+      :gave_up => ended.push(line)
     }
   }
 
@@ -21,16 +20,20 @@ pub fn summary(alumni: Association, finished: Network) -> Text {
 
 // One line for each request, in the file's order.
 pub fn brief(alumni: Association, finished: Network) -> Text {
-  lines = Map.of(finished.endings, ending => (ending.request, describe(alumni, ending)))
+  lines = Map.of(finished.endings, ending => {
+    (ending.request, describe(alumni, ending, finished.search_for(ending.request).misses))
+  })
+
   alumni.requests.map(scheduled => "{lines[scheduled.request]}\n").join("")
 }
 
-fn describe(alumni: Association, ending: Ending) -> Text {
+fn describe(alumni: Association, ending: Ending, misses: [Miss]) -> Text {
   request = ending.request
+  reasons =
+    misses.map(miss => "{alumni.name(miss.mentor)}: {explain(miss.reason, request.max_links)}")
   match ending.outcome {
-    :introduced(whole) => route(alumni, whole)
-    :gave_up(reason) =>
-      "{pair(alumni, request, request.mentors[0])}: {explain(reason, request.max_links)}"
+    :introduced(whole) => route(alumni, whole) + reasons.map(reason => "; not {reason}").join("")
+    :gave_up => "{alumni.name(request.graduate)} seeking {reasons.join("; then ")}"
   }
 }
 
@@ -40,10 +43,6 @@ fn section(title: Str, lines: [Text]) -> Text {
 
 pub fn route(alumni: Association, people: Chain) -> Text {
   people.people.map(person => alumni.name(person)).join(" -> ")
-}
-
-pub fn pair(alumni: Association, request: Request, mentor: MemberId) -> Text {
-  "{alumni.name(request.graduate)} seeking {alumni.name(mentor)}"
 }
 
 fn progress(ending: Ending, refusals: Int) -> Text {

@@ -4,6 +4,8 @@
 // chains are tried first and the probes spread no further than they have to. If a chain is refused
 // or goes quiet, the round is repeated to find another. A sweep that comes to nothing is repeated
 // after a rest, by which time agents may be back online, and favors may have been freed.
+//
+// Each mentor on the request's list gets a turn, with sweeps of its own, until one is introduced.
 import splitmix
 import ./chain { Chain, Links, MemberId, Request }
 import ./message { MentorRefusal, Refusal, Round }
@@ -11,7 +13,7 @@ import ./message { MentorRefusal, Refusal, Round }
 pub const max_sweeps = 3
 const min_rest_ticks = 200
 
-// Why a search ended with no introduction. This is only what the graduate's agent saw.
+// Why a mentor's turn ended with no introduction. This is only what the graduate's agent saw.
 pub type Reason =
   | mentor_declined
   | mentor_full
@@ -22,7 +24,9 @@ pub type Reason =
   | no_favor
   | went_quiet
 
-pub type Outcome = introduced(Chain) | gave_up(Reason)
+pub data Miss { mentor: MemberId, reason: Reason }
+
+pub type Outcome = introduced(Chain) | gave_up
 
 pub type Stage = resting | inviting | spreading | asking | turned_away | ended(Outcome)
 
@@ -40,30 +44,46 @@ pub type Next = wait | invite | spread | ask | rest | announce(Outcome)
 pub type Search {
   pub readonly round: Round,
   pub readonly stage: Stage,
-  pub readonly refusals: Int,
-  setback: Reason,      // Why the latest chain fell through, or :never_met if none was found.
-  is_place_held: Bool,  // Whether that was the last answer from the mentor's agent.
+  pub readonly refusals: Int,       // In all turns.
+  pub readonly misses: List<Miss>,  // The turns that have ended with no introduction.
+  setback: Reason,                  // Why this turn's latest chain fell through, or :never_met.
+  is_place_held: Bool,              // Whether that was the last answer from this mentor's agent.
 }
   claim @round.reach <= @round.request.max_links
   claim @setback is not :mentor_full
+  // Mentors take their turns in the list's order, and a search only gives up after the last.
+  claim every at, miss in @misses { @round.request.mentors.get(at) == miss.mentor }
+  claim if @stage is :ended(:gave_up) {
+    @misses.size == @round.request.mentors.size
+  } else {
+    @round.request.mentors.get(@misses.size) == @round.mentor
+  }
   claim every pub method { @follows(old self) }
 
-// A search never goes back to an earlier round, and never changes once it has ended.
+// A search never goes back to an earlier round or turn, and never changes once it has ended.
 pub spec fn Search.follows(self, earlier: Search) -> Bool {
   if earlier.stage is :ended(_) { return identical(self, earlier) }
-  @round.request == earlier.round.request and @round.number >= earlier.round.number
+  @round.request == earlier.round.request
+    and @round.number >= earlier.round.number
+    and earlier.misses.is_prefix_of(@misses)
 }
 
 pub spec fn Search.believes_full(self, mentor: MemberId) -> Bool {
-  mentor == @round.mentor
-    and ((@stage is :turned_away and not @is_place_held)
-      or @stage is :ended(:gave_up(:mentor_full)))
+  (mentor == @round.mentor and @stage is :turned_away and not @is_place_held)
+    or @misses.has(Miss { mentor, reason: :mentor_full })
 }
 
 // A new search is waiting for the reply to its first invitation.
 pub fn Search.new(request: Request) -> Search {
   round = Round { request, mentor: request.mentors[0], number: 1, sweep: 1, reach: 1 }
-  Search { round, stage: :inviting, refusals: 0, setback: :never_met, is_place_held: false }
+  Search {
+    round,
+    stage: :inviting,
+    refusals: 0,
+    misses: [],
+    setback: :never_met,
+    is_place_held: false,
+  }
 }
 
 pub fn Search.advance(edit self, round: Round, event: Event) -> Next {
@@ -77,8 +97,8 @@ pub fn Search.advance(edit self, round: Round, event: Event) -> Next {
   claim if result is :announce(outcome) { @stage == :ended(outcome) }
 
   // Only the mentor, or a full-length round in which the probes never met, can make a search rest
-  // or give up. One chain's failure says nothing about the others.
-  claim if result is :rest | :announce(:gave_up(_)) {
+  // or give up on a mentor. One chain's failure says nothing about the others.
+  claim if result is :rest | :announce(:gave_up) or @misses != old @misses {
     event is :mentor_unavailable(_)
       or (old @stage) is :inviting | :turned_away
       or ((old @stage) is :spreading and round.reach == round.request.max_links)
@@ -107,7 +127,7 @@ pub fn Search.advance(edit self, round: Round, event: Event) -> Next {
       @is_place_held = event is :mentor_unavailable(:held)
       @enter(:turned_away, :wait)
     }
-    :mentor_unavailable(:declined) => @end(:gave_up(:mentor_declined))
+    :mentor_unavailable(:declined) => @end_turn(:mentor_declined)
     :time_up => @time_up()
     :mentor_ready | :met | :agreed(_) | :turned_back(_) => :wait  // A repeat, or too late.
   }
@@ -131,9 +151,24 @@ fn Search.time_up(edit self) -> Next {
 }
 
 fn Search.end_sweep(edit self, reason: Reason) -> Next {
-  if @round.sweep == max_sweeps { return @end(:gave_up(reason)) }
+  if @round.sweep == max_sweeps { return @end_turn(reason) }
   @next_round(@round.sweep + 1, reach: 1)
   @enter(:resting, :rest)
+}
+
+// Round numbers run on into the next turn, so whatever comes late from this one is ignored, and its
+// holds are freed, just as after any other round.
+fn Search.end_turn(edit self, reason: Reason) -> Next {
+  @misses.push(Miss { mentor: @round.mentor, reason })
+  mentor = @round.request.mentors.get(@misses.size) else {
+    @stage = :ended(:gave_up)
+    return :announce(:gave_up)
+  }
+
+  @round = Round { ..@round, mentor, number: @round.number + 1, sweep: 1, reach: 1 }
+  @setback = :never_met
+  @is_place_held = false
+  @enter(:inviting, :invite)
 }
 
 // This doesn't go on forever: whoever turned the chain back stays out of the new round, and a chain
@@ -177,7 +212,7 @@ fn Search.end(edit self, outcome: Outcome) -> Next { @enter(:ended(outcome), :an
 // No introduction from this round has the member in it, and none ever will.
 pub spec fn Search.has_released(self, round: Int, member: MemberId) -> Bool {
   round < @round.number
-    or @stage is :ended(:gave_up(_))
+    or @stage is :ended(:gave_up)
     or (@stage is :ended(:introduced(whole)) and not whole.people.has(member))
 }
 

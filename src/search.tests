@@ -1,23 +1,23 @@
-import ./samples { ann, bob, chain_through, mentor, request_within }
+import ./samples { ann, bob, chain_through, graduate, mentor, request_within }
 
 fn Search.on(edit self, event: Event) -> Next { @advance(@round, event) }
 
 // Returns a search for up to two links, whose second round has met and is asking for consent.
-fn asking_search() -> Search {
-  var search = Search(request_within(2))
+fn asking_search(mentors: [MemberId] = [mentor]) -> Search {
+  var search = Search(Request(graduate, mentors, 2))
   expect search.on(:mentor_ready) == :spread and search.on(:time_up) == :invite
   expect search.on(:mentor_ready) == :spread and search.on(:met) == :ask
   search
 }
 
-// Plays the same events in every round. Returns each round's reach, and how the search ended.
-fn run_out(take search: Search, events: [Event]) -> (List<Int>, Outcome) {
+// Plays the same events in every round. Returns each round's reach, and each mentor's reason.
+fn run_out(take search: Search, events: [Event]) -> (List<Int>, List<Reason>) {
   var reaches = List<Int>()
   loop {
     reaches.push(search.round.reach)
     for event in events { _ = search.on(event) }
     match search.on(:time_up) {
-      :announce(outcome) => return (reaches, outcome)
+      :announce(:gave_up) => return (reaches, search.misses.map(miss => miss.reason))
       :rest => expect search.on(:time_up) == :invite
       else => expect search.stage == :inviting
     }
@@ -28,7 +28,7 @@ fn through_ann() -> Chain { chain_through(request_within(2), [ann, mentor]) }
 
 test "a search that never meets sweeps three times" {
   expect run_out(Search(request_within(3)), [:mentor_ready])
-    == ([1, 2, 3, 1, 2, 3, 1, 2, 3], :gave_up(:never_met))
+    == ([1, 2, 3, 1, 2, 3, 1, 2, 3], [:never_met])
 }
 
 test "the longest request is swept in under a hundred rounds" {
@@ -39,8 +39,8 @@ test "the longest request is swept in under a hundred rounds" {
 
 test "there's no point in reaching further for a mentor who is silent or full" {
   search = Search(request_within(3))
-  expect run_out(search, []) == ([1, 1, 1], :gave_up(:mentor_silent))
-  expect run_out(search, [:mentor_unavailable(:no_favor)]) == ([1, 1, 1], :gave_up(:mentor_full))
+  expect run_out(search, []) == ([1, 1, 1], [:mentor_silent])
+  expect run_out(search, [:mentor_unavailable(:no_favor)]) == ([1, 1, 1], [:mentor_full])
 }
 
 test "a place is said to be held only if that was the mentor's last answer" {
@@ -49,14 +49,14 @@ test "a place is said to be held only if that was the mentor's last answer" {
   expect search.on(held) == :wait and search.on(:time_up) == :rest
   expect search.on(:time_up) == :invite
 
-  expect run_out(search, [held]) == ([1, 1], :gave_up(:mentor_held))
-  expect run_out(search, []).1 == :gave_up(:mentor_held)
-  expect run_out(search, [:mentor_ready, :met, held]).1 == :gave_up(:mentor_held)
-  expect run_out(search, [:mentor_ready]).1 == :gave_up(:never_met)
-  expect run_out(search, each([held, full], [full, held])).1 == :gave_up(:mentor_full)
+  expect run_out(search, [held]) == ([1, 1], [:mentor_held])
+  expect run_out(search, []).1 == [:mentor_held]
+  expect run_out(search, [:mentor_ready, :met, held]).1 == [:mentor_held]
+  expect run_out(search, [:mentor_ready]).1 == [:never_met]
+  expect run_out(search, each([held, full], [full, held])).1 == [:mentor_full]
 
   expect search.on(:mentor_ready) == :spread
-  expect run_out(search, []).1 == :gave_up(:mentor_silent)
+  expect run_out(search, []).1 == [:mentor_silent]
 }
 
 test "a chain that goes quiet or has no favor to spare is the reason if no other is found" {
@@ -64,7 +64,7 @@ test "a chain that goes quiet or has no favor to spare is the reason if no other
     each((Event.time_up, Reason.went_quiet), (Event.turned_back(:no_favor), Reason.no_favor))
   var search = asking_search()
   expect search.on(event) == :invite
-  expect run_out(search, [:mentor_ready]) == ([2, 1, 2, 1, 2], :gave_up(reason))
+  expect run_out(search, [:mentor_ready]) == ([2, 1, 2, 1, 2], [reason])
 }
 
 test "a refusal starts a new round at the same reach, and counts once" {
@@ -74,12 +74,13 @@ test "a refusal starts a new round at the same reach, and counts once" {
   expect search.advance(refused_round, :turned_back(:declined)) == :wait
 
   expect search.round.reach == 2 and search.refusals == 1
-  expect run_out(search, [:mentor_ready]).1 == :gave_up(:refused)
+  expect run_out(search, [:mentor_ready]).1 == [:refused]
 }
 
 test "a mentor's refusal ends the search at once" {
   var search = asking_search()
-  expect search.on(:mentor_unavailable(:declined)) == :announce(:gave_up(:mentor_declined))
+  expect search.on(:mentor_unavailable(:declined)) == :announce(:gave_up)
+  expect search.misses == [Miss { mentor, reason: :mentor_declined }]
 }
 
 test "a complete chain is announced once, and uses only its own people's favors" {
@@ -99,4 +100,37 @@ test "a chain that arrives after its favors were freed isn't used" {
 
   expect search.verdict(late_round, ann) == false
   expect search.advance(late_round, :agreed(through_ann())) == :wait
+}
+
+test "each mentor gets three sweeps" {
+  expect run_out(Search(Request(graduate, [mentor, bob], 2)), [:mentor_ready])
+    == ([1, 2, 1, 2, 1, 2, 1, 2, 1, 2, 1, 2], [:never_met, :never_met])
+}
+
+test "a reason is about one turn, but refusals are counted through all of them" {
+  var search = asking_search([mentor, bob])
+  expect search.on(:turned_back(:declined)) == :invite
+  while search.round.mentor == mentor {
+    _ = search.on(:mentor_unavailable(:held))
+    _ = search.on(:time_up)
+  }
+
+  expect search.refusals == 1
+  expect run_out(search, []).1 == [:mentor_held, :mentor_silent]
+  expect run_out(search, [:mentor_ready]).1 == [:mentor_held, :never_met]
+}
+
+test "nothing that arrives from a turn that's over has any effect" {
+  var search = asking_search([mentor, bob])
+  late_round = search.round
+  expect search.on(:mentor_unavailable(:declined)) == :invite
+  expect search.verdict(late_round, ann) == false
+  expect search.on(:mentor_ready) == :spread and search.on(:time_up) == :invite
+  expect search.on(:mentor_ready) == :spread and search.on(:met) == :ask
+
+  before = search
+  whole = chain_through(late_round.request, [ann, mentor])
+  event: Event =
+    each(:agreed(whole), :mentor_unavailable(:declined), :turned_back(:declined), :time_up)
+  expect search.advance(late_round, event) == :wait and search == before
 }

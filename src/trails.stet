@@ -20,7 +20,10 @@ pub data Trails {
 // An agent that refused a chain sits out the rounds that look for another way, even if a favor has
 // come free. Otherwise, two searches could go on taking the same favors from each other.
 pub fn Trails.sits_out(self, later: Round) -> Bool {
-  @has_refused and later.sweep == @round.sweep and later.reach == @round.reach
+  @has_refused
+    and later.mentor == @round.mentor
+    and later.sweep == @round.sweep
+    and later.reach == @round.reach
 }
 
 // Keeps the trail if it's the shortest so far, and returns whether it was. Probes can overtake each

@@ -11,7 +11,7 @@ pub fn line(alumni: Association, step: Step) -> Text? {
   :receive(from, sent) = delivery.input else return none
   repeat = if delivery.is_repeat { " (repeat)" } else { "" }
   lost = if step.was_offline { " (lost: offline)" } else { "" }
-  turn = report.pair(alumni, sent.round.request, sent.round.mentor)
+  turn = "{alumni.name(sent.round.request.graduate)} seeking {alumni.name(sent.round.mentor)}"
   "tick {delivery.at} [{turn}, round {sent.round.number}] "
     + "{alumni.name(from)} to {alumni.name(delivery.to)}: {wording(alumni, sent)}{repeat}{lost}\n"
 }

@@ -73,10 +73,6 @@ fn expect_rules_held(alumni: Association, agents: [Agent], endings: [(Request, O
 
   var favors_done = List.filled(agents.size, 0)
   for (request, outcome) in endings {
-    if outcome is :gave_up(:mentor_declined) {
-      expect not would_agree(alumni, request.mentors[0], request)
-    }
-
     :introduced(whole) = outcome else continue
     people = whole.people
     expect people.first() == request.graduate and people.last() == request.mentors[0]
@@ -89,10 +85,11 @@ fn expect_rules_held(alumni: Association, agents: [Agent], endings: [(Request, O
     }
   }
 
-  for (request, outcome) in endings {
-    mentor = Int(request.mentors[0])
-    if outcome is :gave_up(:mentor_full) {
-      expect favors_done[mentor] == alumni.members[mentor].favors
+  for (request, _) in endings {
+    for miss in agents[Int(request.graduate)].core.searches[request].misses {
+      at = Int(miss.mentor)
+      if miss.reason is :mentor_declined { expect not would_agree(alumni, miss.mentor, request) }
+      if miss.reason is :mentor_full { expect favors_done[at] == alumni.members[at].favors }
     }
   }
 
@@ -122,12 +119,14 @@ test "a lone search finds a shortest willing chain if there is one" (
   var rng = random.new(seed)
   for _ in 0..10 {
     alumni = small_association(edit rng, requests: 1, has_outages: false)
-    ending = run_to_end(alumni, Conditions { seed, repeat_percent }).endings[0]
+    finished = run_to_end(alumni, Conditions { seed, repeat_percent })
+    ending = finished.endings[0]
     request = ending.request
     match ending.outcome {
       :introduced(whole) => expect shortest_willing_chain(alumni, request) == whole.people.size - 1
-      :gave_up(reason) => {
+      :gave_up => {
         expect shortest_willing_chain(alumni, request) is none
+        reason = finished.search_for(request).misses[0].reason
         expect reason is not :mentor_silent | :went_quiet | :no_favor
       }
     }
