@@ -1,7 +1,10 @@
 # Notes
 
 ## Open questions about the spec
-None.
+- **Should an error message put quotes around a name?** The ticket for lists of mentors asked to keep
+  the messages, but one of its cases expects `Ada asks for Noor more than once`, where the program said
+  `"Ada" asks for…`. So that message now has no quotes, for any file. The others still quote a name that
+  begins the message or isn't one plain word, as in `"Ada" can't be their own mentor`.
 
 ## Rules that must always hold
 1. I'm only part of an introduction if I agreed to it. I'm never in a chain to a mentor whom I didn't

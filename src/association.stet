@@ -1,5 +1,6 @@
 // The file that describes an association, and the checked form of it that a simulation runs.
 import json { Json }
+import system
 import unicode
 import ./chain { Links, MemberId, Request }
 
@@ -23,7 +24,25 @@ pub data MemberEntry {
   offline: List<Outage> = [],
 }
 
-pub data RequestEntry { graduate: Name, mentor: Name, max_links: Links, start: u32 = 0 }
+pub const max_mentors = 5
+
+pub type Choices = List<Name> where 1 <= it.size <= max_mentors, "must list one to five mentors"
+
+pub data RequestEntry {
+  graduate: Name,
+  mentor: Name? = none,
+  mentors: Choices? = none,
+  max_links: Links,
+  start: u32 = 0,
+} where (mentor is none) != (mentors is none), "must have either mentor or mentors, and not both"
+
+pub RequestEntry is Json { null_is_none = false }
+
+// Returns the request's mentors, best first, whichever field has them.
+fn RequestEntry.choices(self) -> List<Name> {
+  if @mentor is some(only) { return [only] }
+  @mentors else panic("a request has one field or the other")
+}
 
 pub data File is Json { members: List<MemberEntry>, requests: List<RequestEntry> }
 
@@ -54,7 +73,10 @@ pub Problem is Shown {
       :unknown_member(name) => "no member is called {name}"
       :not_a_mentor(name) => "{name} hasn't volunteered as a mentor"
       :own_mentor(name) => "{name} can't be their own mentor"
-      :repeated_request(graduate, mentor) => "{graduate} asks for {mentor} more than once"
+      :repeated_request(graduate, mentor) => {
+        // A plain LogLine would put quotes around the name that begins it.
+        system.unquoted_line("{graduate} asks for {mentor} more than once")
+      }
     }
   }
 }
@@ -69,6 +91,20 @@ spec fn File.names(self, id: MemberId, name: Str) -> Bool {
 
 spec fn File.names_all(self, ids: [MemberId], names: [Name]) -> Bool {
   ids.size == names.size and every at, id in ids { @names(id, names[at]) }
+}
+
+// The request is what the entry says. Its mentors are volunteers, and none is listed twice.
+spec fn File.asks_for(self, request: Request, entry: RequestEntry) -> Bool {
+  request.max_links == entry.max_links
+    and @names(request.graduate, entry.graduate)
+    and (if entry.mentor is some(only) { @names_all(request.mentors, [only]) } else { true })
+    and (if entry.mentors is some(listed) { @names_all(request.mentors, listed) } else { true })
+    and request.mentors.all_distinct(mentor => mentor)
+    and every mentor in request.mentors { @members.get(Int(mentor))?.is_mentor == true }
+}
+
+spec fn share_no_pair(a: Request, b: Request) -> Bool {
+  a.graduate != b.graduate or every mentor in a.mentors { not b.mentors.has(mentor) }
 }
 
 pub fn Association.of(file: File) -> Association {
@@ -93,19 +129,22 @@ pub fn Association.of(file: File) -> Association {
     }
   }
 
-  // So is each request. It's for a volunteer, and no other is for the same two people.
-  claim if succeeds {
-    result.requests.size == file.requests.size
-      and result.requests.all_distinct(made => (made.request.graduate, made.request.mentors[0]))
-  }
-
+  // So is each request.
+  claim if succeeds { result.requests.size == file.requests.size }
   claim if succeeds {
     every index, made in result.requests {
       file.requests.get(index) is some(entry)
-        and (made.request.max_links, made.start) == (entry.max_links, entry.start)
-        and file.names(made.request.graduate, entry.graduate)
-        and file.names(made.request.mentors[0], entry.mentor)
-        and file.members[Int(made.request.mentors[0])].is_mentor
+        and made.start == entry.start
+        and file.asks_for(made.request, entry)
+    }
+  }
+
+  // No two requests are for the same two people.
+  claim if succeeds {
+    every later in 0..result.requests.size {
+      every earlier in 0..later {
+        share_no_pair(result.requests[earlier].request, result.requests[later].request)
+      }
     }
   }
 
@@ -120,20 +159,33 @@ pub fn Association.of(file: File) -> Association {
 
   var requests = List<Scheduled>(), pairs = Set<(MemberId, MemberId)>()
   for entry in file.requests {
-    (graduate, mentor) = (id_of(ids, entry.graduate), id_of(ids, entry.mentor))
-    if graduate == mentor { fail Problem.own_mentor(entry.mentor) }
-    if not file.members[Int(mentor)].is_mentor { fail Problem.not_a_mentor(entry.mentor) }
-
-    // A second request for the same pair would have people asked the same question twice.
-    if not pairs.add((graduate, mentor)) {
-      fail Problem.repeated_request(entry.graduate, entry.mentor)
-    }
-
-    request = Request(graduate, [mentor], entry.max_links)
+    request = file.request_of(entry, ids, edit pairs)
     requests.push(Scheduled { request, start: entry.start })
   }
 
   Association { members, requests }
+}
+
+// `pairs` has each graduate and mentor that have been asked for so far.
+fn File.request_of(
+  self,
+  entry: RequestEntry,
+  ids: Map<Text, MemberId>,
+  edit pairs: Set<(MemberId, MemberId)>,
+) -> Request {
+  graduate = id_of(ids, entry.graduate)
+  var mentors = List<MemberId>()
+  for name in entry.choices() {
+    mentor = id_of(ids, name)
+    if graduate == mentor { fail Problem.own_mentor(name) }
+    if not @members[Int(mentor)].is_mentor { fail Problem.not_a_mentor(name) }
+
+    // A second request for the same pair would have people asked the same question twice.
+    if not pairs.add((graduate, mentor)) { fail Problem.repeated_request(entry.graduate, name) }
+    mentors.push(mentor)
+  }
+
+  Request(graduate, mentors, entry.max_links)
 }
 
 fn File.ids_by_name(self) -> Map<Text, MemberId> {

@@ -80,3 +80,46 @@ test "numbers out of range and unprintable names are refused" {
 test "a misspelled field is refused, so that a refusal can't be lost" {
   expect parse_edited("declines", "decline") fails json.Error { .. }
 }
+
+// Reads a request from A with these fields. A to G are volunteers, and H isn't.
+fn parse_request(fields: Str) -> Request {
+  members = "A B C D E F G H".words()
+    .map(name => MemberEntry { name, is_mentor: name != "H", favors: 1, contacts: [] })
+  requests = `"requests":[{"graduate": "A", FIELDS, "max_links": 2}]`.replace("FIELDS", fields)
+  file = json.encode(File { members, requests: [] }).replace(`"requests":[]`, requests)
+  Association.parse(file).requests[0].request
+}
+
+test "a list of mentors keeps its order, and a list of one is the same as a mentor" {
+  expect parse_request(`"mentors": ["F", "B", "E", "C", "D"]`).mentors.map(id => Int(id))
+    == [5, 1, 4, 2, 3]
+  expect parse_request(`"mentors": ["B"]`) == parse_request(`"mentor": "B"`)
+}
+
+test "a request has a mentor or a list of one to five, and not both" {
+  fields = each(
+    `"start": 0`,
+    `"mentor": "B", "mentors": ["B"]`,
+    `"mentor": "B", "mentors": []`,
+    `"mentor": "B", "mentors": null`,
+    `"mentors": []`,
+    `"mentors": "B"`,
+    `"mentors": ["B", "C", "D", "E", "F", "G"]`,
+  )
+  complaint = {
+    _ = parse_request(fields)
+    "accepted"
+  } catch json.Error(e) {
+    "{e}"
+  }
+
+  expect complaint.contains("mentors")
+  expect parse_request(`"mentor": null, "mentors": ["B"]`) fails json.Error { .. }
+}
+
+test "every name on a list is checked" {
+  expect parse_request(`"mentors": ["B", "Z"]`) fails Problem.unknown_member("Z")
+  expect parse_request(`"mentors": ["B", "A"]`) fails Problem.own_mentor("A")
+  expect parse_request(`"mentors": ["B", "H"]`) fails Problem.not_a_mentor("H")
+  expect parse_request(`"mentors": ["B", "C", "B"]`) fails Problem.repeated_request("A", "B")
+}

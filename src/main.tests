@@ -96,10 +96,9 @@ test "a brief report takes the whole one's place, after any trace" with scenario
   })
 }
 
-fn expect_brief(input: Str, lines: [Str]) {
+fn expect_brief(input: Str, lines: [Str], command: Str = "run - --brief") {
   with_tool(() => {
-    expect run_command("run - --brief", input: input)
-      == CommandResult { stdout: lines.join("\n") + "\n" }
+    expect run_command(command, input: input) == CommandResult { stdout: lines.join("\n") + "\n" }
   })
 }
 
@@ -189,6 +188,155 @@ test "a file is refused if someone is in it twice, or a name reads as two people
   )
   with_tool(() => {
     refused = run_command("run -", input: file.replace("FIRST", first).replace("SECOND", second))
+    expect refused.exit_code == 2 and refused.stdout == "" and refused.stderr.contains(complaint)
+  })
+}
+
+test "a request ends at its first introduction" with scenarios {
+  file = `
+    {"members": [
+       {"name": "Ada", "favors": 0, "contacts": ["Ben"]},
+       {"name": "Ben", "favors": 1, "contacts": ["Ada", "Mira", "Noor", "Omar"]},
+       {"name": "Mira", "favors": 1, "contacts": ["Ben"], "is_mentor": true, "declines": ["Ada"]},
+       {"name": "Noor", "favors": 1, "contacts": ["Ben"], "is_mentor": true},
+       {"name": "Omar", "favors": 1, "contacts": ["Ben"], "is_mentor": true}],
+     "requests": [
+       {"graduate": "Ada", "mentors": ["Mira", "Noor", "Omar"], "max_links": 2}]}
+    `
+  expect_brief(file, ["Ada -> Ben -> Noor; not Mira: the mentor declined"])
+  with_tool(() => {
+    output = run_command("run - --trace", input: file).stdout
+    expect output.contains("People were asked 3 questions, and did 2 favors.")
+    expect output.contains("[Ada seeking Mira, round 2] Mira to Ada: no, thank you")
+    expect output.contains("[Ada seeking Noor, round 4] Ada to Ben: your favor was used")
+    expect not output.contains("seeking Omar")
+
+    // Ben's hold from Mira's turn is settled after Noor's has begun.
+    later = output.cut_text("[Ada seeking Noor").1 else panic("Noor had no turn")
+    expect later.contains("[Ada seeking Mira, round 2] Ada to Ben: your favor is free again")
+  })
+}
+
+test "a better mentor beats a shorter chain" with scenarios {
+  file = `
+    {"members": [
+       {"name": "Ada", "favors": 0, "contacts": ["Ben", "Noor"]},
+       {"name": "Ben", "favors": 1, "contacts": ["Ada", "Dev"]},
+       {"name": "Cleo", "favors": 0, "contacts": ["Noor"]},
+       {"name": "Dev", "favors": 1, "contacts": ["Ben", "Mira"]},
+       {"name": "Mira", "favors": 1, "contacts": ["Dev"], "is_mentor": true},
+       {"name": "Noor", "favors": 1, "contacts": ["Ada", "Cleo"], "is_mentor": true}],
+     "requests": [
+       {"graduate": "Ada", "mentors": ["Mira", "Noor"], "max_links": 3},
+       {"graduate": "Cleo", "mentors": ["Noor"], "max_links": 1, "start": 20000}]}
+    `
+  expect_brief(file, ["Ada -> Ben -> Dev -> Mira", "Cleo -> Noor"])
+}
+
+test "a no to one mentor isn't a no to the others" with scenarios {
+  file = `
+    {"members": [
+       {"name": "Ada", "favors": 0, "contacts": ["Ben"]},
+       {"name": "Ben", "favors": 1, "contacts": ["Ada", "Mira", "Noor"], "declines": ["Mira"]},
+       {"name": "Mira", "favors": 1, "contacts": ["Ben"], "is_mentor": true},
+       {"name": "Noor", "favors": 1, "contacts": ["Ben"], "is_mentor": true},
+       {"name": "Omar", "favors": 1, "contacts": [], "is_mentor": true}],
+     "requests": [
+       {"graduate": "Ada", "mentors": ["Mira", "Omar", "Noor"], "max_links": 2}]}
+    `
+  expect_brief(file, [
+    "Ada -> Ben -> Noor"
+      + "; not Mira: someone declined, and no other way was found within 2 links"
+      + "; not Omar: no chain of available people was found within 2 links",
+  ])
+  with_tool(() => {
+    line = run_command("run -", input: file).stdout.lines()[1]
+    expect line.count("(") == 1 and line.ends_with("within 2 links (tick 1609, after 1 refusal)")
+  })
+}
+
+test "a yes to one mentor isn't a yes to the others" with scenarios {
+  file = `
+    {"members": [
+       {"name": "Ada", "favors": 0, "contacts": ["Ben", "Omar"]},
+       {"name": "Ben", "favors": 1, "contacts": ["Ada", "Cleo", "Mira", "Noor"], "declines": ["Noor"]},
+       {"name": "Cleo", "favors": 0, "contacts": ["Ben"]},
+       {"name": "Mira", "favors": 1, "contacts": ["Ben"], "is_mentor": true, "declines": ["Ada"]},
+       {"name": "Noor", "favors": 1, "contacts": ["Ben"], "is_mentor": true},
+       {"name": "Omar", "favors": 0, "contacts": ["Ada"], "is_mentor": true}],
+     "requests": [
+       {"graduate": "Ada", "mentors": ["Mira", "Noor", "Omar"], "max_links": 2},
+       {"graduate": "Cleo", "mentor": "Mira", "max_links": 2, "start": 20000}]}
+    `
+  expect_brief(file, [
+    "Ada seeking Mira: the mentor declined"
+      + "; then Noor: no chain of available people was found within 2 links"
+      + "; then Omar: the mentor has no place free",
+    "Cleo -> Ben -> Mira",
+  ])
+}
+
+test "a listed mentor may be an introducer to another" with scenarios {
+  file = `
+    {"members": [
+       {"name": "Ada", "favors": 0, "contacts": ["Noor"]},
+       {"name": "Cleo", "favors": 0, "contacts": ["Noor", "Mira"]},
+       {"name": "Mira", "favors": 1, "contacts": ["Noor", "Cleo"], "is_mentor": true, "declines": ["Ada"]},
+       {"name": "Noor", "favors": 1, "contacts": ["Ada", "Mira", "Cleo"], "is_mentor": true}],
+     "requests": [
+       {"graduate": "Ada", "mentors": ["Mira", "Noor"], "max_links": 2},
+       {"graduate": "Cleo", "mentors": ["Noor", "Mira"], "max_links": 1, "start": 20000}]}
+    `
+  expect_brief(file, [
+    "Ada -> Noor; not Mira: the mentor declined",
+    "Cleo -> Mira; not Noor: the mentor has no place free",
+  ])
+}
+
+test "each of five mentors has their own reason" with scenarios {
+  file = `
+    {"members": [
+       {"name": "Ada", "favors": 0, "contacts": ["Mira", "Ben"]},
+       {"name": "Ben", "favors": 1, "contacts": ["Ada", "Dev", "Omar", "Pia", "Rosa"]},
+       {"name": "Dev", "favors": 1, "contacts": ["Ben", "Noor"]},
+       {"name": "Mira", "favors": 1, "contacts": ["Ada"], "is_mentor": true,
+        "offline": [{"from": 0, "until": 100000}]},
+       {"name": "Noor", "favors": 1, "contacts": ["Dev"], "is_mentor": true},
+       {"name": "Omar", "favors": 0, "contacts": ["Ben"], "is_mentor": true},
+       {"name": "Pia", "favors": 1, "contacts": ["Ben"], "is_mentor": true, "declines": ["Ada"]},
+       {"name": "Rosa", "favors": 1, "contacts": ["Ben"], "is_mentor": true}],
+     "requests": [
+       {"graduate": "Ada", "mentors": ["Mira", "Noor", "Omar", "Pia", "Rosa"], "max_links": 2}]}
+    `
+  expect_brief(
+    file,
+    [
+      "Ada -> Ben -> Rosa"
+        + "; not Mira: no answer came from the mentor's agent"
+        + "; not Noor: no chain of available people was found within 2 links"
+        + "; not Omar: the mentor has no place free"
+        + "; not Pia: the mentor declined",
+    ],
+    command: "run - --brief --repeats 100",
+  )
+}
+
+test "a file is refused if it names a mentor twice, or has both fields" with scenarios {
+  file = `
+    {"members": [
+       {"name": "Ada", "favors": 0, "contacts": ["Mira", "Noor"]},
+       {"name": "Mira", "favors": 1, "contacts": ["Ada"], "is_mentor": true},
+       {"name": "Noor", "favors": 1, "contacts": ["Ada"], "is_mentor": true}],
+     "requests": [REQUESTS]}
+    `
+  twice = `
+    {"graduate": "Ada", "mentors": ["Mira", "Noor"], "max_links": 2},
+    {"graduate": "Ada", "mentor": "Noor", "max_links": 1}
+    `
+  both = `{"graduate": "Ada", "mentors": ["Noor"], "max_links": 2, "mentor": "Mira"}`
+  (requests, complaint) = each((twice, "Ada asks for Noor more than once"), (both, "mentors"))
+  with_tool(() => {
+    refused = run_command("run - --brief", input: file.replace("REQUESTS", requests))
     expect refused.exit_code == 2 and refused.stdout == "" and refused.stderr.contains(complaint)
   })
 }
