@@ -39,7 +39,7 @@ pub data RequestEntry {
 pub RequestEntry is Json { null_is_none = false }
 
 // Returns the request's mentors, best first, whichever field has them.
-fn RequestEntry.choices(self) -> List<Name> {
+pub fn RequestEntry.choices(self) -> List<Name> {
   if @mentor is some(only) { return [only] }
   @mentors else panic("a request has one field or the other")
 }

@@ -1,19 +1,22 @@
 // Makes up an association, in which most contacts are classmates and a few are from other years.
 import cli
 import random
-import ./association { File, MemberEntry, Name, Outage, RequestEntry }
+import ./association { File, MemberEntry, Name, Outage, RequestEntry, max_mentors }
 import ./chain { Links }
 import ./network { Percent }
 
 // The upper bound is as many names as a Map holds.
 pub type Headcount = Int where 2 <= it <= 4_294_967_295
 
+pub type ChoiceCount = Int where 1 <= it <= max_mentors
+
 pub data Plan {
-  members: Headcount = 60,  // how many members to invent
-  requests: Size?,          // how many of them seek a mentor (a fifth by default)
-  max_links: Links = 5,     // the longest chain that each accepts
-  offline: Percent = 20,    // how many agents in a hundred go offline for a while
-  seed: Int = 1,            // chooses the association
+  members: Headcount = 60,   // how many members to invent
+  requests: Size?,           // how many of them seek a mentor (a fifth by default)
+  choices: ChoiceCount = 1,  // how many mentors each lists
+  max_links: Links = 5,      // the longest chain that each accepts
+  offline: Percent = 20,     // how many agents in a hundred go offline for a while
+  seed: Int = 1,             // chooses the association
 } where (requests else 0) <= members, "--requests is above --members"
 
 pub Plan is cli.Cli { offline as "--offline PERCENT" }
@@ -69,7 +72,43 @@ pub fn make(plan: Plan) -> File {
     }
   }
 
+  if plan.choices > 1 {
+    requests = with_later_choices(edit rng, requests, mentors.map(name_at), plan.choices)
+  }
+
   File { members, requests }
+}
+
+// These are drawn after everything else, and all second choices before any third, so that asking
+// for more choices changes nothing that was there with fewer.
+fn with_later_choices(
+  edit rng: random.Rng,
+  requests: [RequestEntry],
+  mentors: [Name],
+  choices: ChoiceCount,
+) -> List<RequestEntry> {
+  var lists = requests.map(entry => entry.choices())
+  for _ in 1..choices {
+    for at, entry in requests {
+      if another_mentor(edit rng, mentors, lists[at] + [entry.graduate]) is some(drawn) {
+        lists[at].push(drawn)
+      }
+    }
+  }
+
+  List.filled_by(requests.size, at => RequestEntry {
+    ..requests[at],
+    mentor: none,
+    mentors: lists[at],
+  })
+}
+
+fn another_mentor(edit rng: random.Rng, mentors: [Name], ruled_out: [Name]) -> Name? {
+  if mentors.all(mentor => ruled_out.has(mentor)) { return none }
+  loop {
+    drawn = mentors[rng.below(mentors.size)]
+    if not ruled_out.has(drawn) { return drawn }
+  }
 }
 
 fn member(edit rng: random.Rng, index: Int, offline_percent: Percent) -> MemberEntry {

@@ -67,6 +67,18 @@ test "what invent prints can be run" with scenarios {
   })
 }
 
+test "invent lists from one to five mentors, and writes one as it always did" with scenarios {
+  with_tool(() => {
+    plain = run_command("invent")
+    expect run_command("invent --choices 1") == plain and not plain.stdout.contains("mentors")
+    expect run_command("invent --choices {each(0, 6)}").exit_code == 2
+
+    invented = run_command("invent --requests 7 --choices 5").stdout
+    expect invented.count(`"mentors"`) == 7
+    expect run_command("run - --brief", input: invented).stdout.lines().size == 7
+  })
+}
+
 test "the trace has a line for every message, and then the same report" with scenarios {
   with_tool(() => {
     output = run_command("run alumni.json --trace").stdout
