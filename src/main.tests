@@ -360,7 +360,8 @@ fn entry_of(file: File, name: Str) -> MemberEntry {
 // The proofs start after the JSON is read, and stop before the report is worded. So this works from
 // nothing but the file and the printed names.
 test "each printed introduction is one that the file allows" (seed: Int) with scenarios {
-  file = invent.make(invent.Plan { members: 30, requests: 15, max_links: 3, seed })
+  file =
+    invent.make(invent.Plan { members: 30, requests: 15, choices: each(1, 3), max_links: 3, seed })
   with_tool(() => {
     output = run_command("run - --repeats 50", input: json.encode(file)).stdout
     endings = output.lines().filter(line => line.starts_with("  "))
@@ -368,11 +369,13 @@ test "each printed introduction is one that the file allows" (seed: Int) with sc
 
     var helpers = List<Text>()
     for line in endings.filter(ending => ending.contains(" -> ")) {
-      people = line.trim().cut_text(" (tick").0.split_text(" -> ").map(name => entry_of(file, name))
+      parts = line.trim().cut_text(" (tick").0.split_text("; not ").list()
+      people = parts[0].split_text(" -> ").map(name => entry_of(file, name))
       (graduate, mentor) = (people[0].name, people[people.size - 1].name)
+      tried = parts[1..].map(part => entry_of(file, part.cut(':').0).name) + [mentor]
       expect file.requests.any(
         asked => asked.graduate == graduate
-          and asked.mentor == mentor
+          and asked.choices().first_items(tried.size) == tried
           and people.size - 1 <= asked.max_links
       )
 

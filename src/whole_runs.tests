@@ -9,7 +9,12 @@ import ./search { Outcome }
 
 // Favors are scarce and refusals are common, so that searches get in each other's way. Some
 // contacts are one-sided or listed twice, and some members list themselves.
-fn small_association(edit rng: random.Rng, requests: Int, has_outages: Bool) -> Association {
+fn small_association(
+  edit rng: random.Rng,
+  requests: Int,
+  has_outages: Bool,
+  most_mentors: Int,
+) -> Association {
   names = List.filled_by(rng.between(2, 12), at => association.Name("m{at}"))
   var members = names.map(name => MemberEntry {
     name,
@@ -31,10 +36,13 @@ fn small_association(edit rng: random.Rng, requests: Int, has_outages: Bool) -> 
 
   var entries = List<RequestEntry>()
   for _ in 0..requests {
-    pair = rng.sample(names, 2)
-    if entries.any(entry => entry.graduate == pair[0] and entry.mentor == pair[1]) { continue }
+    people = rng.sample(names, 1 + rng.between(1, most_mentors))
+    graduate = people[0]
+    taken = entries.filter(entry => entry.graduate == graduate).flat_map(entry => entry.choices())
+    mentors = people[1..].filter(name => not taken.has(name))
+    if mentors.is_empty() { continue }
     (max_links, start) = (rng.between(1, 8), u32(rng.below(20)))
-    entries.push(RequestEntry { graduate: pair[0], mentor: pair[1], max_links, start })
+    entries.push(RequestEntry { graduate, mentors, max_links, start })
   }
 
   Association.of(File { members, requests: entries })
@@ -44,25 +52,33 @@ fn know_each_other(alumni: Association, a: MemberId, b: MemberId) -> Bool {
   alumni.members[Int(a)].contacts.has(b) and alumni.members[Int(b)].contacts.has(a)
 }
 
-fn would_agree(alumni: Association, person: MemberId, request: Request) -> Bool {
+fn would_agree(alumni: Association, person: MemberId, request: Request, mentor: MemberId) -> Bool {
   member = alumni.members[Int(person)]
-  member.favors > 0
-    and member.declines.all(id => id != request.graduate and id != request.mentors[0])
+  member.favors > 0 and member.declines.all(id => id != request.graduate and id != mentor)
 }
 
 // The fewest links to the mentor, found by someone who can read every address book and mind.
-fn shortest_willing_chain(alumni: Association, request: Request) -> Int? {
+fn shortest_willing_chain(alumni: Association, request: Request, mentor: MemberId) -> Int? {
   everyone = List.filled_by(alumni.members.size, at => MemberId(at))
   var reached: List<MemberId> = [request.graduate]
   for links in 1..=request.max_links {
     reached = everyone.filter(
-      person => would_agree(alumni, person, request)
+      person => would_agree(alumni, person, request, mentor)
         and reached.any(earlier => know_each_other(alumni, earlier, person))
     )
-    if reached.has(request.mentors[0]) { return links }
+    if reached.has(mentor) { return links }
   }
 
   none
+}
+
+fn best_reachable_mentor(alumni: Association, request: Request) -> MemberId? {
+  request.mentors.first_where(mentor => shortest_willing_chain(alumni, request, mentor) is not none)
+}
+
+fn introduced_to(outcome: Outcome) -> MemberId? {
+  :introduced(whole) = outcome else return none
+  whole.people.last()
 }
 
 fn expect_rules_held(alumni: Association, agents: [Agent], endings: [(Request, Outcome)]) {
@@ -73,14 +89,19 @@ fn expect_rules_held(alumni: Association, agents: [Agent], endings: [(Request, O
 
   var favors_done = List.filled(agents.size, 0)
   for (request, outcome) in endings {
+    // Each mentor has a reason, in order, as far as the one who was introduced.
+    missed = agents[Int(request.graduate)].core.searches[request].misses.map(miss => miss.mentor)
+    expect missed == request.mentors[..missed.size]
+    expect introduced_to(outcome) == request.mentors.get(missed.size)
+
     :introduced(whole) = outcome else continue
-    people = whole.people
-    expect people.first() == request.graduate and people.last() == request.mentors[0]
+    (people, mentor) = (whole.people, request.mentors[missed.size])
+    expect people.first() == request.graduate
     expect Set.of(people).size == people.size and people.size - 1 <= request.max_links
     for at in 1..people.size {
       expect know_each_other(alumni, people[at - 1], people[at])
       expect agents[Int(people[at])].core.consents.owner.asked.has(request)
-      expect would_agree(alumni, people[at], request)
+      expect would_agree(alumni, people[at], request, mentor)
       favors_done[Int(people[at])] += 1
     }
   }
@@ -88,7 +109,10 @@ fn expect_rules_held(alumni: Association, agents: [Agent], endings: [(Request, O
   for (request, _) in endings {
     for miss in agents[Int(request.graduate)].core.searches[request].misses {
       at = Int(miss.mentor)
-      if miss.reason is :mentor_declined { expect not would_agree(alumni, miss.mentor, request) }
+      if miss.reason is :mentor_declined {
+        expect not would_agree(alumni, miss.mentor, request, miss.mentor)
+      }
+
       if miss.reason is :mentor_full { expect favors_done[at] == alumni.members[at].favors }
     }
   }
@@ -112,23 +136,25 @@ fn run_to_end(alumni: Association, conditions: Conditions) -> Network {
   running
 }
 
-test "a lone search finds a shortest willing chain if there is one" (
+test "a lone search finds a shortest willing chain to the first mentor who has one" (
   seed: Int,
   repeat_percent: Percent,
 ) {
   var rng = random.new(seed)
+  most_mentors = each(1, 5)
   for _ in 0..10 {
-    alumni = small_association(edit rng, requests: 1, has_outages: false)
+    alumni =
+      small_association(edit rng, requests: 1, has_outages: false, most_mentors: most_mentors)
     finished = run_to_end(alumni, Conditions { seed, repeat_percent })
     ending = finished.endings[0]
     request = ending.request
-    match ending.outcome {
-      :introduced(whole) => expect shortest_willing_chain(alumni, request) == whole.people.size - 1
-      :gave_up => {
-        expect shortest_willing_chain(alumni, request) is none
-        reason = finished.search_for(request).misses[0].reason
-        expect reason is not :mentor_silent | :went_quiet | :no_favor
-      }
+    expect introduced_to(ending.outcome) == best_reachable_mentor(alumni, request)
+    if ending.outcome is :introduced(whole) {
+      expect shortest_willing_chain(alumni, request, whole.mentor) == whole.people.size - 1
+    }
+
+    for miss in finished.search_for(request).misses {
+      expect miss.reason is not :mentor_silent | :mentor_held | :went_quiet | :no_favor
     }
   }
 }
@@ -138,7 +164,7 @@ test "the rules hold when searches compete and agents go offline" (
   repeat_percent: Percent,
 ) {
   var rng = random.new(seed)
-  alumni = small_association(edit rng, requests: 10, has_outages: true)
+  alumni = small_association(edit rng, requests: 10, has_outages: true, most_mentors: each(1, 5))
   _ = run_to_end(alumni, Conditions { seed, repeat_percent })
 }
 
@@ -230,13 +256,17 @@ test "a search that has the network to itself can use any favor that no introduc
 ) {
   var rng = random.new(seed)
   conditions = Conditions { seed, repeat_percent }
+  other_choices = each(0, 4)
   for links in 1..=8 {
     var file = after_rivals(edit rng, links)
     earlier = run_to_end(Association.of(file), conditions).endings
     returns = file.members.flat_map(member => member.offline.map(outage => Int(outage.until)))
+    var mentors: List<association.Name> = [file.members[links].name]
+    for other in rng.sample(file.members[1..], other_choices) { mentors.push_unique(other.name) }
+    rng.shuffle(edit mentors)
     file.requests.push(RequestEntry {
       graduate: file.members[0].name,
-      mentor: file.members[links].name,
+      mentors,
       max_links: links,
       start: u32((earlier.map(ending => ending.at) + returns).max() else 0),
     })
@@ -249,8 +279,7 @@ test "a search that has the network to itself can use any favor that no introduc
       for helper in whole.people[1..] { file.members[Int(helper)].favors -= 1 }
     }
 
-    expect (last.outcome is :introduced(_))
-      == (shortest_willing_chain(Association.of(file), last.request) is not none)
+    expect introduced_to(last.outcome) == best_reachable_mentor(Association.of(file), last.request)
   }
 }
 
@@ -271,7 +300,7 @@ test "the rules hold for searches whose mentors are still waiting for verdicts" 
 // Each agent has a twin that hears all that it does, and has one more contact, who never writes.
 test "nobody can tell from their messages who else is in an address book" (seed: Int) {
   var rng = random.new(seed)
-  alumni = small_association(edit rng, requests: 10, has_outages: true)
+  alumni = small_association(edit rng, requests: 10, has_outages: true, most_mentors: each(1, 5))
   var running = Network(alumni, Conditions { seed, repeat_percent: 10 })
   secret = MemberId(alumni.members.size)
   var agents = copy running.agents, twins = List<Agent>()
@@ -292,7 +321,7 @@ test "nobody can tell from their messages who else is in an address book" (seed:
 // again, and alarms go off early. It calms down in the end, so that the favors can be settled.
 test "the rules hold on a network that breaks every timeout" (seed: Int) {
   var rng = random.new(seed)
-  alumni = small_association(edit rng, requests: 10, has_outages: false)
+  alumni = small_association(edit rng, requests: 10, has_outages: false, most_mentors: each(1, 5))
   var agents = copy Network(alumni, Conditions { seed, repeat_percent: 0 }).agents
   var messages = List<(MemberId, Input)>(), history = List<(MemberId, Input)>()
   var alarms = alumni.requests.map(entry => (entry.request.graduate, Input.start(entry.request)))

@@ -4,18 +4,21 @@
 set -eu
 
 check() {
-  members=$1 requests=$2 max_links=$3
-  "$PROGRAM" invent --members "$members" --requests "$requests" --max-links "$max_links" > town.json
+  members=$1 requests=$2 max_links=$3 choices=$4
+  "$PROGRAM" invent --members "$members" --requests "$requests" --max-links "$max_links" \
+    --choices "$choices" > town.json
   "$PROGRAM" run town.json --repeats 50 > out
   test "$(grep -c '^  ' out)" = "$requests"
   grep -F ' -> ' out > chains
-  sed 's/^  //; s/ (tick.*//' chains | awk -F ' -> ' -v max_links="$max_links" '
+  sed 's/^  //; s/ (tick.*//; s/; not .*//' chains | awk -F ' -> ' -v max_links="$max_links" '
     NF - 1 > max_links { print "too long: " $0; exit 1 }
     { for (i = 1; i <= NF; i++) if (seen[NR, $i]++) { print "repeated: " $0; exit 1 } }'
 }
 
-check 10000 2000 8
-check 1000 200 1000000000
+check 10000 2000 8 1
+check 1000 200 1000000000 1
+check 3000 600 8 5
+check 300 60 1000000000 5
 
 # The brief report of that last run has the same lines.
 "$PROGRAM" run town.json --repeats 50 --brief | sort > brief
