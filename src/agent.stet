@@ -42,6 +42,10 @@ pub type Core {
   is_checking: Bool,                            // Whether it has just asked about all its holds.
 }
   claim every request, own in @searches { own.round.request == request and request.graduate == @id }
+  // A turn that's over never leads to an introduction.
+  claim every _, own in @searches {
+    if own.stage is :ended(:introduced(whole)) { whole.mentor == own.round.mentor }
+  }
   claim every request: Request {
     if @favors.held.has(request) or @favors.spent.has(request) { request.graduate != @id }
   }
@@ -259,6 +263,8 @@ fn invite(round: Round) -> List<Intent> {
 }
 
 fn Core.advance(edit self, round: Round, event: Event) -> List<Intent> {
+  proved require if event is :agreed(whole) { whole.mentor == round.mentor }
+
   edit own = @searches.get(round.request) else return []
   next = own.advance(round, event)
   current = own.round

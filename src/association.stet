@@ -95,6 +95,7 @@ spec fn File.names_all(self, ids: [MemberId], names: [Name]) -> Bool {
 
 // The request is what the entry says. Its mentors are volunteers, and none is listed twice.
 spec fn File.asks_for(self, request: Request, entry: RequestEntry) -> Bool {
+  opaque
   request.max_links == entry.max_links
     and @names(request.graduate, entry.graduate)
     and (if entry.mentor is some(only) { @names_all(request.mentors, [only]) } else { true })
@@ -159,6 +160,10 @@ pub fn Association.of(file: File) -> Association {
 
   var requests = List<Scheduled>(), pairs = Set<(MemberId, MemberId)>()
   for entry in file.requests {
+    invariant every made in requests {
+      every mentor in made.request.mentors { pairs.has((made.request.graduate, mentor)) }
+    }
+
     request = file.request_of(entry, ids, edit pairs)
     requests.push(Scheduled { request, start: entry.start })
   }
@@ -173,6 +178,15 @@ fn File.request_of(
   ids: Map<Text, MemberId>,
   edit pairs: Set<(MemberId, MemberId)>,
 ) -> Request {
+  proved require every name, id in ids { @names(id, name) }
+  claim if succeeds { @asks_for(result, entry) }
+  claim every pair in old pairs { pairs.has(pair) }
+  claim if succeeds {
+    every mentor in result.mentors {
+      pairs.has((result.graduate, mentor)) and not (old pairs).has((result.graduate, mentor))
+    }
+  }
+
   graduate = id_of(ids, entry.graduate)
   var mentors = List<MemberId>()
   for name in entry.choices() {

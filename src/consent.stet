@@ -14,7 +14,9 @@ pub type Consents { pub readonly owner: Person, answers: Map<Request, List<Membe
 // Every question is still on record, with its answer, whether that was yes or no.
 pub spec fn Consents.remembers(self, earlier: Consents) -> Bool {
   @owner.remembers(earlier.owner) and every request: Request {
-    if earlier.answers.has(request) { @answers.get(request) == earlier.answers.get(request) }
+    if earlier.answers.has(request) {
+      identical(@answers.get(request), earlier.answers.get(request))
+    }
   }
 }
 

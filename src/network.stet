@@ -143,6 +143,18 @@ pub proof fn full_means_every_favor_was_used(running: Network, told: Request, me
   favors_stay_within_offer(running, index)
 }
 
+// An ending's reasons are for the first mentors on its list, in order. An introduction is to the
+// next one, and a search that gave up has none left.
+pub proof fn turns_follow_the_list(running: Network, ending: Ending) {
+  require running.endings.has(ending)
+  claim every at, miss in running.search_for(ending.request).misses {
+    ending.request.mentors.get(at) == miss.mentor
+  }
+
+  claim ending.request.mentors.get(running.search_for(ending.request).misses.size)
+    == if ending.outcome is :introduced(whole) { whole.people.last() } else { none }
+}
+
 pub fn Network.new(alumni: Association, conditions: Conditions) -> Network {
   claim identical(result.alumni, alumni) and result.lists_every_ending()
 

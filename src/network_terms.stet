@@ -102,6 +102,10 @@ proof fn turn_undoes_nothing(before: [Agent], after: [Agent], actor: MemberId, i
   require after[Int(actor)].follows(before[Int(actor)])
   require after[Int(actor)].core.keeps_favors(before[Int(actor)].core, input)
   require if input is :receive(_, sent) { respects_favors(before, actor, sent) }
+  claim every carried: Chain? {
+    if all_agreed(before, carried) { all_agreed(after, carried) }
+  }
+
   claim every to: MemberId {
     every sent: Message {
       if respects_favors(before, to, sent) { respects_favors(after, to, sent) }

@@ -95,6 +95,16 @@ pub fn Search.advance(edit self, round: Round, event: Event) -> Next {
   // A search ends only once.
   claim if (old @stage) is :ended(_) { result == :wait and self == old self }
   claim if result is :announce(outcome) { @stage == :ended(outcome) }
+  claim if @stage is :ended(outcome) and (old @stage) is not :ended(_) {
+    result == :announce(outcome)
+  }
+
+  // A mentor is only believed to be full if they say so in their own turn.
+  claim every mentor: MemberId {
+    if @believes_full(mentor) and not (old self).believes_full(mentor) {
+      event is :mentor_unavailable(:no_favor) and round.mentor == mentor
+    }
+  }
 
   // Only the mentor, or a full-length round in which the probes never met, can make a search rest
   // or give up on a mentor. One chain's failure says nothing about the others.
@@ -115,7 +125,8 @@ pub fn Search.advance(edit self, round: Round, event: Event) -> Next {
       @enter(:spreading, :spread)
     }
     :met if @stage is :spreading => @enter(:asking, :ask)
-    :agreed(whole) if @stage is :asking and whole.is_complete() => @end(:introduced(whole))
+    :agreed(whole) if @stage is :asking and whole.is_complete() =>
+      @enter(:ended(:introduced(whole)), :announce(:introduced(whole)))
     :turned_back(:declined) if @stage is :asking => {
       @refusals += 1
       @try_another_way(:refused)
@@ -151,6 +162,8 @@ fn Search.time_up(edit self) -> Next {
 }
 
 fn Search.end_sweep(edit self, reason: Reason) -> Next {
+  proved require @stage is not :ended(_)
+
   if @round.sweep == max_sweeps { return @end_turn(reason) }
   @next_round(@round.sweep + 1, reach: 1)
   @enter(:resting, :rest)
@@ -159,6 +172,8 @@ fn Search.end_sweep(edit self, reason: Reason) -> Next {
 // Round numbers run on into the next turn, so whatever comes late from this one is ignored, and its
 // holds are freed, just as after any other round.
 fn Search.end_turn(edit self, reason: Reason) -> Next {
+  proved require @stage is not :ended(_)
+
   @misses.push(Miss { mentor: @round.mentor, reason })
   mentor = @round.request.mentors.get(@misses.size) else {
     @stage = :ended(:gave_up)
@@ -174,6 +189,7 @@ fn Search.end_turn(edit self, reason: Reason) -> Next {
 // This doesn't go on forever: whoever turned the chain back stays out of the new round, and a chain
 // only goes quiet when a message is lost or late.
 fn Search.try_another_way(edit self, setback: Reason) -> Next {
+  proved require @stage is not :ended(_)
   require setback is not :mentor_full
 
   @setback = setback
@@ -203,11 +219,11 @@ fn Search.next_round(edit self, sweep: Int, reach: Links) {
 }
 
 fn Search.enter(edit self, stage: Stage, next: Next) -> Next {
+  proved require @stage is not :ended(_) and stage is not :ended(:gave_up)
+
   @stage = stage
   next
 }
-
-fn Search.end(edit self, outcome: Outcome) -> Next { @enter(:ended(outcome), :announce(outcome)) }
 
 // No introduction from this round has the member in it, and none ever will.
 pub spec fn Search.has_released(self, round: Int, member: MemberId) -> Bool {
