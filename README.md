@@ -28,6 +28,21 @@ options. The exit code is 0 however the searches end, and 2 for bad input.
 To compare results without their timing, `run --brief` prints just each request's line, in the file's
 order, without the indent or the closing part in parentheses. A trace still comes first.
 
+## Listing several mentors
+A request may list up to five mentors, best first. They take turns, and each gets a whole search, so a
+better mentor beats a shorter chain. The request ends at its first introduction, or after its last
+mentor. Its line says why each was passed over:
+
+    Ada -> Ben -> Omar; not Mira: the mentor declined; not Noor: the mentor has no place free
+    Ada seeking Mira: the mentor declined; then Noor: the mentor has no place free
+
+Each person is asked at most once, about the whole list. In a trace, the brackets name the mentor whose
+turn a message belongs to.
+
+`invent --choices N` gives each request N mentors, or all that it could name if there are fewer. A
+larger N only adds later choices, so runs can be compared. With `--members 500`, 54 of 100 graduates
+are introduced with one choice, 78 with three and 84 with five.
+
 ## The association's file
 It's JSON, with a list of `members` and a list of `requests`, as in examples/alumni.json.
 
@@ -36,10 +51,11 @@ It's JSON, with a list of `members` and a list of `requests`, as in examples/alu
 | `name`, `contacts` | Who they are, and the names in their address book |
 | `favors` | How many introductions they'll take part in for others, as an introducer or the mentor |
 | `is_mentor` (optional) | Whether they've volunteered as a mentor |
-| `declines` (optional) | They say no to any request whose graduate or mentor is listed here |
+| `declines` (optional) | The graduates whom they won't help, and the mentors whom they won't help with |
 | `offline` (optional) | When their agent is away, as in `[{"from": 0, "until": 150}]`, in ticks |
 
-A request has a `graduate`, a `mentor`, a `max_links` and an optional `start` tick.
+A request has a `graduate`, a `mentor`, a `max_links` and an optional `start` tick. In place of
+`mentor`, it may have `mentors`, a list of one to five names.
 
 Names are referred to and printed exactly as they're entered. A file is refused if a name contains
 `->`, or if two members' names differ only in case, in whitespace at either end, or in whether an
@@ -56,6 +72,11 @@ look-alikes aren't caught, such as a Cyrillic letter for a Latin one, or two spa
    another. An agent that refused, or had no favor left, stays out of it.
 4. The mentor returns the finished chain, and the graduate's agent makes the introduction. Agents
    that hold a favor ask it whether theirs was used, and ask again when another search needs it.
+5. If the mentor declines, or three sweeps up to the requested length come to nothing, the next
+   mentor's turn begins.
+
+Known limit: a very late call for consent can outlive its search, and hold a favor in a later one's way.
+To cost that search a mentor, it has to happen in all three sweeps (rule 8 in NOTES.md).
 
 src/agent.stet has the rules that each node follows, and src/network.stet has the simulation. An
 agent's messages are written by its core, which can't see the address book.
@@ -65,25 +86,29 @@ Proved for every association, and any timing of delays, repeats and outages:
 - **The file.** If it's accepted, each agent has the contacts, `favors` and `declines` of its member's
   entry, for the whole run. Every message and ending is about one of the file's requests. No two
   members' names are alike, as Stet's `unicode.name_key` judges. What it treats as alike is only tested.
-- **Consent.** An introduction runs from its request's graduate to its mentor, who is a volunteer.
-  Everyone in it after the graduate was asked about that request and said yes, and has neither end
-  in their `declines`.
+  A request has its entry's mentors, in order, and no graduate names a mentor twice.
+- **Consent.** An introduction runs from its request's graduate to a mentor on its list, who is a
+  volunteer. Everyone in it after the graduate was asked about that request and said yes to that
+  mentor, and has neither end in their `declines`.
 - **Chains.** Neighbors in a chain list each other. Nobody appears twice in one, and none exceeds
   the requested length.
-- **Questions.** Nobody is asked twice about the same request. Every question that an agent asks is
-  recorded, and no step of a run forgets a question, a yes or a no.
+- **Questions.** Nobody is asked twice about the same request, however many mentors it lists. Every
+  question that an agent asks is recorded, and no step of a run forgets a question, a yes or a no.
 - **Favors.** Nobody is an introducer or the mentor in more introductions than their `favors`, and
   no agent has more than that held or spent.
-- **Full mentors.** A search only ends with "no place free" if its mentor has taken part in as many
+- **Full mentors.** A mentor's turn only ends with "no place free" if they have taken part in as many
   introductions for others as their `favors`.
-- **Endings.** A search ends at most once, and its ending is never taken back.
-- **Contact lists.** The only names in a message are its request's two ends and, in a chain, people
-  who have agreed to that request. A new field or kind of message fails that proof. Also, what an
-  agent sends you doesn't depend on who is in its address book, apart from you and those who have
-  written to it (src/privacy.stet).
+- **Endings.** A request ends at most once, so it makes at most one introduction. Its ending is never
+  taken back.
+- **Turns.** An introduction is to the first mentor on the list whose turn hadn't already failed. A
+  request only ends without one when every mentor has a reason.
+- **Contact lists.** The only names in a message are its request's graduate and listed mentors and, in
+  a chain, people who have agreed to help with that chain's mentor. A new field or kind of message
+  fails that proof. Also, what an agent sends you doesn't depend on who is in its address book, apart
+  from you and those who have written to it (src/privacy.stet).
 
 Where the proofs stop:
-- They start from the decoded JSON, and end at the network's list of endings.
+- They start from the decoded JSON, and end at the network's list of endings and each search's reasons.
 - They say what never happens. Agents that introduced nobody would satisfy them, and so would
   refusing every file.
 - Messages do depend on the contacts who have written to an agent, and that may be all of them. A
@@ -95,14 +120,19 @@ Where the proofs stop:
 Only tested, on hand-made and generated associations:
 - Every search does end. A favor is only spent on an introduction that was made, and every other
   hold is freed. That's also tested on a network that loses any message and breaks every timeout.
-- A lone search with everyone online finds a shortest willing chain, if there's one. That's compared
-  with a model that sees every address book, for requests of up to eight links.
+- A lone search with everyone online finds a shortest willing chain to the first mentor who has one.
+  That's compared with a model that sees every address book, for requests of up to eight links.
 - If a chain of up to eight links stays online, willing and free, a search that may go that far finds
-  it or one as short, whoever else declines, drops out or runs out of favors.
+  it or one as short, whoever else declines, drops out or runs out of favors. That test's requests
+  each have one mentor.
 - A search that starts after all the others have ended, with nobody offline from then on, can use
-  every favor that no introduction did, on a chain of up to eight links.
-- Which reason is given for a search, beyond the rule about full mentors, and when agents are offline.
-- Decoding the JSON, accepting a valid file, and wording the output. The printed introductions are
-  compared with the file by name.
+  every favor that no introduction did, on a chain of up to eight links. It gets the first mentor who
+  has such a chain.
+- A favor that's held from one turn can be used in the next, and whoever ruled out a mentor stays out
+  of that turn.
+- Which reason is given for a mentor, beyond the rule about full mentors, and when agents are offline.
+- Decoding the JSON, with its limits on `mentors`, accepting a valid file, inventing one, and wording
+  the output. The printed introductions are compared with the file by name.
 
-Checked at run time: a message's chain is for that message's request. A slip would stop the program.
+Checked at run time: a message's chain is for that message's request and mentor, and that mentor is on
+the request's list. A slip would stop the program.
