@@ -1,10 +1,10 @@
 # Notes
 
 ## Open questions about the spec
-- **Should an error message put quotes around a name?** The ticket for lists of mentors asked to keep
-  the messages, but one of its cases expects `Ada asks for Noor more than once`, where the program said
-  `"Ada" asks for…`. So that message now has no quotes, for any file. The others still quote a name that
-  begins the message or isn't one plain word, as in `"Ada" can't be their own mentor`.
+- **Should withdrawing undo an introduction that was already made?** The ticket says that everyone gets
+  their favor back, and only excepts a request that had already failed. But people who got a used favor
+  back could do more than they offered (rules 6 and 11). So an introduction made before the `withdraw`
+  tick stands, keeps its favors and prints as usual.
 
 ## Rules that must always hold
 1. I'm only part of an introduction if I agreed to it. I'm never in a chain to a mentor whom I didn't
@@ -19,7 +19,8 @@
 8. If my search starts after all the others have ended, and no agent is offline from then on, I'm
    introduced whenever there's a willing chain within my limit, of up to eight links, whose people
    each have a favor that no introduction has used. I get the first mentor on my list who has such a
-   chain, unless a longer one within my limit gets me a better mentor.
+   chain, unless a longer one within my limit gets me a better mentor. This promises nothing to a
+   request that's withdrawn.
    - Known limit: a call for consent that's hundreds of ticks late can outlive its search, and take a
      favor again after mine has had it freed. A mentor's turn that lost all three sweeps to such holds
      would fail. That needs chains of about a hundred links, on which message after message was lost
@@ -29,6 +30,8 @@
 10. A mentor's turn that's over never leads to an introduction, whatever arrives late.
 11. A request costs me one favor if I'm in its introduction after the graduate, and otherwise none. A
     favor that I hold from one of its turns never stands in the way of another.
+12. From the tick that I withdraw a request, it makes no new introduction, whatever arrives late.
+13. Withdrawing one request never ends another, even one of my own.
 
 ## Other rules that a user would notice
 - A request's mentors take turns as the search's other end. A turn begins in the tick that the last
@@ -65,8 +68,14 @@
 - A search doesn't wait for a held favor, except that a probe waits seven ticks for those answers. It's
   dropped if its agent is offline by then. A mentor's agent answers at once, and a place that it frees
   is found by the next sweep.
+- A withdrawal comes before all else in its tick. So a turn that would have failed in that tick, or
+  whose mentor was only full in its sweeps so far, gets "the graduate withdrew".
+- Everyone who holds a favor for a withdrawn request gets it back, even if its call for consent only
+  reached them afterward.
 - A file is refused if it has an unknown field or name, names that README.md rules out, a request
   for oneself or for someone who isn't a mentor, or the same graduate and mentor twice, within a list
   or across requests. A null `mentor` or `mentors` is refused too, and doesn't count as left out.
+- An error quotes a name that begins the message or isn't one plain word, as in `"Ada" can't be their
+  own mentor`. The exception is `Ada asks for Noor more than once`, which has no quotes.
 - `max_links` is 1 to 1,000,000,000, and a tick in the file is below 2^32.
 - The same file and options always give the same output.
