@@ -20,7 +20,7 @@ pub type Alarm =
   | end_check(Round)
   | resume_probe(Round, from: MemberId, End, links: Int)
 
-pub type Input = start(Request) | receive(from: MemberId, Message) | wake(Alarm)
+pub type Input = start(Request) | withdraw(Request) | receive(from: MemberId, Message) | wake(Alarm)
 
 pub type Action =
   | send(to: MemberId, Message)
@@ -208,6 +208,7 @@ fn Core.decide(edit self, input: Input) -> List<Intent> {
 
   match input {
     :start(request) => @start(request)
+    :withdraw(request) => @withdraw(request)
     :receive(from, received) => @receive(from, received)
     :wake(:time_up(round)) => @advance(round, :time_up)
     :wake(:inquire(round, waited)) => @inquire(round, waited)
@@ -256,6 +257,15 @@ fn Core.start(edit self, request: Request) -> List<Intent> {
   started = Search(request)
   @searches[request] = started
   invite(started.round)
+}
+
+// An agent that was offline may withdraw a request before it has started it, and then never does.
+fn Core.withdraw(edit self, request: Request) -> List<Intent> {
+  if request.graduate != @id { return [] }
+  edit own = @searches.get_or_insert(request, Search(request))
+  if own.stage is :ended(_) { return [] }
+  own.withdraw()
+  [:act(:announce(request, :gave_up))]
 }
 
 fn invite(round: Round) -> List<Intent> {

@@ -157,6 +157,29 @@ test "the graduate's agent starts a request once" {
   expect agent.handle(:start(request())).is_empty()
 }
 
+test "a request that's withdrawn before it starts ends once, and never starts" {
+  var agent = Agent(graduate, [ann], 0, [])
+  expect agent.handle(:withdraw(request())) == [:announce(request(), :gave_up)]
+  expect agent.handle(each(:start(request()), :withdraw(request()))).is_empty()
+}
+
+test "the graduate's agent does no more searching for a request that it has withdrawn" {
+  var agent = Agent(graduate, [mentor], 0, [])
+  first = Round { request: request(), mentor, number: 1, sweep: 1, reach: 1 }
+  _ = agent.handle(:start(request()))
+  if each(false, true) { expect not agent.hear(mentor, :ready, first).is_empty() }
+
+  expect agent.handle(:withdraw(request())) == [:announce(request(), :gave_up)]
+  body: Body = each(:ready, :probe(:mentor, 0), :turned_back(:declined), :unavailable(:declined))
+  expect agent.hear(mentor, body, first).is_empty()
+  expect agent.handle(:wake(:time_up(first))).is_empty()
+}
+
+test "only the graduate's agent can withdraw a request" {
+  var agent = anns_agent()
+  expect agent.handle(:withdraw(request())).is_empty() and agent.core.searches.is_empty()
+}
+
 test "an agent asks about a held favor until it hears the verdict" {
   var agent = anns_agent()
   agent.hear_both_ends()

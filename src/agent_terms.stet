@@ -10,7 +10,7 @@ pub spec fn Alarm.request(self) -> Request {
 
 pub spec fn Input.request(self) -> Request {
   match self {
-    :start(request) => request
+    :start(request) | :withdraw(request) => request
     :receive(_, received) => received.round.request
     :wake(alarm) => alarm.request()
   }

@@ -205,7 +205,7 @@ pub fn Network.step(edit self) -> Step? {
       :receive(_, _) => @traffic.lost += 1
       // A probe that went on so late could start a call for consent that outlives its search.
       :wake(:resume_probe(_, _, _, _)) => {}
-      :start(_) | :wake(_) => @agenda.add(outage.until, member, delivery.input)
+      :start(_) | :withdraw(_) | :wake(_) => @agenda.add(outage.until, member, delivery.input)
     }
 
     return Step { delivery, was_offline: true }

@@ -62,6 +62,7 @@ fn explain(reason: Reason, max_links: Links) -> Text {
     :refused => "someone declined, and no other way was found within {limit}"
     :no_favor => "a chain was found, but someone on it had no favor left"
     :went_quiet => "a chain was found, but no answer came back along it"
+    :withdrawn => "the graduate withdrew"
   }
 }
 

@@ -7,4 +7,5 @@ test explain {
   :refused, 2         => "someone declined, and no other way was found within 2 links"
   :no_favor, 2        => "a chain was found, but someone on it had no favor left"
   :went_quiet, 2      => "a chain was found, but no answer came back along it"
+  :withdrawn, 2       => "the graduate withdrew"
 }

@@ -23,6 +23,7 @@ pub type Reason =
   | refused
   | no_favor
   | went_quiet
+  | withdrawn
 
 pub data Miss { mentor: MemberId, reason: Reason }
 
@@ -142,6 +143,15 @@ pub fn Search.advance(edit self, round: Round, event: Event) -> Next {
     :time_up => @time_up()
     :mentor_ready | :met | :agreed(_) | :turned_back(_) => :wait  // A repeat, or too late.
   }
+}
+
+// Ends the current turn, and all that were still to come.
+pub fn Search.withdraw(edit self) {
+  proved require @stage is not :ended(_)
+
+  remaining = @round.request.mentors[@misses.size..]
+  @misses += remaining.map(mentor => Miss { mentor, reason: :withdrawn })
+  @stage = :ended(:gave_up)
 }
 
 fn Search.time_up(edit self) -> Next {

@@ -134,3 +134,25 @@ test "nothing that arrives from a turn that's over has any effect" {
     each(:agreed(whole), :mentor_unavailable(:declined), :turned_back(:declined), :time_up)
   expect search.advance(late_round, event) == :wait and search == before
 }
+
+test "withdrawing keeps the reasons and refusals so far, and gives every other mentor its own" {
+  var search = asking_search([mentor, bob, ann])
+  expect search.on(:turned_back(:declined)) == :invite
+  expect search.on(:mentor_unavailable(:declined)) == :invite
+  _ = search.on(each(:mentor_ready, :mentor_unavailable(:no_favor), :time_up))
+
+  search.withdraw()
+  expect search.refusals == 1
+    and search.misses == [
+      Miss { mentor, reason: :mentor_declined },
+      Miss { mentor: bob, reason: :withdrawn },
+      Miss { mentor: ann, reason: :withdrawn },
+    ]
+}
+
+test "a chain that comes back to a withdrawn search isn't used, and its favors are freed" {
+  var search = asking_search()
+  search.withdraw()
+  expect search.on(:agreed(through_ann())) == :wait
+  expect search.verdict(search.round, each(ann, mentor)) == false
+}
