@@ -34,7 +34,10 @@ pub data RequestEntry {
   mentors: Choices? = none,
   max_links: Links,
   start: u32 = 0,
-} where (mentor is none) != (mentors is none), "must have either mentor or mentors, and not both"
+  withdraw: u32? = none,
+}
+  where (mentor is none) != (mentors is none), "must have either mentor or mentors, and not both",
+    if withdraw is some(tick) { start < tick } else { true }, "withdraw must be later than start"
 
 pub RequestEntry is Json { null_is_none = false }
 
@@ -54,7 +57,7 @@ pub data Member {
   offline: List<Outage>,
 }
 
-pub data Scheduled { request: Request, start: u32 }
+pub data Scheduled { request: Request, start: u32, withdraw: u32? = none }
 
 // A MemberId is a position in `members`.
 pub type Association { pub readonly members: List<Member>, pub readonly requests: List<Scheduled> }
@@ -136,6 +139,7 @@ pub fn Association.of(file: File) -> Association {
     every index, made in result.requests {
       file.requests.get(index) is some(entry)
         and made.start == entry.start
+        and made.withdraw == entry.withdraw
         and file.asks_for(made.request, entry)
     }
   }
@@ -165,7 +169,7 @@ pub fn Association.of(file: File) -> Association {
     }
 
     request = file.request_of(entry, ids, edit pairs)
-    requests.push(Scheduled { request, start: entry.start })
+    requests.push(Scheduled { request, start: entry.start, withdraw: entry.withdraw })
   }
 
   Association { members, requests }

@@ -90,6 +90,11 @@ fn parse_request(fields: Str) -> Request {
   Association.parse(file).requests[0].request
 }
 
+fn complaint_about(fields: Str) -> Text {
+  _ = parse_request(fields) catch json.Error(e) { return "{e}" }
+  "accepted"
+}
+
 test "a list of mentors keeps its order, and a list of one is the same as a mentor" {
   expect parse_request(`"mentors": ["F", "B", "E", "C", "D"]`).mentors.map(id => Int(id))
     == [5, 1, 4, 2, 3]
@@ -106,14 +111,7 @@ test "a request has a mentor or a list of one to five, and not both" {
     `"mentors": "B"`,
     `"mentors": ["B", "C", "D", "E", "F", "G"]`,
   )
-  complaint = {
-    _ = parse_request(fields)
-    "accepted"
-  } catch json.Error(e) {
-    "{e}"
-  }
-
-  expect complaint.contains("mentors")
+  expect complaint_about(fields).contains("mentors")
   expect parse_request(`"mentor": null, "mentors": ["B"]`) fails json.Error { .. }
 }
 
@@ -122,4 +120,15 @@ test "every name on a list is checked" {
   expect parse_request(`"mentors": ["B", "A"]`) fails Problem.own_mentor("A")
   expect parse_request(`"mentors": ["B", "H"]`) fails Problem.not_a_mentor("H")
   expect parse_request(`"mentors": ["B", "C", "B"]`) fails Problem.repeated_request("A", "B")
+}
+
+test "a request may be withdrawn at any later tick" {
+  tick = u32(each(8, 4_294_967_295))
+  expect parse_edited("7}", "7, \"withdraw\": {tick}}").requests[0].withdraw == tick
+}
+
+test "any other withdraw is refused by name" {
+  tick = each("7", "6", "0", "-1", "4294967296", "1e30", "8.5", "null", "true", `"8"`, "[8]", `{}`)
+  expect complaint_about(`"mentor": "B", "start": 7, "withdraw": ` + tick).contains("withdraw")
+  expect complaint_about(`"mentor": "B", "withdraw": 0`).contains("withdraw")
 }

@@ -353,6 +353,121 @@ test "a file is refused if it names a mentor twice, or has both fields" with sce
   })
 }
 
+// Ada and, long afterward, Cleo both need Ben's one favor and Mira's one place.
+fn ada_withdraws(tick: Int, ada_offline: Str = "", mira_offline: Str = "") -> Text {
+  file = `
+    {"members": [
+       {"name": "Ada", "favors": 0, "contacts": ["Ben"], "offline": [ADA]},
+       {"name": "Ben", "favors": 1, "contacts": ["Ada", "Cleo", "Mira"]},
+       {"name": "Cleo", "favors": 0, "contacts": ["Ben"]},
+       {"name": "Mira", "favors": 1, "contacts": ["Ben"], "is_mentor": true, "offline": [MIRA]}],
+     "requests": [
+       {"graduate": "Ada", "mentor": "Mira", "max_links": 2, "withdraw": TICK},
+       {"graduate": "Cleo", "mentor": "Mira", "max_links": 2, "start": 20000}]}
+    `
+  file.replace("TICK", "{tick}").replace("ADA", ada_offline).replace("MIRA", mira_offline)
+}
+
+const cleo_instead: [Str] = ["Ada seeking Mira: the graduate withdrew", "Cleo -> Ben -> Mira"]
+
+test "a withdrawn request leaves its mentor's place for someone else" with scenarios {
+  expect_brief(ada_withdraws(100, mira_offline: `{"from": 0, "until": 150}`), cleo_instead)
+}
+
+test "the favors that a withdrawn request was given come back" with scenarios {
+  expect_brief(ada_withdraws(33), cleo_instead, command: "run - --brief --repeats 100")
+}
+
+test "an agent that's offline withdraws when it's back, before it starts" with scenarios {
+  file = ada_withdraws(100, ada_offline: `{"from": 0, "until": 500}`)
+  expect_brief(file, cleo_instead)
+  with_tool(() => {
+    output = run_command("run - --trace", input: file).stdout
+    expect output.contains("Other searches: 1\n  {cleo_instead[0]} (tick 500)\n")
+    expect not output.contains("[Ada seeking")
+  })
+}
+
+test "an introduction that was already made stands, and keeps its favors" with scenarios {
+  expect_brief(ada_withdraws(100), [
+    "Ada -> Ben -> Mira",
+    "Cleo seeking Mira: the mentor has no place free",
+  ])
+}
+
+test "a withdrawn request keeps the reasons of the turns that had failed" with scenarios {
+  file = `
+    {"members": [
+       {"name": "Ada", "favors": 0, "contacts": ["Mira", "Noor", "Omar"]},
+       {"name": "Mira", "favors": 1, "contacts": ["Ada"], "is_mentor": true, "declines": ["Ada"]},
+       {"name": "Noor", "favors": 1, "contacts": ["Ada"], "is_mentor": true,
+        "offline": [{"from": 0, "until": 100000}]},
+       {"name": "Omar", "favors": 1, "contacts": ["Ada"], "is_mentor": true}],
+     "requests": [
+       {"graduate": "Ada", "mentors": ["Mira", "Noor", "Omar"], "max_links": 2, "withdraw": 200}]}
+    `
+  expect_brief(file, [
+    "Ada seeking Mira: the mentor declined"
+      + "; then Noor: the graduate withdrew; then Omar: the graduate withdrew",
+  ])
+}
+
+test "a chain that comes back in the very tick is too late, and refusals are kept" with scenarios {
+  var file = json.decode<File>(example)
+  file.requests[0].withdraw = 78
+  with_tool(() => {
+    lines = run_command("run -", input: json.encode(file)).stdout.lines()
+    expect lines.has("  Ada seeking Mira: the graduate withdrew (tick 78, after 1 refusal)")
+  })
+}
+
+test "withdrawing one request leaves the same graduate's other one running" with scenarios {
+  file = `
+    {"members": [
+       {"name": "Ada", "favors": 0, "contacts": ["Mira", "Noor"]},
+       {"name": "Mira", "favors": 1, "contacts": ["Ada"], "is_mentor": true,
+        "offline": [{"from": 0, "until": 150}]},
+       {"name": "Noor", "favors": 1, "contacts": ["Ada"], "is_mentor": true,
+        "offline": [{"from": 0, "until": 150}]}],
+     "requests": [
+       {"graduate": "Ada", "mentor": "Mira", "max_links": 1, "withdraw": 100},
+       {"graduate": "Ada", "mentor": "Noor", "max_links": 1}]}
+    `
+  expect_brief(file, ["Ada seeking Mira: the graduate withdrew", "Ada -> Noor"])
+}
+
+test "withdrawing a request that has already failed changes nothing" with scenarios {
+  file = `
+    {"members": [
+       {"name": "Ada", "favors": 0, "contacts": ["Mira", "Noor"]},
+       {"name": "Mira", "favors": 1, "contacts": ["Ada"], "is_mentor": true, "declines": ["Ada"]},
+       {"name": "Noor", "favors": 0, "contacts": ["Ada"], "is_mentor": true}],
+     "requests": [
+       {"graduate": "Ada", "mentors": ["Mira", "Noor"], "max_links": 1, "withdraw": 20000}]}
+    `
+  expect_brief(file, [
+    "Ada seeking Mira: the mentor declined; then Noor: the mentor has no place free",
+  ])
+  with_tool(() => {
+    expect run_command("run - --trace", input: file)
+      == run_command("run - --trace", input: file.replace(`, "withdraw": 20000`, ""))
+  })
+}
+
+test "a file is refused if a request is withdrawn as it starts" with scenarios {
+  file = `
+    {"members": [
+       {"name": "Ada", "favors": 0, "contacts": ["Mira"]},
+       {"name": "Mira", "favors": 1, "contacts": ["Ada"], "is_mentor": true}],
+     "requests": [
+       {"graduate": "Ada", "mentor": "Mira", "max_links": 1, "start": 50, "withdraw": 50}]}
+    `
+  with_tool(() => {
+    refused = run_command("run - --brief", input: file)
+    expect refused.exit_code == 2 and refused.stdout == "" and refused.stderr.contains("withdraw")
+  })
+}
+
 fn entry_of(file: File, name: Str) -> MemberEntry {
   file.members.first_where(entry => entry.name == name) else panic("no such member")
 }

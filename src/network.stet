@@ -17,9 +17,19 @@ pub type Percent = Int where 0 <= it <= 100
 pub data Conditions { seed: Int, repeat_percent: Percent }
 
 // The input is boxed since moving deliveries within the agenda takes much of a large run's time.
-pub data Delivery { at: Int, order: Int, to: MemberId, input: Box<Input>, is_repeat: Bool }
+pub data Delivery {
+  at: Int,
+  order: Int,
+  to: MemberId,
+  input: Box<Input>,
+  is_repeat: Bool,
+  is_withdrawal: Bool,
+}
 
-fn is_earlier(a: Delivery, b: Delivery) -> Bool { (a.at, a.order) < (b.at, b.order) }
+// A withdrawal comes first in its tick, even if an outage has put it off until then.
+fn is_earlier(a: Delivery, b: Delivery) -> Bool {
+  (a.at, not a.is_withdrawal, a.order) < (b.at, not b.is_withdrawal, b.order)
+}
 
 pub data Step { delivery: Delivery, was_offline: Bool }
 
@@ -31,7 +41,9 @@ pub data Traffic { sent: Int = 0, repeated: Int = 0, lost: Int = 0 }
 type Agenda { pending: Heap<Delivery> = Heap(), added: Int = 0 }
 
 fn Agenda.add(edit self, at: Int, to: MemberId, input: Input, is_repeat: Bool = false) {
-  @pending.push(Delivery { at, order: @added, to, input: Box.of(input), is_repeat }, is_earlier)
+  is_withdrawal = input is :withdraw(_)
+  delivery = Delivery { at, order: @added, to, input: Box.of(input), is_repeat, is_withdrawal }
+  @pending.push(delivery, is_earlier)
   @added += 1
 }
 
@@ -164,7 +176,9 @@ pub fn Network.new(alumni: Association, conditions: Conditions) -> Network {
   }
 
   for scheduled in alumni.requests {
-    agenda.add(scheduled.start, scheduled.request.graduate, :start(scheduled.request))
+    request = scheduled.request
+    agenda.add(scheduled.start, request.graduate, :start(request))
+    if scheduled.withdraw is some(tick) { agenda.add(tick, request.graduate, :withdraw(request)) }
   }
 
   Network {
