@@ -33,6 +33,9 @@ fn File.ask(edit self, graduate: Str, mentor: Str, max_links: Links, start: u32 
   @requests.push(RequestEntry { graduate, mentor, max_links, start })
 }
 
+// Withdraws the latest request.
+fn File.withdraw(edit self, tick: u32) { @requests[@requests.size - 1].withdraw = tick }
+
 // Returns each search's chain or reason, in the order that they ended. The test is run for several
 // seeds, with no repeats and with every message repeated.
 fn File.outcomes(self) -> List<Text> {
@@ -241,4 +244,22 @@ test "a contact who passes a probe on and then goes offline doesn't hide the oth
   for name in ["a", "b", "c"] { file.member(name).offline = bad_connection }
   file.ask("G", "M", 3)
   expect file.runs_without(introductions: 1) == 0
+}
+
+// G's last sweep runs out of time while G is away, and that alarm is put off before the withdrawal.
+test "an agent that's back from several outages withdraws before it catches up" {
+  var file = town("GM")
+  file.member("M").favors = 0
+  file.ask("G", "M", 1)
+  var usual = Network(Association.of(file), Conditions { seed: 1, repeat_percent: 0 })
+  while usual.step() is not none {}
+  last_tick = u32(usual.endings[0].at)
+
+  file.member("G").offline = [
+    Outage { from: 3000, until: 4000 },
+    Outage { from: last_tick, until: 2000 },
+    Outage { from: 1500, until: 3000 },
+  ]
+  file.withdraw(each(last_tick, 1600, 3000, 4000))
+  expect file.outcomes() == ["withdrawn"]
 }

@@ -4,17 +4,12 @@ import random
 import ./agent { Agent, Input }
 import ./association { Association, File, MemberEntry, Outage, RequestEntry }
 import ./chain { MemberId, Request }
-import ./network { Conditions, Network, Percent }
+import ./network { Conditions, Ending, Network, Percent }
 import ./search { Outcome }
 
 // Favors are scarce and refusals are common, so that searches get in each other's way. Some
 // contacts are one-sided or listed twice, and some members list themselves.
-fn small_association(
-  edit rng: random.Rng,
-  requests: Int,
-  has_outages: Bool,
-  most_mentors: Int,
-) -> Association {
+fn small_file(edit rng: random.Rng, requests: Int, has_outages: Bool, most_mentors: Int) -> File {
   names = List.filled_by(rng.between(2, 12), at => association.Name("m{at}"))
   var members = names.map(name => MemberEntry {
     name,
@@ -45,7 +40,26 @@ fn small_association(
     entries.push(RequestEntry { graduate, mentors, max_links, start })
   }
 
-  Association.of(File { members, requests: entries })
+  File { members, requests: entries }
+}
+
+fn small_association(
+  edit rng: random.Rng,
+  requests: Int,
+  has_outages: Bool,
+  most_mentors: Int,
+) -> Association {
+  Association.of(small_file(edit rng, requests, has_outages, most_mentors))
+}
+
+// Withdraws about half of the requests. Some will have ended by then.
+fn add_withdrawals(edit rng: random.Rng, edit file: File) {
+  for edit entry in file.requests {
+    longest_wait = [20, 80, 1000][rng.below(3)]
+    if rng.chance(0.5) {
+      entry.withdraw = entry.start + u32(rng.between(1, longest_wait))
+    }
+  }
 }
 
 fn know_each_other(alumni: Association, a: MemberId, b: MemberId) -> Bool {
@@ -85,6 +99,9 @@ fn expect_rules_held(alumni: Association, agents: [Agent], endings: [(Request, O
   expect endings.size == alumni.requests.size
   for scheduled in alumni.requests {
     expect endings.count(ending => ending.0 == scheduled.request) == 1
+
+    own = agents[Int(scheduled.request.graduate)].core.searches[scheduled.request]
+    if scheduled.withdraw is none { expect own.misses.all(miss => miss.reason is not :withdrawn) }
   }
 
   var favors_done = List.filled(agents.size, 0)
@@ -166,6 +183,63 @@ test "the rules hold when searches compete and agents go offline" (
   var rng = random.new(seed)
   alumni = small_association(edit rng, requests: 10, has_outages: true, most_mentors: each(1, 5))
   _ = run_to_end(alumni, Conditions { seed, repeat_percent })
+}
+
+fn first_tick_online(alumni: Association, person: MemberId, from: Int) -> Int {
+  var tick = from
+  while alumni.members[Int(person)].offline.any(away => away.from <= tick < away.until) {
+    tick += 1
+  }
+
+  tick
+}
+
+fn deliveries_before(
+  file: File,
+  conditions: Conditions,
+  tick: Int,
+) -> List<(Int, MemberId, Input)> {
+  var running = Network(Association.of(file), conditions), seen = List<(Int, MemberId, Input)>()
+  while running.step() is some(step) and step.delivery.at < tick {
+    seen.push((step.delivery.at, step.delivery.to, step.delivery.input))
+  }
+
+  seen
+}
+
+// The model is the same run without this one withdrawal. Half the time, it comes within a tick or
+// two of when the request would have ended.
+test "a withdrawal changes nothing before its tick, and then ends a request that hadn't" (
+  seed: Int,
+  repeat_percent: Percent,
+) {
+  var rng = random.new(seed)
+  conditions = Conditions { seed, repeat_percent }
+  var kept = small_file(edit rng, requests: 6, has_outages: true, most_mentors: each(1, 5))
+  add_withdrawals(edit rng, edit kept)
+  kept.requests[0].withdraw = none
+  alumni = Association.of(kept)
+  (request, start) = (alumni.requests[0].request, Int(alumni.requests[0].start))
+  model = run_to_end(alumni, conditions)
+  usual = model.endings.first_where(ending => ending.request == request) else panic("no ending")
+
+  earliest = each(start, usual.at - 2)
+  tick = max(rng.between(earliest, usual.at + 1), start + 1)
+  var file = copy kept
+  file.requests[0].withdraw = u32(tick)
+  finished = run_to_end(Association.of(file), conditions)
+  expect deliveries_before(file, conditions, tick) == deliveries_before(kept, conditions, tick)
+  if usual.at < tick {
+    expect finished.endings == model.endings and finished.traffic == model.traffic
+    return
+  }
+
+  at = first_tick_online(alumni, request.graduate, tick)
+  expect finished.endings.has(Ending { request, at, outcome: :gave_up })
+  misses = finished.search_for(request).misses
+  failed = misses.find_where(miss => miss.reason is :withdrawn) else panic("it wasn't withdrawn")
+  expect misses[..failed] == model.search_for(request).misses[..failed]
+  expect misses[failed..].all(miss => miss.reason is :withdrawn)
 }
 
 // The first `links` + 1 members are a chain for the first request, and are always online, willing
@@ -256,9 +330,10 @@ test "a search that has the network to itself can use any favor that no introduc
 ) {
   var rng = random.new(seed)
   conditions = Conditions { seed, repeat_percent }
-  other_choices = each(0, 4)
+  (other_choices, rivals_withdraw) = each((0, false), (4, false), (2, true))
   for links in 1..=8 {
     var file = after_rivals(edit rng, links)
+    if rivals_withdraw { add_withdrawals(edit rng, edit file) }
     earlier = run_to_end(Association.of(file), conditions).endings
     returns = file.members.flat_map(member => member.offline.map(outage => Int(outage.until)))
     var mentors: List<association.Name> = [file.members[links].name]
@@ -321,10 +396,18 @@ test "nobody can tell from their messages who else is in an address book" (seed:
 // again, and alarms go off early. It calms down in the end, so that the favors can be settled.
 test "the rules hold on a network that breaks every timeout" (seed: Int) {
   var rng = random.new(seed)
-  alumni = small_association(edit rng, requests: 10, has_outages: false, most_mentors: each(1, 5))
+  var file = small_file(edit rng, requests: 10, has_outages: false, most_mentors: each(1, 5))
+  if each(false, true) { add_withdrawals(edit rng, edit file) }
+  alumni = Association.of(file)
   var agents = copy Network(alumni, Conditions { seed, repeat_percent: 0 }).agents
   var messages = List<(MemberId, Input)>(), history = List<(MemberId, Input)>()
   var alarms = alumni.requests.map(entry => (entry.request.graduate, Input.start(entry.request)))
+  for entry in alumni.requests {
+    if entry.withdraw is not none {
+      alarms.push((entry.request.graduate, :withdraw(entry.request)))
+    }
+  }
+
   var endings = List<(Request, Outcome)>(), wild_steps = 3000
   haste = [0.005, 0.02, 0.1][rng.below(3)]
 
