@@ -5,6 +5,9 @@
   their favor back, and only excepts a request that had already failed. But people who got a used favor
   back could do more than they offered (rules 6 and 11). So an introduction made before the `withdraw`
   tick stands, keeps its favors and prints as usual.
+- **Are three sweeps still enough?** Withdrawals can reach rule 8's known limit with no message lost. A
+  search failed in about half of the runs where three requests, on chains of 61 to 221 links through its
+  mentor, were withdrawn together and their calls for consent were then refused. It's still three.
 
 ## Rules that must always hold
 1. I'm only part of an introduction if I agreed to it. I'm never in a chain to a mentor whom I didn't
@@ -23,8 +26,8 @@
    request that's withdrawn.
    - Known limit: a call for consent that's hundreds of ticks late can outlive its search, and take a
      favor again after mine has had it freed. A mentor's turn that lost all three sweeps to such holds
-     would fail. That needs chains of about a hundred links, on which message after message was lost
-     and then repeated, and no run has shown it.
+     would fail. That needs chains of about a hundred links, whose requests were withdrawn with their
+     calls on the way, or on which message after message was lost and then repeated.
 9. I'm only told that a mentor has no place free if every favor that they offered went to an
    introduction that was made.
 10. A mentor's turn that's over never leads to an introduction, whatever arrives late.
@@ -71,7 +74,8 @@
 - A withdrawal comes before all else in its tick. So a turn that would have failed in that tick, or
   whose mentor was only full in its sweeps so far, gets "the graduate withdrew".
 - Everyone who holds a favor for a withdrawn request gets it back, even if its call for consent only
-  reached them afterward.
+  reached them afterward. If a whole chain comes back too late, its people are told at once. Otherwise
+  they find out when they ask, as with any hold, so a mentor's place may be called held until then.
 - A file is refused if it has an unknown field or name, names that README.md rules out, a request
   for oneself or for someone who isn't a mentor, or the same graduate and mentor twice, within a list
   or across requests. A null `mentor` or `mentors` is refused too, and doesn't count as left out.

@@ -231,6 +231,7 @@ fn Core.receive(edit self, from: MemberId, received: Message) -> List<Intent> {
     :probe(end, links) => @on_probe(from, round, end, links)
     :ask(so_far) => @on_ask(from, round, so_far) + @check_holds(round)
     :turned_back(refusal) => @turn_back(round, refusal)
+    :agreed(whole) if @has_withdrawn(round.request) => give_back_favors(round, whole)
     :agreed(whole) => @advance(round, :agreed(whole))
     :inquiry => @on_inquiry(from, round)
     :verdict(was_used) => {
@@ -266,6 +267,10 @@ fn Core.withdraw(edit self, request: Request) -> List<Intent> {
   if own.stage is :ended(_) { return [] }
   own.withdraw()
   [:act(:announce(request, :gave_up))]
+}
+
+fn Core.has_withdrawn(self, request: Request) -> Bool {
+  @searches.get(request) is some(own) and own.is_withdrawn()
 }
 
 fn invite(round: Round) -> List<Intent> {
@@ -442,4 +447,11 @@ fn Core.on_inquiry(self, from: MemberId, round: Round) -> List<Intent> {
   own = @searches.get(round.request) else return []
   was_used = own.verdict(round, from) else return []
   [tell(from, round, :verdict(was_used))]
+}
+
+// A withdrawal leaves a call for consent on its way. On a long chain, its helpers wouldn't ask for
+// a verdict for hundreds of ticks, and a few such calls could cost a later search all of its
+// sweeps.
+fn give_back_favors(round: Round, unused: Chain) -> List<Intent> {
+  unused.people[1..].map(helper => tell(helper, round, :verdict(false)))
 }

@@ -175,6 +175,15 @@ test "the graduate's agent does no more searching for a request that it has with
   expect agent.handle(:wake(:time_up(first))).is_empty()
 }
 
+test "a chain that comes back after a withdrawal has its favors given back at once" {
+  var agent = Agent(graduate, [ann], 0, [])
+  first = Round { request: request(), mentor, number: 1, sweep: 1, reach: 1 }
+  _ = agent.handle(:start(request()))
+  _ = agent.handle(:withdraw(request()))
+  expect agent.hear(mentor, :agreed(chain_through(request(), [ann, mentor])), first)
+    == [send(ann, first, :verdict(false)), send(mentor, first, :verdict(false))]
+}
+
 test "only the graduate's agent can withdraw a request" {
   var agent = anns_agent()
   expect agent.handle(:withdraw(request())).is_empty() and agent.core.searches.is_empty()

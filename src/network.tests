@@ -163,15 +163,17 @@ fn File.leave_held(edit self, route: Str, start: u32, until: u32) {
   @ask(graduate, mentor, 2, start)
 }
 
+// Returns a route of many people, whose letters begin at this code point.
+fn crowd(size: Size, first: Int) -> Text {
+  List.filled_by(size, at => "{Char.of(u32(first + at)) else panic("not a letter")}").join("")
+}
+
 // H and J each have a probe put off at the start of a 400-link round, by an agent that then goes
 // offline. If those went on afterward, their calls for consent would outlive their searches, and
 // take M's place before each of G's later sweeps.
 test "a probe that was put off doesn't come back after an outage to take a later search's favor" {
   (round_start, round_end) = (u32(17_073), u32(20_683))
-  crowds = [0x4e00, 0x5000].map(first => {
-    List.filled_by(397, at => "{Char.of(u32(first + at)) else panic("not a letter")}").join("")
-  })
-
+  crowds = [0x4e00, 0x5000].map(first => crowd(397, first))
   var file = town("Ha{crowds[0]}MN HcN paq Jb{crowds[1]}MO JdO rbs tMu GM")
   for (graduate, holder, shortcut, mentor, lead) in [
     ("H", "a", "c", "N", 1400),
@@ -262,4 +264,29 @@ test "an agent that's back from several outages withdraws before it catches up" 
   ]
   file.withdraw(each(last_tick, 1600, 3000, 4000))
   expect file.outcomes() == ["withdrawn"]
+}
+
+// Returns how long a lone request takes to get its first call for consent under way.
+fn File.ticks_to_call(self, graduate: Str, mentor: Str, max_links: Links) -> u32 {
+  alone = File { ..self, requests: [RequestEntry { graduate, mentor, max_links }] }
+  var network = Network(Association.of(alone), Conditions { seed: 1, repeat_percent: 0 })
+  loop {
+    delivery = (network.step() else panic("nobody was asked")).delivery
+    if delivery.input is :receive(_, sent) and sent.body is :ask(_) { return u32(delivery.at) }
+  }
+}
+
+// A, B and C withdraw while their calls for consent are on their way down a long line. One reaches
+// M before each of G's sweeps, and M wouldn't ask about its hold for hundreds of ticks.
+test "calls for consent that outlive their withdrawn requests don't keep a mentor's place" {
+  var file = town("GM{crowd(59, 0x4e00)}A{crowd(19, 0x4f00)}B{crowd(139, 0x5000)}C")
+  for edit entry in file.members[2..] { entry.favors = 3 }
+  for (graduate, links, head_start) in [("A", 60, 100), ("B", 80, 20), ("C", 220, 20)] {
+    start = 50_000 - file.ticks_to_call(graduate, "M", links) - u32(head_start)
+    file.ask(graduate, "M", links, start)
+    file.withdraw(50_000)
+  }
+
+  file.ask("G", "M", 1, start: 50_060)
+  expect file.outcomes() == ["withdrawn", "withdrawn", "withdrawn", "GM"]
 }

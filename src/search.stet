@@ -154,6 +154,10 @@ pub fn Search.withdraw(edit self) {
   @stage = :ended(:gave_up)
 }
 
+pub fn Search.is_withdrawn(self) -> Bool {
+  @stage is :ended(:gave_up) and @misses.any(miss => miss.reason is :withdrawn)
+}
+
 fn Search.time_up(edit self) -> Next {
   max_links = @round.request.max_links
   match @stage {
