@@ -102,6 +102,9 @@ pub fn Agent.handle(edit self, input: Input) -> List<Action> {
   claim @core.believes_only_what_it_hears(old @core, input)
   claim every action in result { @core.speaks_truly(action, input) }
 
+  // A withdrawal ends its own request, and no input touches the search for another.
+  claim @core.has_obeyed(input) and @core.leaves_other_searches(old @core, input.request())
+
   // Probes and chains only pass between people who each list the other.
   if input.neighbor() is some(from) and not @contacts.has(from) { return [] }
 
@@ -206,6 +209,8 @@ fn Core.decide(edit self, input: Input) -> List<Intent> {
     if intent is :act(action) { @speaks_truly(action, input) }
   }
 
+  claim @has_obeyed(input) and @leaves_other_searches(old self, input.request())
+
   match input {
     :start(request) => @start(request)
     :withdraw(request) => @withdraw(request)
@@ -262,6 +267,15 @@ fn Core.start(edit self, request: Request) -> List<Intent> {
 
 // An agent that was offline may withdraw a request before it has started it, and then never does.
 fn Core.withdraw(edit self, request: Request) -> List<Intent> {
+  claim identical(self, Core { ..old self, searches: @searches }) and @follows(old self)
+  claim @has_obeyed(:withdraw(request)) and @leaves_other_searches(old self, request)
+  claim @believes_only_what_it_hears(old self, :withdraw(request))
+  claim if result.is_empty() {
+    @outcome(request) == (old self).outcome(request)
+  } else {
+    result == [:act(:announce(request, :gave_up))] and @has_just_ended(old self, request, :gave_up)
+  }
+
   if request.graduate != @id { return [] }
   edit own = @searches.get_or_insert(request, Search(request))
   if own.stage is :ended(_) { return [] }
@@ -270,6 +284,8 @@ fn Core.withdraw(edit self, request: Request) -> List<Intent> {
 }
 
 fn Core.has_withdrawn(self, request: Request) -> Bool {
+  claim if result { @outcome(request) is some(:gave_up) }
+
   @searches.get(request) is some(own) and own.is_withdrawn()
 }
 
@@ -317,6 +333,14 @@ fn Core.on_probe(edit self, from: MemberId, round: Round, end: End, links: Int) 
 
 // Takes note of a way to one end. If it's the best so far, passes the news on.
 fn Core.explore(edit self, round: Round, end: End, trail: Trail) -> List<Intent> {
+  claim identical(self, Core { ..old self, searches: @searches, trails: @trails })
+  claim @follows(old self) and @leaves_other_searches(old self, round.request)
+  claim @concludes_nothing(old self) and @asks_along_trails(result)
+  claim every intent in result { intent.request() == round.request and intent.is_exploring() }
+  claim every request: Request {
+    if @onward(request) is some(next) and (old self).onward(request) != next { trail.via == next }
+  }
+
   edit known = @trails.get_or_insert(round.request, Trails { round })
   if known.round.number < round.number { known = Trails { round } }
   if known.round != round or not known.improve(end, trail) { return [] }
@@ -453,5 +477,9 @@ fn Core.on_inquiry(self, from: MemberId, round: Round) -> List<Intent> {
 // a verdict for hundreds of ticks, and a few such calls could cost a later search all of its
 // sweeps.
 fn give_back_favors(round: Round, unused: Chain) -> List<Intent> {
+  claim every intent in result {
+    intent is :act(:send(_, sent)) and sent.round == round and sent.body is :verdict(false)
+  }
+
   unused.people[1..].map(helper => tell(helper, round, :verdict(false)))
 }

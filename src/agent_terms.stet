@@ -89,6 +89,18 @@ pub spec fn Core.has_just_ended(self, earlier: Core, request: Request, outcome: 
   earlier.outcome(request) is none and @outcome(request) == outcome
 }
 
+// If the input withdraws one of the owner's requests, that has now ended.
+pub spec fn Core.has_obeyed(self, input: Input) -> Bool {
+  :withdraw(request) = input else return true
+  request.graduate != @id or @outcome(request) is not none
+}
+
+pub spec fn Core.leaves_other_searches(self, earlier: Core, request: Request) -> Bool {
+  every other: Request {
+    other == request or identical(@searches.get(other), earlier.searches.get(other))
+  }
+}
+
 pub spec fn Core.has_released(self, request: Request, round: Int, member: MemberId) -> Bool {
   @searches.get(request) is some(own) and own.has_released(round, member)
 }
@@ -185,5 +197,24 @@ spec fn Core.asks_along_trails(self, intents: [Intent]) -> Bool {
     if intent is :act(:send(to, sent)) and sent.body is :ask(_) {
       @onward(sent.round.request) == to
     }
+  }
+}
+
+// No search has ended, or has come to believe that a mentor is full.
+spec fn Core.concludes_nothing(self, earlier: Core) -> Bool {
+  every request: Request {
+    @outcome(request) == earlier.outcome(request) and every mentor: MemberId {
+      if @believes_full(request, mentor) { earlier.believes_full(request, mentor) }
+    }
+  }
+}
+
+// This is a probe, or the start of a call for consent.
+spec fn Intent.is_exploring(self) -> Bool {
+  match self {
+    :probe_contacts(_, _, _) => true
+    :act(:send(_, sent)) => sent.body is :probe(_, _)
+      or (sent.body is :ask(begun) and begun.people == [begun.request.graduate])
+    else => false
   }
 }

@@ -4,7 +4,7 @@ part network_terms
 
 import random
 import ./agent { Action, Agent, Input }
-import ./association { Association, Member, Outage }
+import ./association { Association, Member, Outage, Scheduled }
 import ./chain { Chain, MemberId, Request }
 import ./message { Message, Round, max_delay }
 import ./search { Miss, Outcome, Search }
@@ -39,12 +39,45 @@ pub data Traffic { sent: Int = 0, repeated: Int = 0, lost: Int = 0 }
 
 // What is yet to happen, in order of time.
 type Agenda { pending: Heap<Delivery> = Heap(), added: Int = 0 }
+  claim is_heap(@pending.items(), is_earlier)
+  claim every delivery in @pending.items() {
+    delivery.is_withdrawal == (delivery.input is :withdraw(_))
+  }
 
 fn Agenda.add(edit self, at: Int, to: MemberId, input: Input, is_repeat: Bool = false) {
+  claim every kept in (old self).pending.items() { @pending.items().has(kept) }
+  claim any added in @pending.items() { added.is_for(at, to, input) }
+  claim every listed in @pending.items() {
+    (old self).pending.items().has(listed) or listed.is_for(at, to, input)
+  }
+
   is_withdrawal = input is :withdraw(_)
   delivery = Delivery { at, order: @added, to, input: Box.of(input), is_repeat, is_withdrawal }
   @pending.push(delivery, is_earlier)
   @added += 1
+}
+
+fn Agenda.of(requests: [Scheduled]) -> Agenda {
+  claim every delivery in result.pending.items() {
+    any scheduled in requests { delivery.comes_from(scheduled) }
+  }
+
+  claim every scheduled in requests { result.has_withdrawal_for(scheduled) }
+
+  var agenda = Agenda {}
+  for at, scheduled in requests {
+    invariant every delivery in agenda.pending.items() {
+      any source in requests { delivery.comes_from(source) }
+    }
+
+    invariant every done in requests[..at] { agenda.has_withdrawal_for(done) }
+
+    request = scheduled.request
+    agenda.add(scheduled.start, request.graduate, :start(request))
+    if scheduled.withdraw is some(tick) { agenda.add(tick, request.graduate, :withdraw(request)) }
+  }
+
+  agenda
 }
 
 pub type Network {
@@ -111,6 +144,20 @@ pub type Network {
       }
     }
   }
+  claim @outages.size == @agents.size
+  // A request is only withdrawn if its entry says so, and never early.
+  claim every delivery in @agenda.pending.items() {
+    if delivery.input is :withdraw(request) { is_withdrawn_by(@alumni, request, delivery.at) }
+  }
+  // From the tick that a request is withdrawn, it makes no new introduction.
+  claim every scheduled in @alumni.requests {
+    if scheduled.withdraw is some(tick) and not is_over(@agents, scheduled.request) {
+      @agenda.withdraws_in_time(scheduled.request, tick, @outages)
+    }
+  }
+  claim every ending in @endings {
+    if ending.outcome is :introduced(_) { not is_withdrawn_by(@alumni, ending.request, ending.at) }
+  }
 
 // Nobody takes part in more introductions for others than their entry offers.
 pub proof fn favors_stay_within_offer(running: Network, index: Int) {
@@ -170,15 +217,9 @@ pub proof fn turns_follow_the_list(running: Network, ending: Ending) {
 pub fn Network.new(alumni: Association, conditions: Conditions) -> Network {
   claim identical(result.alumni, alumni) and result.lists_every_ending()
 
-  var agents = List<Agent>(), agenda = Agenda {}
+  var agents = List<Agent>()
   for index, member in alumni.members {
     agents.push(Agent(MemberId(index), member.contacts, member.favors, member.declines))
-  }
-
-  for scheduled in alumni.requests {
-    request = scheduled.request
-    agenda.add(scheduled.start, request.graduate, :start(request))
-    if scheduled.withdraw is some(tick) { agenda.add(tick, request.graduate, :withdraw(request)) }
   }
 
   Network {
@@ -186,7 +227,7 @@ pub fn Network.new(alumni: Association, conditions: Conditions) -> Network {
     agents,
     endings: [],
     traffic: Traffic {},
-    agenda,
+    agenda: Agenda.of(alumni.requests),
     outages: alumni.members.map(member => member.offline),
     repeat_percent: conditions.repeat_percent,
     rng: random.new(conditions.seed),
@@ -210,8 +251,20 @@ pub fn Network.step(edit self) -> Step? {
   claim (old @endings).is_prefix_of(@endings)
   claim if (old self).lists_every_ending() { @lists_every_ending() }
 
+  // Withdrawing one request never ends another: a step only changes its own request's search.
+  claim if result is some(made) {
+    every index, earlier in old @agents {
+      @agents[index].core.leaves_other_searches(earlier.core, made.delivery.input.request())
+    }
+  }
+
   delivery = try @agenda.pending.pop(is_earlier)
   (now, member) = (delivery.at, delivery.to)
+  prove every kept in (old self).agenda.pending.items() {
+    identical(kept, delivery) or @agenda.pending.items().has(kept)
+  }
+
+  prove every kept in (old self).agenda.pending.items() { not is_earlier(kept, delivery) }
 
   if @outages[Int(member)].first_where(away => away.from <= now < away.until) is some(outage) {
     // An agent keeps its memory while it's offline, and catches up on its own work afterward.
@@ -222,9 +275,11 @@ pub fn Network.step(edit self) -> Step? {
       :start(_) | :withdraw(_) | :wake(_) => @agenda.add(outage.until, member, delivery.input)
     }
 
+    proof outage_keeps_withdrawals(old @agenda, @agenda, delivery, @outages, outage)
     return Step { delivery, was_offline: true }
   }
 
+  proof withdrawals_come_first(old @agenda, delivery, @outages)
   actions = @agents[Int(member)].handle(delivery.input)
   proof turn_undoes_nothing(old @agents, @agents, member, delivery.input)
   proof turn_keeps_the_truth(old @agents, @agents, member, delivery.input)
@@ -255,6 +310,10 @@ fn Network.carry_out(edit self, now: Int, actor: MemberId, action: Action) {
   }
 
   proved require if action is :announce(request, outcome) { is_paid_for(@agents, request, outcome) }
+  proved require if action is :announce(request, :introduced(_)) {
+    not is_withdrawn_by(@alumni, request, now)
+  }
+
   claim identical(@agents, old @agents) and (old @endings).is_prefix_of(@endings)
   claim if action is :announce(request, _) { has_ending(@endings, request) }
 

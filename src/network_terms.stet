@@ -59,6 +59,10 @@ spec fn has_ended(agents: [Agent], request: Request, outcome: Outcome) -> Bool {
   agents.get(Int(request.graduate)) is some(leader) and leader.core.outcome(request) == outcome
 }
 
+spec fn is_over(agents: [Agent], request: Request) -> Bool {
+  agents.get(Int(request.graduate)) is some(leader) and leader.core.outcome(request) is not none
+}
+
 spec fn has_missed(agents: [Agent], request: Request, miss: Miss) -> Bool {
   leader = agents.get(Int(request.graduate)) else return false
   leader.core.searches.get(request) is some(own) and own.misses.has(miss)
@@ -176,10 +180,7 @@ spec fn has_ending(endings: [Ending], request: Request) -> Bool {
 // doesn't hold partway through a step. A new network meets it, and each step keeps it.
 pub spec fn Network.lists_every_ending(self) -> Bool {
   every request: Request {
-    if @agents.get(Int(request.graduate)) is some(leader)
-        and leader.core.outcome(request) is not none {
-      has_ending(@endings, request)
-    }
+    if is_over(@agents, request) { has_ending(@endings, request) }
   }
 }
 
@@ -200,6 +201,98 @@ proof fn turn_keeps_the_truth(before: [Agent], after: [Agent], actor: MemberId, 
   prove every request: Request {
     every person: MemberId {
       if was_used(before, request, person) { was_used(after, request, person) }
+    }
+  }
+}
+
+// ---- Withdrawals ----
+
+spec fn is_withdrawn_by(alumni: Association, request: Request, now: Int) -> Bool {
+  any scheduled in alumni.requests {
+    scheduled.request == request and scheduled.withdraw is some(tick) and tick <= now
+  }
+}
+
+spec fn is_offline(outages: [List<Outage>], person: MemberId, now: Int) -> Bool {
+  outages.get(Int(person)) is some(own) and any away in own { away.from <= now < away.until }
+}
+
+// This withdraws the request no later than the first tick, from `due` on, that its graduate's agent
+// is online.
+spec fn Delivery.withdraws_in_time(
+  self,
+  request: Request,
+  due: Int,
+  outages: [List<Outage>],
+) -> Bool {
+  @input is :withdraw(withdrawn)
+    and withdrawn == request
+    and @to == request.graduate
+    and every tick in due..@at { is_offline(outages, @to, tick) }
+}
+
+spec fn Agenda.withdraws_in_time(
+  self,
+  request: Request,
+  due: Int,
+  outages: [List<Outage>],
+) -> Bool {
+  any delivery in @pending.items() { delivery.withdraws_in_time(request, due, outages) }
+}
+
+spec fn Delivery.is_for(self, at: Int, to: MemberId, input: Input) -> Bool {
+  @at == at and @to == to and @input == input
+}
+
+spec fn Delivery.is_withdrawal_for(self, scheduled: Scheduled) -> Bool {
+  request = scheduled.request
+  scheduled.withdraw is some(tick) and @is_for(tick, request.graduate, :withdraw(request))
+}
+
+spec fn Delivery.comes_from(self, scheduled: Scheduled) -> Bool {
+  (@input is :start(request) and request == scheduled.request) or @is_withdrawal_for(scheduled)
+}
+
+spec fn Agenda.has_withdrawal_for(self, scheduled: Scheduled) -> Bool {
+  scheduled.withdraw is none
+    or any delivery in @pending.items() { delivery.is_withdrawal_for(scheduled) }
+}
+
+// A withdrawal that's put off until the end of an outage is still in time.
+proof fn outage_keeps_withdrawals(
+  before: Agenda,
+  after: Agenda,
+  missed: Delivery,
+  outages: [List<Outage>],
+  away: Outage,
+) {
+  require outages.get(Int(missed.to)) is some(own) and own.has(away) and away.from <= missed.at
+  require every kept in before.pending.items() {
+    identical(kept, missed) or after.pending.items().has(kept)
+  }
+
+  require if missed.input is :withdraw(_) {
+    any later in after.pending.items() { later.is_for(away.until, missed.to, missed.input) }
+  }
+
+  claim every request: Request {
+    every due: Int {
+      if before.withdraws_in_time(request, due, outages) {
+        after.withdraws_in_time(request, due, outages)
+      }
+    }
+  }
+}
+
+// Once a withdrawal is due, its agent handles nothing but withdrawals until it has made it.
+proof fn withdrawals_come_first(agenda: Agenda, next: Delivery, outages: [List<Outage>]) {
+  require agenda.pending.items().has(next) and not is_offline(outages, next.to, next.at)
+  require every other in agenda.pending.items() { not is_earlier(other, next) }
+  claim every request: Request {
+    every due: Int {
+      if agenda.withdraws_in_time(request, due, outages) and next.to == request.graduate {
+        next.at < due or next.input is :withdraw(_)
+      }
     }
   }
 }

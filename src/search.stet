@@ -148,6 +148,11 @@ pub fn Search.advance(edit self, round: Round, event: Event) -> Next {
 // Ends the current turn, and all that were still to come.
 pub fn Search.withdraw(edit self) {
   proved require @stage is not :ended(_)
+  claim @stage is :ended(:gave_up)
+  claim every at in old @misses.size..@misses.size { @misses[at].reason is :withdrawn }
+  claim every mentor: MemberId {
+    if @believes_full(mentor) { (old self).believes_full(mentor) }
+  }
 
   remaining = @round.request.mentors[@misses.size..]
   @misses += remaining.map(mentor => Miss { mentor, reason: :withdrawn })
