@@ -23,3 +23,12 @@ check 300 60 1000000000 5
 # The brief report of that last run has the same lines.
 "$PROGRAM" run town.json --repeats 50 --brief | sort > brief
 sed -n 's/^  \(.*\) (tick.*/\1/p' out | sort | cmp - brief
+
+# Every request is withdrawn at tick 250, and nobody is offline. So the searches that are still
+# running end then, and all the others ended earlier.
+"$PROGRAM" invent --members 10000 --choices 5 --offline 0 \
+  | sed 's/"max_links"/"withdraw": 250, &/' | "$PROGRAM" run - --repeats 50 | grep '^  ' > out
+test "$(wc -l < out)" -eq 2000
+grep -qF ' -> ' out
+grep -qF 'the graduate withdrew' out
+awk -F '[(]tick ' '/withdrew/ ? $2 + 0 != 250 : $2 + 0 >= 250 { print "wrong tick: " $0; exit 1 }' out
