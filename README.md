@@ -43,6 +43,16 @@ turn a message belongs to.
 larger N only adds later choices, so runs can be compared. With `--members 500`, 54 of 100 graduates
 are introduced with one choice, 78 with three and 84 with five.
 
+## Withdrawing a request
+A request with a `withdraw` tick is called off then, before anything else in that tick. If the
+graduate's agent is offline, it withdraws as soon as it's back, and the report gives that later tick.
+The line keeps the reasons of the turns that had already failed:
+
+    Ada seeking Mira: the mentor declined; then Noor: the graduate withdrew
+
+A call for consent that's on its way may still reach people, but everyone gets their favor back. A
+request that had already ended prints as usual, so an introduction that was made stands.
+
 ## The association's file
 It's JSON, with a list of `members` and a list of `requests`, as in examples/alumni.json.
 
@@ -55,7 +65,8 @@ It's JSON, with a list of `members` and a list of `requests`, as in examples/alu
 | `offline` (optional) | When their agent is away, as in `[{"from": 0, "until": 150}]`, in ticks |
 
 A request has a `graduate`, a `mentor`, a `max_links` and an optional `start` tick. In place of
-`mentor`, it may have `mentors`, a list of one to five names.
+`mentor`, it may have `mentors`, a list of one to five names. It may also have `withdraw`, a tick that's
+later than its `start`.
 
 Names are referred to and printed exactly as they're entered. A file is refused if a name contains
 `->`, or if two members' names differ only in case, in whitespace at either end, or in whether an
@@ -76,7 +87,8 @@ look-alikes aren't caught, such as a Cyrillic letter for a Latin one, or two spa
    mentor's turn begins.
 
 Known limit: a very late call for consent can outlive its search, and hold a favor in a later one's way.
-To cost that search a mentor, it has to happen in all three sweeps (rule 8 in NOTES.md).
+Withdrawing a request on a very long chain can leave such a call. To cost the later search a mentor, it
+has to happen in all three sweeps (rule 8 in NOTES.md).
 
 src/agent.stet has the rules that each node follows, and src/network.stet has the simulation. An
 agent's messages are written by its core, which can't see the address book.
@@ -102,6 +114,9 @@ Proved for every association, and any timing of delays, repeats and outages:
   taken back.
 - **Turns.** An introduction is to the first mentor on the list whose turn hadn't already failed. A
   request only ends without one when every mentor has a reason.
+- **Withdrawals.** No introduction is made at or after its request's `withdraw` tick. An agent is never
+  told to withdraw a request before that tick, or one that has none. Withdrawing a request leaves every
+  other search as it was, even the same graduate's.
 - **Contact lists.** The only names in a message are its request's graduate and listed mentors and, in
   a chain, people who have agreed to help with that chain's mentor. A new field or kind of message
   fails that proof. Also, what an agent sends you doesn't depend on who is in its address book, apart
@@ -130,9 +145,11 @@ Only tested, on hand-made and generated associations:
   has such a chain.
 - A favor that's held from one turn can be used in the next, and whoever ruled out a mentor stays out
   of that turn.
+- A run is the same as without a withdrawal until its tick. The request ends as soon as its agent is
+  online, and the favors that were held for it can go to a later search.
 - Which reason is given for a mentor, beyond the rule about full mentors, and when agents are offline.
-- Decoding the JSON, with its limits on `mentors`, accepting a valid file, inventing one, and wording
-  the output. The printed introductions are compared with the file by name.
+- Decoding the JSON, with its limits on `mentors` and `withdraw`, accepting a valid file, inventing
+  one, and wording the output. The printed introductions are compared with the file by name.
 
 Checked at run time: a message's chain is for that message's request and mentor, and that mentor is on
 the request's list. A slip would stop the program.
