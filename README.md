@@ -96,16 +96,18 @@ agent's messages are written by its core, which can't see the address book.
 ## What's proved, and what's tested
 Proved for every association, and any timing of delays, repeats and outages:
 - **The file.** If it's accepted, each agent has the contacts, `favors` and `declines` of its member's
-  entry, for the whole run. Every message and ending is about one of the file's requests. No two
-  members' names are alike, as Stet's `unicode.name_key` judges. What it treats as alike is only tested.
-  A request has its entry's mentors, in order, and no graduate names a mentor twice.
+  entry, for the whole run. Every message and result is about one of the file's requests, with its
+  mentors in the file's order. No graduate names a mentor twice.
+- **Names.** No two members have names that count as alike. Which names count is only tested, and
+  Turkish capitals are missed, so Yıldız and YILDIZ pass as two people. The rules below take each entry
+  to be a different person.
 - **Consent.** An introduction runs from its request's graduate to a mentor on its list, who is a
   volunteer. Everyone in it after the graduate was asked about that request and said yes to that
   mentor, and has neither end in their `declines`.
 - **Chains.** Neighbors in a chain list each other. Nobody appears twice in one, and none exceeds
   the requested length.
-- **Questions.** Nobody is asked twice about the same request, however many mentors it lists. Every
-  question that an agent asks is recorded, and no step of a run forgets a question, a yes or a no.
+- **Questions.** Nobody is asked twice about the same request, however many mentors it lists. Their
+  agent never forgets a question, a yes or a no.
 - **Favors.** Nobody is an introducer or the mentor in more introductions than their `favors`, and
   no agent has more than that held or spent.
 - **Full mentors.** A mentor's turn only ends with "no place free" if they have taken part in as many
@@ -115,17 +117,17 @@ Proved for every association, and any timing of delays, repeats and outages:
 - **Turns.** An introduction is to the first mentor on the list whose turn hadn't already failed. A
   request only ends without one when every mentor has a reason.
 - **Withdrawals.** No introduction is made at or after its request's `withdraw` tick. An agent is never
-  told to withdraw a request before that tick, or one that has none. Withdrawing a request leaves every
-  other search as it was, even the same graduate's.
+  told to withdraw a request early, or one that has no such tick. The withdrawal itself ends no other
+  search, even the same graduate's. But other searches may turn out differently afterward, or even fail,
+  since it changes which favors are free and how long later messages take.
 - **Contact lists.** The only names in a message are its request's graduate and listed mentors and, in
-  a chain, people who have agreed to help with that chain's mentor. A new field or kind of message
-  fails that proof. Also, what an agent sends you doesn't depend on who is in its address book, apart
-  from you and those who have written to it (src/privacy.stet).
+  a chain, people who have agreed to help with that chain's mentor. What an agent sends you doesn't
+  depend on who is in its address book, apart from you and those who have written to it.
 
 Where the proofs stop:
-- They start from the decoded JSON, and end at the network's list of endings and each search's reasons.
-- They say what never happens. Agents that introduced nobody would satisfy them, and so would
-  refusing every file.
+- They don't cover reading the JSON or printing the results.
+- They say what never happens. Agents that introduced nobody, or passed over a mentor who could have
+  been reached, would satisfy them. So would refusing every file.
 - Messages do depend on the contacts who have written to an agent, and that may be all of them. A
   chain shows its neighbors, and a probe from one link away shows that its sender knows that end.
   Over many requests, those can add up to a whole address book. It isn't proved that a message's
