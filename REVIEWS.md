@@ -66,3 +66,77 @@ Each of these was seen, could hurt a user, and may be deliberate.
 - A chain of 4,999 links, 5,000 graduates for one mentor, a member who knows 5,000 people, 400 people
   who all know each other, and 100,000 outages in a row each took under 3 s. 100,000 invented members
   took 15 s with one choice, and 105 s and 1.2 GB with five, for 14 and 78 million messages.
+
+## 2027-01-08, at 9cd6fbb
+A second look at the same code, so all that's above still stands. Two bugs, both in the reason that's
+given for a mentor, and both seen only with a repeated message. The conventions are as above, and a
+file's members are in the order that their links first name them.
+
+### Bug: a mentor's no reaches the graduate, who goes on and then says that no answer came
+Run this with `--seed 58 --trace`. It happens with 19 of the first 400 seeds.
+
+    {"members": [{"name": "Ada", "favors": 0, "contacts": ["Mira"],
+                  "offline": [{"from": 12, "until": 20}]},
+                 {"name": "Mira", "is_mentor": true, "favors": 1, "contacts": ["Ada"],
+                  "declines": ["Ada"], "offline": [{"from": 20, "until": 2000}]}],
+     "requests": [{"graduate": "Ada", "mentor": "Mira", "max_links": 1}]}
+
+- **The right answer** is "the mentor declined", at tick 27. Mira's no is lost at 13, but its repeat
+  reaches Ada at 27, while she's online and it's still Mira's turn. NOTES.md says that a mentor's "no
+  ends their turn", and that the reason is what the agent "saw in that turn: what it last heard from
+  the mentor's".
+- **The program** traces `Mira to Ada: no, thank you (repeat)` at 27, invites Mira twice more, and
+  prints `Ada seeking Mira: no answer came from the mentor's agent (tick 660)`.
+- **It can cost an introduction.** Take Mira-Ada-Noor-Cleo, with the same outages and refusal, and
+  `--seed 11`. Ada lists Mira and then Noor, and Cleo seeks Noor from tick 300, both within one link.
+  Ada hears Mira's no at 21, but doesn't get to Noor until 733. Cleo takes Noor's place at 312.
+
+### Bug: "the mentor's place is held" is given after the mentor has said otherwise
+NOTES.md says that this "means that their agent had no favor to spare when it last answered, and that
+at least one was only held". Both cases are Ada-Mira-Cleo, where Ada and Cleo seek Mira within one link.
+- **The place is gone.** Cleo starts at 12, and Mira is offline from 150 until 2,000. With `--seed 12`,
+  Ada gets Mira at 13, and Cleo hears "my place is held" at 16 and "no place free" at 78. The right
+  answer by NOTES.md is "no answer came from the mentor's agent", since Mira fell silent after another
+  answer. "No place free" would be true too. The program says at 739 that the place is held, as if it
+  might come free. It does so with 33 of the first 400 seeds.
+- **The place is free.** Cleo starts at 50. Ada is offline from 10 until 650, and withdraws at 650. With
+  `--seed 537`, Mira's favor is freed at 767, and Cleo hears "searching" from her at 773, in the current
+  round. The right answer is the introduction, or at least another reason. The program says at 777 that
+  the place is held. It does so after such an answer with 4 of the first 1,000 seeds.
+
+### For the owner to decide
+Each of these was seen, could hurt a user, and may be deliberate.
+1. **One request can give away two whole address books.** README.md warns of this only "over many
+   requests". Ada knows Ben, Cleo and Dev, Mira knows Esme and Finn, and Ben-Gus-Esme joins them. Hub
+   knows those five contacts, and offers no favors. When Ada seeks Mira within four links, all five tell
+   Hub that they're one link from Ada or from Mira. Hub is never asked, and isn't in the chain.
+2. **On a two-link chain, the graduate can tell who refused.** With Ada-Ben-Mira, where Ben declines
+   Ada, the trace has `Ben to Ada: someone declined`. A mentor's no is a different message, so it can
+   only be Ben's. NOTES.md says that a refusal "doesn't name who refused".
+3. **A more generous `max_links` can lose the introduction.** Take Ada-Noor-Cleo, and Mira, who knows
+   nobody. Ada lists Mira and then Noor, and Cleo seeks Noor from 5,000. With five links, Ada gets Noor
+   at 1,141. With 100, she's still looking for Mira when Cleo takes the place. With 1,000,000,000, her
+   request ends at tick 149,382,656,066, in an association of four.
+4. **Brief outages can defeat a search.** On a lone chain of six links, the mentor is offline for a
+   random tenth of all ten-tick spans. The graduate wasn't introduced with 19 of 200 such files.
+5. **`declines` doesn't keep someone out of my chain.** With Ada-Ben-Noor-Mira, where Ben declines the
+   mentor Noor, it prints `Ada -> Ben -> Noor -> Mira`, so Ben introduces Ada to Noor after all.
+6. **Some real names get the whole file refused.** Anna Groß and Anna Gross count as one member. A
+   Hebrew name that ends in an invisible right-to-left mark, as a pasted one may, gets "must be one line
+   of text, and not blank", though it's both.
+7. **`invent --members 4294967295`**, which `--help` allows, stops with "ran out of memory" and exit
+   code 102.
+
+### What else was tried, with nothing wrong
+- 30,000 random rings, ladders, trees and meshes of 4 to 40 members, with up to eight requests, limits
+  up to 1,000,000,000 links, runs across tick 2^32, and up to 25 short outages each, in no order. Their
+  traces were checked for searching after a request had ended, and against the counts of refusals and
+  favors. No mentor was passed over who had a chain that stayed online, willing and free, and rule 8
+  held, both even past eight links.
+- 7,500 of those, without `withdraw`, gave the same trace and report as the build before the ticket.
+- A byte order mark, CRLF, UTF-16, nulls, repeated and misspelled fields, odd numbers, and names in a
+  dozen scripts. A file reached through a link, a broken link, a slow pipe, closed input and output, and
+  the program's report as its input. README.md's sample run and its 54, 78 and 84 are right.
+- An invented file of a million members and ten requests (313 MB) ran in 4 s. One graduate with 5,000
+  requests took under a second. With 5,000 members of 150 contacts each, one request that all of the
+  mentor's contacts decline took 15 s and 9 million messages.
