@@ -468,6 +468,45 @@ test "a file is refused if a request is withdrawn as it starts" with scenarios {
   })
 }
 
+// With these seeds, Mira's no is lost, and its repeat arrives while Ada rests between sweeps.
+test "a mentor's no ends their turn as it arrives, even after its round" with scenarios {
+  file = `
+    {"members": [
+       {"name": "Ada", "favors": 0, "contacts": ["Mira"], "offline": [{"from": 12, "until": 20}]},
+       {"name": "Mira", "favors": 1, "contacts": ["Ada"], "is_mentor": true, "declines": ["Ada"],
+        "offline": [{"from": 20, "until": 2000}]}],
+     "requests": [{"graduate": "Ada", "mentor": "Mira", "max_links": 1}]}
+    `
+  with_tool(() => {
+    lines = run_command("run - --seed 58 --trace", input: file).stdout.lines()
+    expect lines.has("tick 27 [Ada seeking Mira, round 1] Mira to Ada: no, thank you (repeat)")
+    expect lines.has("  Ada seeking Mira: the mentor declined (tick 27)")
+  })
+}
+
+test "a late no doesn't cost the graduate her second choice" with scenarios {
+  file = `
+    {"members": [
+       {"name": "Mira", "favors": 1, "contacts": ["Ada"], "is_mentor": true, "declines": ["Ada"],
+        "offline": [{"from": 20, "until": 2000}]},
+       {"name": "Ada", "favors": 1, "contacts": ["Mira", "Noor"],
+        "offline": [{"from": 12, "until": 20}]},
+       {"name": "Noor", "favors": 1, "contacts": ["Ada", "Cleo"], "is_mentor": true},
+       {"name": "Cleo", "favors": 1, "contacts": ["Noor"]}],
+     "requests": [
+       {"graduate": "Ada", "mentors": ["Mira", "Noor"], "max_links": 1},
+       {"graduate": "Cleo", "mentor": "Noor", "max_links": 1, "start": 300}]}
+    `
+  expect_brief(
+    file,
+    [
+      "Ada -> Noor; not Mira: the mentor declined",
+      "Cleo seeking Noor: the mentor has no place free",
+    ],
+    command: "run - --brief --seed 11",
+  )
+}
+
 fn entry_of(file: File, name: Str) -> MemberEntry {
   file.members.first_where(entry => entry.name == name) else panic("no such member")
 }
