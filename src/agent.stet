@@ -100,6 +100,7 @@ pub fn Agent.handle(edit self, input: Input) -> List<Action> {
   }
 
   claim @core.believes_only_what_it_hears(old @core, input)
+  claim @core.heeds_mentors(old @core, input)
   claim every action in result { @core.speaks_truly(action, input) }
 
   // A withdrawal ends its own request, and no input touches the search for another.
@@ -205,6 +206,7 @@ fn Core.decide(edit self, input: Input) -> List<Intent> {
   }
 
   claim @believes_only_what_it_hears(old self, input)
+  claim @heeds_mentors(old self, input)
   claim every intent in result {
     if intent is :act(action) { @speaks_truly(action, input) }
   }

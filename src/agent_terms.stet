@@ -178,6 +178,17 @@ pub spec fn Core.believes_only_what_it_hears(self, earlier: Core, input: Input) 
     }
 }
 
+// The graduate's agent acts on a mentor's answer, whichever round it's from.
+pub spec fn Core.heeds_mentors(self, earlier: Core, input: Input) -> Bool {
+  :receive(_, received) = input else return true
+  before = earlier.searches.get(received.round.request) else return true
+  own = @searches.get(received.round.request) else return false
+  match received.body {
+    :unavailable(:declined) => own.has_taken_no(before, received.round.mentor)
+    else => true
+  }
+}
+
 // It only says those things when they're so. Whoever is invited answers as the mentor.
 pub spec fn Core.speaks_truly(self, action: Action, input: Input) -> Bool {
   :send(to, sent) = action else return true

@@ -69,6 +69,16 @@ pub spec fn Search.follows(self, earlier: Search) -> Bool {
     and earlier.misses.is_prefix_of(@misses)
 }
 
+pub spec fn Search.is_turn_of(self, mentor: MemberId) -> Bool {
+  @stage is not :ended(_) and @round.mentor == mentor
+}
+
+// A mentor's no ends their own turn at once, with that reason, and ends no other.
+pub spec fn Search.has_taken_no(self, earlier: Search, mentor: MemberId) -> Bool {
+  if not earlier.is_turn_of(mentor) { return identical(self, earlier) }
+  @misses == earlier.misses + [Miss { mentor, reason: :mentor_declined }]
+}
+
 pub spec fn Search.believes_full(self, mentor: MemberId) -> Bool {
   (mentor == @round.mentor and @stage is :turned_away and not @is_place_held)
     or @misses.has(Miss { mentor, reason: :mentor_full })
@@ -106,6 +116,8 @@ pub fn Search.advance(edit self, round: Round, event: Event) -> Next {
       event is :mentor_unavailable(:no_favor) and round.mentor == mentor
     }
   }
+
+  claim if event is :mentor_unavailable(:declined) { @has_taken_no(old self, round.mentor) }
 
   // Only the mentor, or a full-length round in which the probes never met, can make a search rest
   // or give up on a mentor. One chain's failure says nothing about the others.
