@@ -35,6 +35,8 @@
     favor that I hold from one of its turns never stands in the way of another.
 12. From the tick that I withdraw a request, it makes no new introduction, whatever arrives late.
 13. Withdrawing one request never ends another, even one of my own.
+14. Once a mentor's no has reached my agent in their turn, their reason is "the mentor declined". It
+    ends that turn in that tick, and never ends another mentor's.
 
 ## Other rules that a user would notice
 - A request's mentors take turns as the search's other end. A turn begins in the tick that the last

@@ -130,7 +130,10 @@ pub fn Search.advance(edit self, round: Round, event: Event) -> Next {
   // The agent expects nothing else of a meeting.
   claim if event is :met { result is :ask | :wait }
 
-  if round != @round or @stage is :ended(_) { return :wait }
+  if round.mentor != @round.mentor or @stage is :ended(_) { return :wait }
+
+  // A no holds for the whole turn, whichever of its rounds it's from.
+  if round != @round and event is not :mentor_unavailable(:declined) { return :wait }
 
   match event {
     :mentor_ready if @stage is :inviting => {

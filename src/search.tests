@@ -83,6 +83,15 @@ test "a mentor's refusal ends the search at once" {
   expect search.misses == [Miss { mentor, reason: :mentor_declined }]
 }
 
+test "so does one from an earlier round, even during a rest" {
+  var search = Search(request_within(1))
+  first = search.round
+  expect search.on(:time_up) == :rest
+  if each(false, true) { expect search.on(:time_up) == :invite }
+  expect search.advance(first, :mentor_unavailable(:declined)) == :announce(:gave_up)
+  expect search.misses == [Miss { mentor, reason: :mentor_declined }]
+}
+
 test "a complete chain is announced once, and uses only its own people's favors" {
   var search = asking_search()
   expect search.on(:agreed(chain_through(request_within(2), [ann]))) == :wait
