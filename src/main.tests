@@ -507,6 +507,57 @@ test "a late no doesn't cost the graduate her second choice" with scenarios {
   )
 }
 
+test "no place free is the reason, even after word that the place was held" with scenarios {
+  file = `
+    {"members": [
+       {"name": "Ada", "favors": 1, "contacts": ["Mira"]},
+       {"name": "Mira", "favors": 1, "contacts": ["Ada", "Cleo"], "is_mentor": true,
+        "offline": [{"from": 150, "until": 2000}]},
+       {"name": "Cleo", "favors": 1, "contacts": ["Mira"]}],
+     "requests": [
+       {"graduate": "Ada", "mentor": "Mira", "max_links": 1},
+       {"graduate": "Cleo", "mentor": "Mira", "max_links": 1, "start": 12}]}
+    `
+  expect_brief(
+    file,
+    ["Ada -> Mira", "Cleo seeking Mira: the mentor has no place free"],
+    command: "run - --brief --seed 12",
+  )
+}
+
+test "no place free outlasts the mentor's silence, but not a withdrawal" with scenarios {
+  file = `
+    {"members": [
+       {"name": "Ada", "favors": 1, "contacts": ["Mira"]},
+       {"name": "Mira", "favors": 0, "contacts": ["Ada"], "is_mentor": true,
+        "offline": [{"from": 100, "until": 2000}]}],
+     "requests": [{"graduate": "Ada", "mentor": "Mira", "max_links": 1 MORE}]}
+    `
+  (more, reason) =
+    each(("", "the mentor has no place free"), (`, "withdraw": 400`, "the graduate withdrew"))
+  expect_brief(file.replace("MORE", more), ["Ada seeking Mira: {reason}"])
+}
+
+// Mira's place is held for Ada, who comes back and withdraws between Cleo's last two sweeps.
+const held_until_withdrawn = `
+  {"members": [
+     {"name": "Ada", "favors": 1, "contacts": ["Mira"], "offline": [{"from": 10, "until": 650}]},
+     {"name": "Mira", "favors": 1, "contacts": ["Ada", "Cleo"], "is_mentor": true},
+     {"name": "Cleo", "favors": 1, "contacts": ["Mira"]}],
+   "requests": [
+     {"graduate": "Ada", "mentor": "Mira", "max_links": 1, "withdraw": 650},
+     {"graduate": "Cleo", "mentor": "Mira", "max_links": 1, "start": 50}]}
+  `
+
+// With this seed, Cleo's last invitation is repeated, and Mira's second answer is that she's free.
+test "a place isn't called held after a newer answer that it's free" with scenarios {
+  expect_brief(
+    held_until_withdrawn,
+    ["Ada seeking Mira: the graduate withdrew", "Cleo -> Mira"],
+    command: "run - --brief --seed 537",
+  )
+}
+
 fn entry_of(file: File, name: Str) -> MemberEntry {
   file.members.first_where(entry => entry.name == name) else panic("no such member")
 }
