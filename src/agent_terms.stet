@@ -185,6 +185,8 @@ pub spec fn Core.heeds_mentors(self, earlier: Core, input: Input) -> Bool {
   own = @searches.get(received.round.request) else return false
   match received.body {
     :unavailable(:declined) => own.has_taken_no(before, received.round.mentor)
+    :unavailable(:no_favor) if before.is_turn_of(received.round.mentor) =>
+      own.believes_full(received.round.mentor)
     else => true
   }
 }

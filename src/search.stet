@@ -119,6 +119,17 @@ pub fn Search.advance(edit self, round: Round, event: Event) -> Next {
 
   claim if event is :mentor_unavailable(:declined) { @has_taken_no(old self, round.mentor) }
 
+  // "No place free" is believed whenever it comes in the mentor's turn, and is then their reason.
+  claim if event is :mentor_unavailable(:no_favor) and (old self).is_turn_of(round.mentor) {
+    @believes_full(round.mentor)
+  }
+
+  claim every mentor: MemberId {
+    if (old self).believes_full(mentor) and event is not :mentor_unavailable(:declined) {
+      @believes_full(mentor)
+    }
+  }
+
   // Only the mentor, or a full-length round in which the probes never met, can make a search rest
   // or give up on a mentor. One chain's failure says nothing about the others.
   claim if result is :rest | :announce(:gave_up) or @misses != old @misses {

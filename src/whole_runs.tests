@@ -4,8 +4,9 @@ import random
 import ./agent { Agent, Input }
 import ./association { Association, File, MemberEntry, Outage, RequestEntry }
 import ./chain { MemberId, Request }
+import ./message { Body }
 import ./network { Conditions, Ending, Network, Percent }
-import ./search { Outcome }
+import ./search { Outcome, Reason }
 
 // Favors are scarce and refusals are common, so that searches get in each other's way. Some
 // contacts are one-sided or listed twice, and some members list themselves.
@@ -370,6 +371,81 @@ test "the rules hold for searches whose mentors are still waiting for verdicts" 
   }
 
   _ = run_to_end(Association.of(file), Conditions { seed, repeat_percent })
+}
+
+// A few graduates want the same two mentors, who have hardly any places. Everyone drops out now and
+// then, so that answers are lost, and come again in a later round or turn.
+fn around_busy_mentors(edit rng: random.Rng) -> File {
+  names = List.filled_by(rng.between(4, 7), at => association.Name("m{at}"))
+  var members = List<MemberEntry>(), requests = List<RequestEntry>()
+  for at, name in names {
+    var offline = List<Outage>()
+    for _ in 0..rng.below(4) {
+      from = u32(rng.below([40, 800][rng.below(2)]))
+      offline.push(Outage { from, until: from + u32(rng.between(1, [10, 60, 900][rng.below(3)])) })
+    }
+
+    (contacts, declines) = (rng.sample(names, names.size - 1), rng.sample(names, rng.below(2)))
+    favors = [0, 1, 1, 1, 2][rng.below(5)]
+    members.push(MemberEntry { name, is_mentor: true, favors, contacts, declines, offline })
+    if at < 2 { continue }
+    mentors = rng.sample(names[..2], rng.between(1, 2))
+    (max_links, start) = (rng.between(1, 2), u32(rng.below(20)))
+    requests.push(RequestEntry { graduate: name, mentors, max_links, start })
+  }
+
+  var file = File { members, requests }
+  add_withdrawals(edit rng, edit file)
+  file
+}
+
+// Returns the reason that a mentor's answer stands for, which is :mentor_silent for "searching".
+fn reason_in(body: Body) -> Reason? {
+  match body {
+    :ready => :mentor_silent
+    :unavailable(:declined) => :mentor_declined
+    :unavailable(:no_favor) => :mentor_full
+    :unavailable(:held) => :mentor_held
+    else => none
+  }
+}
+
+// Only the network knows for certain which of two answers was sent later.
+test "a reason is the newest answer that arrived in the mentor's turn" (seed: Int) {
+  var rng = random.new(seed)
+  for _ in 0..40 {
+    alumni = Association.of(around_busy_mentors(edit rng))
+    var running = Network(alumni, Conditions { seed, repeat_percent: [10, 100][rng.below(2)] })
+    var turns = Map<Request, Int>(), newest = Map<(Request, MemberId), (Int, Reason)>()
+    while running.step() is some(step) {
+      if step.was_offline { continue }
+      delivery = step.delivery
+      if delivery.input is :receive(_, sent) and reason_in(sent.body) is some(said) {
+        (request, mentor) = (sent.round.request, sent.round.mentor)
+        if request.mentors.get(turns[request]) == mentor {
+          edit known = newest.get_or_insert((request, mentor), (delivery.order, said))
+          if delivery.order > known.0 { known = (delivery.order, said) }
+        }
+      }
+
+      for request, own in running.agents[Int(delivery.to)].core.searches {
+        turns[request] = own.misses.size
+      }
+    }
+
+    for ending in running.endings {
+      for miss in running.search_for(ending.request).misses {
+        said = newest.get((ending.request, miss.mentor))?.1 else :mentor_silent
+        if miss.reason is :withdrawn {
+          expect said is not :mentor_declined
+        } else if said is :mentor_silent {
+          expect miss.reason is not :mentor_declined | :mentor_full | :mentor_held
+        } else {
+          expect miss.reason == said
+        }
+      }
+    }
+  }
 }
 
 // Each agent has a twin that hears all that it does, and has one more contact, who never writes.
