@@ -61,12 +61,16 @@
   slow: on 20,000 members, 1,000 links takes ten times as long as 20.
 - A turn sweeps up to the requested length at most three times, with rests of 200 to 399 ticks. So
   it can miss a chain whose people are offline, or whose favors are held for others, each time.
-- The reason given for a mentor is what the graduate's agent saw in that turn: what it last heard from
+- The reason given for a mentor is what the graduate's agent saw in that turn: the newest answer from
   the mentor's, or else why its latest chain fell through. So "no answer" may mean that it was offline
   itself. "After N refusals" counts the introducers' refusals that got back to it in time, in all turns.
 - "The mentor's place is held for another search" means that their agent had no favor to spare when
   it last answered, and that at least one was only held. That one may turn out to have been used.
-  The reason stands if the agent then falls silent. After any other answer, that gives "no answer".
+  The reason stands if the agent then falls silent. After "searching", silence gives "no answer".
+- "Newest" goes by when the mentor's agent sent an answer, from any round of the turn. If the newest says
+  that a held place is free, the round that was turned away is run again at once.
+- Once "no place free" has arrived in a mentor's turn, it's their reason whatever comes later, even
+  silence. The turn still gets its sweeps, so a withdrawal during them gives "the graduate withdrew".
 - A held favor never expires. It's freed only when the graduate's agent says that it went unused.
   Its holder asks at doubling intervals. It also asks about all its holds whenever they're in another
   search's way, at most once in seven ticks, so many holds for offline graduates cost many messages.

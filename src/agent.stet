@@ -6,7 +6,7 @@ part agent_terms, privacy
 import ./chain { Chain, MemberId, Request }
 import ./consent { Consents }
 import ./favors { Favors }
-import ./message { Body, End, MentorRefusal, Message, Refusal, Round, max_delay }
+import ./message { Body, End, Message, Place, Refusal, Round, max_delay }
 import ./person { Person }
 import ./search { Event, Outcome, Search }
 import ./trails { Trail, Trails }
@@ -39,6 +39,7 @@ pub type Core {
   pub readonly favors: Favors,
   pub readonly searches: Map<Request, Search>,  // The owner's own requests.
   trails: Map<Request, Trails>,                 // For the latest round that has come by.
+  answers: Map<Request, Int>,                   // How many it has given as the mentor.
   is_checking: Bool,                            // Whether it has just asked about all its holds.
 }
   claim every request, own in @searches { own.round.request == request and request.graduate == @id }
@@ -62,6 +63,7 @@ pub fn Agent.new(id: MemberId, contacts: [MemberId], favors: Size, declines: [Me
     favors: Favors(favors),
     searches: Map(),
     trails: Map(),
+    answers: Map(),
     is_checking: false,
   }
 
@@ -231,8 +233,8 @@ fn Core.receive(edit self, from: MemberId, received: Message) -> List<Intent> {
   round = received.round
   match received.body {
     :invite => @on_invite(round) + @check_holds(round)
-    :ready => @advance(round, :mentor_ready)
-    :unavailable(refusal) => @advance(round, :mentor_unavailable(refusal))
+    :answer(place, number) => @advance(round, :answered(place, number))
+    :declined => @advance(round, :declined)
     :probe(end, links) if @should_put_off_probe(round) =>
       @check_holds(round) + [:act(:set_alarm(check_ticks, :resume_probe(round, from, end, links)))]
     :probe(end, links) => @on_probe(from, round, end, links)
@@ -315,8 +317,12 @@ fn Core.advance(edit self, round: Round, event: Event) -> List<Intent> {
 
 fn Core.on_invite(edit self, round: Round) -> List<Intent> {
   if @known_refusal(round) is some(refusal) { return @turn_away(round, refusal) }
-  [tell(round.request.graduate, round, :ready)]
-    + @explore(round, :mentor, Trail { via: none, links: 0 })
+  [@answer(round, :free)] + @explore(round, :mentor, Trail { via: none, links: 0 })
+}
+
+fn Core.answer(edit self, round: Round, place: Place) -> Intent {
+  @answers.increment(round.request)
+  tell(round.request.graduate, round, :answer(place, @answers[round.request]))
 }
 
 // A probe waits once, while the holds in its way are checked. If it were dropped, each sweep would
@@ -416,13 +422,9 @@ fn Core.refuse(edit self, round: Round, refusal: Refusal) -> List<Intent> {
 }
 
 // The mentor's refusal goes straight to the graduate.
-fn Core.turn_away(self, round: Round, refusal: Refusal) -> List<Intent> {
-  answer: MentorRefusal = match refusal {
-    :declined => :declined
-    :no_favor => if @favors.is_tied_up(round.request) { :held } else { :no_favor }
-  }
-
-  [tell(round.request.graduate, round, :unavailable(answer))]
+fn Core.turn_away(edit self, round: Round, refusal: Refusal) -> List<Intent> {
+  if refusal is :declined { return [tell(round.request.graduate, round, :declined)] }
+  [@answer(round, if @favors.is_tied_up(round.request) { :held } else { :full })]
 }
 
 // An introducer's refusal goes back a link at a time, so that it doesn't show who refused.

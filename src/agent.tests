@@ -144,7 +144,7 @@ test "an agent that had no favor for a chain sits out the next try, but not the 
 test "the mentor's agent searches when invited, and sends the whole chain to the graduate" {
   var agent = Agent(mentor, [ann], 1, [])
   expect agent.hear(graduate, :invite)
-    == [send(graduate, round(), :ready), send(ann, round(), :probe(:mentor, 0))]
+    == [send(graduate, round(), :answer(:free, 1)), send(ann, round(), :probe(:mentor, 0))]
   expect agent.hear(ann, :ask(chain_through(request(), [ann])))
     == [send(graduate, round(), :agreed(chain_through(request(), [ann, mentor])))]
 }
@@ -167,10 +167,12 @@ test "the graduate's agent does no more searching for a request that it has with
   var agent = Agent(graduate, [mentor], 0, [])
   first = Round { request: request(), mentor, number: 1, sweep: 1, reach: 1 }
   _ = agent.handle(:start(request()))
-  if each(false, true) { expect not agent.hear(mentor, :ready, first).is_empty() }
+  if each(false, true) {
+    expect not agent.hear(mentor, :answer(:free, 1), first).is_empty()
+  }
 
   expect agent.handle(:withdraw(request())) == [:announce(request(), :gave_up)]
-  body: Body = each(:ready, :probe(:mentor, 0), :turned_back(:declined), :unavailable(:declined))
+  body: Body = each(:answer(:free, 1), :probe(:mentor, 0), :turned_back(:declined), :declined)
   expect agent.hear(mentor, body, first).is_empty()
   expect agent.handle(:wake(:time_up(first))).is_empty()
 }
@@ -269,12 +271,12 @@ test "the mentor's agent says that a place is held, until every favor is spent" 
     _ = agent.hear(other.request.graduate, :ask(Chain(other.request, mentor)), other)
   }
 
-  for other in others {
-    expect agent.hear(graduate, :invite).first() == send(graduate, round(), :unavailable(:held))
+  for at, other in others {
+    expect agent.hear(graduate, :invite).first() == send(graduate, round(), :answer(:held, at + 1))
     _ = agent.hear(other.request.graduate, :verdict(true), other)
   }
 
-  expect agent.hear(graduate, :invite) == [send(graduate, round(), :unavailable(:no_favor))]
+  expect agent.hear(graduate, :invite) == [send(graduate, round(), :answer(:full, 3))]
 }
 
 // Returns a round from each turn of one request, with the same sweep and reach.
@@ -308,7 +310,7 @@ test "an owner's one answer decides whether their agent takes part in the next t
 
 test "an owner's answer as an introducer covers their own turn as the mentor" {
   (first, own_turn) = two_turns(ann)
-  (declined, answer) = each((stranger, Body.ready), (ann, Body.unavailable(:declined)))
+  (declined, answer) = each((stranger, Body.answer(:free, 1)), (ann, Body.declined))
   var agent = anns_agent(declines: [declined])
   _ = agent.hear_call(first)
 

@@ -163,6 +163,11 @@ spec fn Input.says_in_turn(self, request: Request, mentor: MemberId, body: Body)
   @says(request, body) and self is :receive(_, received) and received.round.mentor == mentor
 }
 
+spec fn Input.says_full(self, request: Request, mentor: MemberId) -> Bool {
+  :receive(_, received) = self else return false
+  received.body is :answer(:full, _) and @says_in_turn(request, mentor, received.body)
+}
+
 // An agent only counts a favor as spent, or a mentor as full, when it's told so.
 pub spec fn Core.believes_only_what_it_hears(self, earlier: Core, input: Input) -> Bool {
   (every request in @favors.spent {
@@ -171,8 +176,7 @@ pub spec fn Core.believes_only_what_it_hears(self, earlier: Core, input: Input) 
     and every request: Request {
       every mentor: MemberId {
         if @believes_full(request, mentor) {
-          earlier.believes_full(request, mentor)
-            or input.says_in_turn(request, mentor, :unavailable(:no_favor))
+          earlier.believes_full(request, mentor) or input.says_full(request, mentor)
         }
       }
     }
@@ -184,8 +188,8 @@ pub spec fn Core.heeds_mentors(self, earlier: Core, input: Input) -> Bool {
   before = earlier.searches.get(received.round.request) else return true
   own = @searches.get(received.round.request) else return false
   match received.body {
-    :unavailable(:declined) => own.has_taken_no(before, received.round.mentor)
-    :unavailable(:no_favor) if before.is_turn_of(received.round.mentor) =>
+    :declined => own.has_taken_no(before, received.round.mentor)
+    :answer(:full, _) if before.is_turn_of(received.round.mentor) =>
       own.believes_full(received.round.mentor)
     else => true
   }
@@ -197,7 +201,7 @@ pub spec fn Core.speaks_truly(self, action: Action, input: Input) -> Bool {
   request = sent.round.request
   match sent.body {
     :invite => to == sent.round.mentor
-    :unavailable(:no_favor) => @is_full()
+    :answer(:full, _) => @is_full()
       and (@id == sent.round.mentor or input.says_in_turn(request, sent.round.mentor, :invite))
     :verdict(true) => @has_used(request, to)
     else => true

@@ -23,13 +23,14 @@ pub type End = graduate | mentor
 
 pub type Refusal = declined | no_favor
 
-// A mentor only has no favor once they're all spent, since one that's held may still come free.
-pub type MentorRefusal = declined | no_favor | held
+// A mentor is only full once every favor is spent, since one that's held may still come free.
+pub type Place = free | held | full
 
+// A mentor numbers their answers about each request, since those can arrive in any order.
 pub type Body =
   | invite                      // graduate to mentor: start searching from your end
-  | ready                       // mentor to graduate: I have
-  | unavailable(MentorRefusal)  // mentor to graduate
+  | answer(Place, number: Int)  // mentor to graduate: I have, if my place is free
+  | declined                    // mentor to graduate
   | probe(End, links: Int)      // between contacts: I'm this many links from that end
   | ask(Chain)                  // along the chain: these people agree, so do you?
   | turned_back(Refusal)        // back along the chain, without saying who refused
@@ -40,7 +41,7 @@ pub type Body =
 pub fn Body.chain(self) -> read Chain? {
   match self {
     :ask(carried) | :agreed(carried) => carried
-    :invite | :ready | :unavailable(_) | :probe(_, _) | :turned_back(_) => none
+    :invite | :answer(_, _) | :declined | :probe(_, _) | :turned_back(_) => none
     :inquiry | :verdict(_) => none
   }
 }
@@ -72,8 +73,9 @@ spec fn say_the_same(a: Body, b: Body) -> Bool {
     :ask(one) => b is :ask(other) and is_same_chain(one, other)
     :agreed(one) => b is :agreed(other) and is_same_chain(one, other)
     // These name nobody.
-    :invite | :ready | :inquiry | :verdict(true | false) | :probe(:graduate | :mentor, _) => a == b
-    :unavailable(:declined | :no_favor | :held) | :turned_back(:declined | :no_favor) => a == b
+    :invite | :declined | :inquiry | :verdict(true | false) | :probe(:graduate | :mentor, _) =>
+      a == b
+    :answer(:free | :held | :full, _) | :turned_back(:declined | :no_favor) => a == b
   }
 }
 

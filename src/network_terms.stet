@@ -154,7 +154,7 @@ spec fn is_true(agents: [Agent], to: MemberId, sent: Message) -> Bool {
   request = sent.round.request
   match sent.body {
     :invite => to == sent.round.mentor
-    :unavailable(:no_favor) => is_full(agents, sent.round.mentor)
+    :answer(:full, _) => is_full(agents, sent.round.mentor)
     :verdict(true) => was_used(agents, request, to)
     else => true
   }

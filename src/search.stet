@@ -8,7 +8,7 @@
 // Each mentor on the request's list gets a turn, with sweeps of its own, until one is introduced.
 import splitmix
 import ./chain { Chain, Links, MemberId, Request }
-import ./message { MentorRefusal, Refusal, Round }
+import ./message { Place, Refusal, Round }
 
 pub const max_sweeps = 3
 const min_rest_ticks = 200
@@ -32,8 +32,8 @@ pub type Outcome = introduced(Chain) | gave_up
 pub type Stage = resting | inviting | spreading | asking | turned_away | ended(Outcome)
 
 pub type Event =
-  | mentor_ready
-  | mentor_unavailable(MentorRefusal)
+  | answered(Place, number: Int)
+  | declined
   | met
   | turned_back(Refusal)
   | agreed(Chain)
@@ -48,10 +48,12 @@ pub type Search {
   pub readonly refusals: Int,       // In all turns.
   pub readonly misses: List<Miss>,  // The turns that have ended with no introduction.
   setback: Reason,                  // Why this turn's latest chain fell through, or :never_met.
-  is_place_held: Bool,              // Whether that was the last answer from this mentor's agent.
+  place: Place,                     // By this mentor's newest answer, or :free if there's none.
+  newest_answer: Int,               // That answer's number.
 }
   claim @round.reach <= @round.request.max_links
-  claim @setback is not :mentor_full
+  claim @setback is not :mentor_full | :mentor_held
+  claim if @stage is :spreading | :asking { @place is :free }
   // Mentors take their turns in the list's order, and a search only gives up after the last.
   claim every at, miss in @misses { @round.request.mentors.get(at) == miss.mentor }
   claim if @stage is :ended(:gave_up) {
@@ -80,8 +82,7 @@ pub spec fn Search.has_taken_no(self, earlier: Search, mentor: MemberId) -> Bool
 }
 
 pub spec fn Search.believes_full(self, mentor: MemberId) -> Bool {
-  (mentor == @round.mentor and @stage is :turned_away and not @is_place_held)
-    or @misses.has(Miss { mentor, reason: :mentor_full })
+  (@is_turn_of(mentor) and @place is :full) or @misses.has(Miss { mentor, reason: :mentor_full })
 }
 
 // A new search is waiting for the reply to its first invitation.
@@ -93,7 +94,8 @@ pub fn Search.new(request: Request) -> Search {
     refusals: 0,
     misses: [],
     setback: :never_met,
-    is_place_held: false,
+    place: :free,
+    newest_answer: 0,
   }
 }
 
@@ -113,29 +115,38 @@ pub fn Search.advance(edit self, round: Round, event: Event) -> Next {
   // A mentor is only believed to be full if they say so in their own turn.
   claim every mentor: MemberId {
     if @believes_full(mentor) and not (old self).believes_full(mentor) {
-      event is :mentor_unavailable(:no_favor) and round.mentor == mentor
+      event is :answered(:full, _) and round.mentor == mentor
     }
   }
 
-  claim if event is :mentor_unavailable(:declined) { @has_taken_no(old self, round.mentor) }
+  claim if event is :declined { @has_taken_no(old self, round.mentor) }
 
   // "No place free" is believed whenever it comes in the mentor's turn, and is then their reason.
-  claim if event is :mentor_unavailable(:no_favor) and (old self).is_turn_of(round.mentor) {
+  claim if event is :answered(:full, _) and (old self).is_turn_of(round.mentor) {
     @believes_full(round.mentor)
   }
 
   claim every mentor: MemberId {
-    if (old self).believes_full(mentor) and event is not :mentor_unavailable(:declined) {
-      @believes_full(mentor)
-    }
+    if (old self).believes_full(mentor) and event is not :declined { @believes_full(mentor) }
   }
 
   // Only the mentor, or a full-length round in which the probes never met, can make a search rest
   // or give up on a mentor. One chain's failure says nothing about the others.
   claim if result is :rest | :announce(:gave_up) or @misses != old @misses {
-    event is :mentor_unavailable(_)
+    event is :declined
       or (old @stage) is :inviting | :turned_away
       or ((old @stage) is :spreading and round.reach == round.request.max_links)
+  }
+
+  // A place is only called held if the mentor's newest answer said so.
+  claim if @misses != old @misses and @misses.last()?.reason == :mentor_held {
+    (old @place) is :held
+  }
+
+  claim if event is :answered(place, number) and (old self).is_turn_of(round.mentor) {
+    @newest_answer == max(number, old @newest_answer)
+      and (@place is :full
+        or @place == if number > old @newest_answer { place } else { old @place })
   }
 
   // The agent expects nothing else of a meeting.
@@ -143,32 +154,44 @@ pub fn Search.advance(edit self, round: Round, event: Event) -> Next {
 
   if round.mentor != @round.mentor or @stage is :ended(_) { return :wait }
 
-  // A no holds for the whole turn, whichever of its rounds it's from.
-  if round != @round and event is not :mentor_unavailable(:declined) { return :wait }
+  // What a mentor says holds for their whole turn, whichever of its rounds it's from.
+  if round != @round and event is not :answered(_, _) | :declined { return :wait }
 
   match event {
-    :mentor_ready if @stage is :inviting => {
-      @is_place_held = false
-      @enter(:spreading, :spread)
-    }
+    :answered(place, number) => @take_answer(round, place, number)
+    :declined => @end_turn(:mentor_declined)
     :met if @stage is :spreading => @enter(:asking, :ask)
-    :agreed(whole) if @stage is :asking and whole.is_complete() =>
-      @enter(:ended(:introduced(whole)), :announce(:introduced(whole)))
+    // A place that was held may have come free before the call for consent got there.
+    :agreed(whole)
+      if @stage is :asking | :turned_away and @place is not :full and whole.is_complete() =>
+        @enter(:ended(:introduced(whole)), :announce(:introduced(whole)))
     :turned_back(:declined) if @stage is :asking => {
       @refusals += 1
       @try_another_way(:refused)
     }
     :turned_back(:no_favor) if @stage is :asking => @try_another_way(:no_favor)
-    // A spent favor never comes back, so this can't be newer than word that the mentor is full.
-    :mentor_unavailable(:held) if @stage is :turned_away => :wait
-    :mentor_unavailable(:held | :no_favor) => {
-      @is_place_held = event is :mentor_unavailable(:held)
-      @enter(:turned_away, :wait)
-    }
-    :mentor_unavailable(:declined) => @end_turn(:mentor_declined)
     :time_up => @time_up()
-    :mentor_ready | :met | :agreed(_) | :turned_back(_) => :wait  // A repeat, or too late.
+    :met | :agreed(_) | :turned_back(_) => :wait  // A repeat, or too late.
   }
+}
+
+fn Search.take_answer(edit self, round: Round, said: Place, number: Int) -> Next {
+  proved require @stage is not :ended(_)
+
+  // A spent favor never comes back, so no answer can be newer than word that the mentor is full.
+  is_news = @place is not :full and (said is :full or number > @newest_answer)
+  @newest_answer = max(@newest_answer, number)
+  if is_news {
+    if said is not :free and @stage is not :resting { @stage = :turned_away }
+    @place = said
+  }
+
+  if @place is not :free { return :wait }
+  is_awaited = @stage is :inviting and round == @round
+  if is_awaited and said is :free { return @enter(:spreading, :spread) }
+
+  // This round was turned away, and the place has come free since.
+  if is_awaited or @stage is :turned_away { @repeat_round() } else { :wait }
 }
 
 // Ends the current turn, and all that were still to come.
@@ -193,9 +216,11 @@ fn Search.time_up(edit self) -> Next {
   max_links = @round.request.max_links
   match @stage {
     :resting => @enter(:inviting, :invite)
-    :inviting | :turned_away if @is_place_held => @end_sweep(:mentor_held)
-    :inviting => @end_sweep(:mentor_silent)
-    :turned_away => @end_sweep(:mentor_full)
+    :inviting | :turned_away => @end_sweep(match @place {
+      :free => :mentor_silent
+      :held => :mentor_held
+      :full => :mentor_full
+    })
     :spreading if @round.reach < max_links => {
       @next_round(@round.sweep, wider(@round.reach, max_links))
       @enter(:inviting, :invite)
@@ -227,7 +252,8 @@ fn Search.end_turn(edit self, reason: Reason) -> Next {
 
   @round = Round { ..@round, mentor, number: @round.number + 1, sweep: 1, reach: 1 }
   @setback = :never_met
-  @is_place_held = false
+  @place = :free
+  @newest_answer = 0
   @enter(:inviting, :invite)
 }
 
@@ -235,9 +261,15 @@ fn Search.end_turn(edit self, reason: Reason) -> Next {
 // only goes quiet when a message is lost or late.
 fn Search.try_another_way(edit self, setback: Reason) -> Next {
   proved require @stage is not :ended(_)
-  require setback is not :mentor_full
+  require setback is not :mentor_full | :mentor_held
 
   @setback = setback
+  @repeat_round()
+}
+
+fn Search.repeat_round(edit self) -> Next {
+  proved require @stage is not :ended(_)
+
   @next_round(@round.sweep, @round.reach)
   @enter(:inviting, :invite)
 }
@@ -265,6 +297,7 @@ fn Search.next_round(edit self, sweep: Int, reach: Links) {
 
 fn Search.enter(edit self, stage: Stage, next: Next) -> Next {
   proved require @stage is not :ended(_) and stage is not :ended(:gave_up)
+  proved require if stage is :spreading | :asking { @place is :free }
 
   @stage = stage
   next

@@ -1,12 +1,23 @@
 import ./samples { ann, bob, chain_through, graduate, mentor, request_within }
 
-fn Search.on(edit self, event: Event) -> Next { @advance(@round, event) }
+const ready: Event = :answered(:free, 0)
+const held: Event = :answered(:held, 0)
+const full: Event = :answered(:full, 0)
+
+// Plays an event in the current round. An answer is numbered as the mentor's newest.
+fn Search.on(edit self, event: Event) -> Next {
+  if event is :answered(place, _) {
+    return @advance(@round, :answered(place, @newest_answer + 1))
+  }
+
+  @advance(@round, event)
+}
 
 // Returns a search for up to two links, whose second round has met and is asking for consent.
 fn asking_search(mentors: [MemberId] = [mentor]) -> Search {
   var search = Search(Request(graduate, mentors, 2))
-  expect search.on(:mentor_ready) == :spread and search.on(:time_up) == :invite
-  expect search.on(:mentor_ready) == :spread and search.on(:met) == :ask
+  expect search.on(ready) == :spread and search.on(:time_up) == :invite
+  expect search.on(ready) == :spread and search.on(:met) == :ask
   search
 }
 
@@ -27,12 +38,11 @@ fn run_out(take search: Search, events: [Event]) -> (List<Int>, List<Reason>) {
 fn through_ann() -> Chain { chain_through(request_within(2), [ann, mentor]) }
 
 test "a search that never meets sweeps three times" {
-  expect run_out(Search(request_within(3)), [:mentor_ready])
-    == ([1, 2, 3, 1, 2, 3, 1, 2, 3], [:never_met])
+  expect run_out(Search(request_within(3)), [ready]) == ([1, 2, 3, 1, 2, 3, 1, 2, 3], [:never_met])
 }
 
 test "the longest request is swept in under a hundred rounds" {
-  (reaches, _) = run_out(Search(request_within(1_000_000_000)), [:mentor_ready])
+  (reaches, _) = run_out(Search(request_within(1_000_000_000)), [ready])
   expect reaches[..9] == [1, 2, 3, 4, 5, 6, 7, 8, 10]
   expect reaches.size < 100 * max_sweeps and reaches.last() == 1_000_000_000
 }
@@ -40,23 +50,59 @@ test "the longest request is swept in under a hundred rounds" {
 test "there's no point in reaching further for a mentor who is silent or full" {
   search = Search(request_within(3))
   expect run_out(search, []) == ([1, 1, 1], [:mentor_silent])
-  expect run_out(search, [:mentor_unavailable(:no_favor)]) == ([1, 1, 1], [:mentor_full])
+  expect run_out(search, [full]) == ([1, 1, 1], [:mentor_full])
 }
 
 test "a place is said to be held only if that was the mentor's last answer" {
-  (held, full) = (Event.mentor_unavailable(:held), Event.mentor_unavailable(:no_favor))
   var search = Search(request_within(1))
   expect search.on(held) == :wait and search.on(:time_up) == :rest
   expect search.on(:time_up) == :invite
 
   expect run_out(search, [held]) == ([1, 1], [:mentor_held])
   expect run_out(search, []).1 == [:mentor_held]
-  expect run_out(search, [:mentor_ready, :met, held]).1 == [:mentor_held]
-  expect run_out(search, [:mentor_ready]).1 == [:never_met]
+  expect run_out(search, [ready, :met, held]).1 == [:mentor_held]
+  expect run_out(search, [ready]).1 == [:never_met]
   expect run_out(search, each([held, full], [full, held])).1 == [:mentor_full]
 
-  expect search.on(:mentor_ready) == :spread
+  expect search.on(ready) == :spread
   expect run_out(search, []).1 == [:mentor_silent]
+}
+
+test "an answer counts by its number, whichever round it's from and whenever it arrives" {
+  var search = Search(request_within(1))
+  first = search.round
+  expect search.on(:time_up) == :rest
+  (older, newer, reason) = each(
+    (Place.held, Place.free, Reason.mentor_silent),
+    (Place.free, Place.held, Reason.mentor_held),
+    (Place.held, Place.full, Reason.mentor_full),
+  )
+  var answers: List<Event> = [:answered(older, 1), :answered(newer, 2)]
+  if each(false, true) { answers.reverse() }
+  for answer in answers { expect search.advance(first, answer) == :wait }
+
+  expect search.on(:time_up) == :invite
+  expect run_out(search, []) == ([1, 1], [reason])
+}
+
+test "a round that was turned away is run again if the place has come free since" {
+  var search = Search(request_within(1))
+  first = search.round
+  if each(false, true) {
+    expect search.advance(first, :answered(:held, 1)) == :wait
+    expect search.advance(first, :answered(:free, 2)) == :invite
+  } else {
+    expect search.advance(Round { ..first, number: 0 }, :answered(:free, 2)) == :wait
+    expect search.advance(first, :answered(:held, 1)) == :invite
+  }
+
+  expect search.round == Round { ..first, number: 2 }
+}
+
+test "a chain that comes back is used, though the place was held while it was on its way" {
+  var search = asking_search()
+  expect search.on(held) == :wait
+  expect search.on(:agreed(through_ann())) == :announce(:introduced(through_ann()))
 }
 
 test "a chain that goes quiet or has no favor to spare is the reason if no other is found" {
@@ -64,7 +110,7 @@ test "a chain that goes quiet or has no favor to spare is the reason if no other
     each((Event.time_up, Reason.went_quiet), (Event.turned_back(:no_favor), Reason.no_favor))
   var search = asking_search()
   expect search.on(event) == :invite
-  expect run_out(search, [:mentor_ready]) == ([2, 1, 2, 1, 2], [reason])
+  expect run_out(search, [ready]) == ([2, 1, 2, 1, 2], [reason])
 }
 
 test "a refusal starts a new round at the same reach, and counts once" {
@@ -74,12 +120,12 @@ test "a refusal starts a new round at the same reach, and counts once" {
   expect search.advance(refused_round, :turned_back(:declined)) == :wait
 
   expect search.round.reach == 2 and search.refusals == 1
-  expect run_out(search, [:mentor_ready]).1 == [:refused]
+  expect run_out(search, [ready]).1 == [:refused]
 }
 
 test "a mentor's refusal ends the search at once" {
   var search = asking_search()
-  expect search.on(:mentor_unavailable(:declined)) == :announce(:gave_up)
+  expect search.on(:declined) == :announce(:gave_up)
   expect search.misses == [Miss { mentor, reason: :mentor_declined }]
 }
 
@@ -88,7 +134,7 @@ test "so does one from an earlier round, even during a rest" {
   first = search.round
   expect search.on(:time_up) == :rest
   if each(false, true) { expect search.on(:time_up) == :invite }
-  expect search.advance(first, :mentor_unavailable(:declined)) == :announce(:gave_up)
+  expect search.advance(first, :declined) == :announce(:gave_up)
   expect search.misses == [Miss { mentor, reason: :mentor_declined }]
 }
 
@@ -112,7 +158,7 @@ test "a chain that arrives after its favors were freed isn't used" {
 }
 
 test "each mentor gets three sweeps" {
-  expect run_out(Search(Request(graduate, [mentor, bob], 2)), [:mentor_ready])
+  expect run_out(Search(Request(graduate, [mentor, bob], 2)), [ready])
     == ([1, 2, 1, 2, 1, 2, 1, 2, 1, 2, 1, 2], [:never_met, :never_met])
 }
 
@@ -120,35 +166,34 @@ test "a reason is about one turn, but refusals are counted through all of them" 
   var search = asking_search([mentor, bob])
   expect search.on(:turned_back(:declined)) == :invite
   while search.round.mentor == mentor {
-    _ = search.on(:mentor_unavailable(:held))
+    _ = search.on(held)
     _ = search.on(:time_up)
   }
 
   expect search.refusals == 1
   expect run_out(search, []).1 == [:mentor_held, :mentor_silent]
-  expect run_out(search, [:mentor_ready]).1 == [:mentor_held, :never_met]
+  expect run_out(search, [ready]).1 == [:mentor_held, :never_met]
 }
 
 test "nothing that arrives from a turn that's over has any effect" {
   var search = asking_search([mentor, bob])
   late_round = search.round
-  expect search.on(:mentor_unavailable(:declined)) == :invite
+  expect search.on(:declined) == :invite
   expect search.verdict(late_round, ann) == false
-  expect search.on(:mentor_ready) == :spread and search.on(:time_up) == :invite
-  expect search.on(:mentor_ready) == :spread and search.on(:met) == :ask
+  expect search.on(ready) == :spread and search.on(:time_up) == :invite
+  expect search.on(ready) == :spread and search.on(:met) == :ask
 
   before = search
   whole = chain_through(late_round.request, [ann, mentor])
-  event: Event =
-    each(:agreed(whole), :mentor_unavailable(:declined), :turned_back(:declined), :time_up)
+  event: Event = each(:agreed(whole), :declined, :turned_back(:declined), :time_up)
   expect search.advance(late_round, event) == :wait and search == before
 }
 
 test "withdrawing keeps the reasons and refusals so far, and gives every other mentor its own" {
   var search = asking_search([mentor, bob, ann])
   expect search.on(:turned_back(:declined)) == :invite
-  expect search.on(:mentor_unavailable(:declined)) == :invite
-  _ = search.on(each(:mentor_ready, :mentor_unavailable(:no_favor), :time_up))
+  expect search.on(:declined) == :invite
+  _ = search.on(each(ready, full, :time_up))
 
   search.withdraw()
   expect search.refusals == 1

@@ -1,5 +1,6 @@
 // Words the messages of a run, one to a line. A line shows all that its message carries, apart from
-// the request's length and the round's sweep and reach, which only the invitation's line gives.
+// an answer's number, and the request's length and the round's sweep and reach, which only the
+// invitation's line gives.
 import ./association { Association }
 import ./message { Message }
 import ./network { Step }
@@ -23,10 +24,10 @@ fn wording(alumni: Association, sent: Message) -> Text {
       limit = round.request.max_links.with_noun("link")
       "let's search within {round.reach} of {limit}, in sweep {round.sweep}"
     }
-    :ready => "searching"
-    :unavailable(:declined) => "no, thank you"
-    :unavailable(:no_favor) => "no place free"
-    :unavailable(:held) => "my place is held for another search"
+    :answer(:free, _) => "searching"
+    :answer(:held, _) => "my place is held for another search"
+    :answer(:full, _) => "no place free"
+    :declined => "no, thank you"
     :probe(end, 0) => "I'm the {end.name}"
     :probe(end, links) => "I'm {links.with_noun("link")} from the {end.name}"
     :ask(so_far) => "will you join {report.route(alumni, so_far)}?"

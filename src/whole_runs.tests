@@ -402,10 +402,10 @@ fn around_busy_mentors(edit rng: random.Rng) -> File {
 // Returns the reason that a mentor's answer stands for, which is :mentor_silent for "searching".
 fn reason_in(body: Body) -> Reason? {
   match body {
-    :ready => :mentor_silent
-    :unavailable(:declined) => :mentor_declined
-    :unavailable(:no_favor) => :mentor_full
-    :unavailable(:held) => :mentor_held
+    :answer(:free, _) => :mentor_silent
+    :answer(:held, _) => :mentor_held
+    :answer(:full, _) => :mentor_full
+    :declined => :mentor_declined
     else => none
   }
 }
