@@ -1,6 +1,6 @@
 // These tests run the real main on a simulated machine.
 import server/scenarios { CommandResult, run_command }
-import ./association { File, MemberEntry }
+import ./association { File, MemberEntry, Name, RequestEntry }
 
 const example: [u8] = embed "../examples/alumni.json"
 
@@ -556,6 +556,62 @@ test "a place isn't called held after a newer answer that it's free" with scenar
     ["Ada seeking Mira: the graduate withdrew", "Cleo -> Mira"],
     command: "run - --brief --seed 537",
   )
+}
+
+test "a place that's held for a withdrawn request is had in the last sweep" with scenarios {
+  expect_brief(held_until_withdrawn, ["Ada seeking Mira: the graduate withdrew", "Cleo -> Mira"])
+}
+
+// Ada, Ben and Dev each withdraw while a call for consent is on its way down a long chain, through
+// Mira to a mentor who declines. Cleo knows Mira, and starts after they've all withdrawn.
+fn after_long_chains() -> Text {
+  var members: List<MemberEntry> = [
+    MemberEntry { name: "Cleo", favors: 1, contacts: ["Mira"] },
+    MemberEntry { name: "Mira", favors: 1, contacts: ["Cleo"], is_mentor: true },
+  ]
+  var requests = List<RequestEntry>()
+  for (graduate, mentor, links, start) in [
+    (Name("Ada"), Name("Noor"), 61, 17_323),
+    (Name("Ben"), Name("Omar"), 141, 13_892),
+    (Name("Dev"), Name("Pia"), 221, 10_661),
+  ] {
+    introducers = List.filled_by(links - 2, at => Name("{graduate[..1]}{at + 1}"))
+    line = [graduate] + introducers + [Name("Mira")]
+    for at in 0..links - 1 {
+      contacts: List<Name> = if at == 0 { [line[1]] } else { [line[at - 1], line[at + 1]] }
+      members.push(MemberEntry { name: line[at], favors: 1, contacts })
+    }
+
+    members[1].contacts.extend([line[links - 2], mentor])
+    declines: List<Name> = [graduate]
+    members.push(MemberEntry {
+      name: mentor,
+      favors: 1,
+      contacts: ["Mira"],
+      is_mentor: true,
+      declines,
+    })
+
+    requests.push(RequestEntry {
+      graduate,
+      mentor,
+      max_links: links,
+      start: u32(start),
+      withdraw: 20_030,
+    })
+  }
+
+  requests.push(RequestEntry { graduate: "Cleo", mentor: "Mira", max_links: 1, start: 20_140 })
+  json.encode(File { members, requests })
+}
+
+test "requests withdrawn on long chains don't cost a later one its mentor" with scenarios {
+  expect_brief(after_long_chains(), [
+    "Ada seeking Noor: the graduate withdrew",
+    "Ben seeking Omar: the graduate withdrew",
+    "Dev seeking Pia: the graduate withdrew",
+    "Cleo -> Mira",
+  ])
 }
 
 fn entry_of(file: File, name: Str) -> MemberEntry {
