@@ -1,4 +1,5 @@
 // Whole searches, on associations that are small enough to follow by hand.
+import random
 import ./association { File, MemberEntry, RequestEntry }
 import ./chain { Links }
 
@@ -289,4 +290,77 @@ test "calls for consent that outlive their withdrawn requests don't keep a mento
 
   file.ask("G", "M", 1, start: 50_060)
   expect file.outcomes() == ["withdrawn", "withdrawn", "withdrawn", "GM"]
+}
+
+// Returns the tick at which each sweep begins, if the only request's mentor never answers.
+fn File.sweep_starts(self) -> List<u32> {
+  var alone = copy self
+  alone.member("M").offline = [Outage { from: 0, until: 4_000_000_000 }]
+  var network = Network(Association.of(alone), Conditions { seed: 1, repeat_percent: 0 })
+  var starts: List<u32> = [@requests[0].start]
+  while network.step() is some(step) {
+    if step.delivery.input is :wake(:time_up(round)) and round.sweep > starts.size {
+      starts.push(u32(step.delivery.at))
+    }
+  }
+
+  starts
+}
+
+// G's way to M is `route`, and only G's last sweep finds M online. Rivals withdraw just before it,
+// some of them as they come back online. Their calls for consent need some of the `wanted` people,
+// and reach them before that sweep or all through it. Each rival's own mentor declines.
+fn crowded_last_sweep(edit rng: random.Rng, route: Str, wanted: Str) -> File {
+  var routes: Text = route, rivals = List<(Text, Text, Links)>()
+  for at in 0..rng.between(1, 24) {
+    first = 0x4e00 + 100 * at
+    (graduate, mentor) = (crowd(1, first), crowd(1, first + 1))
+    from = rng.below(wanted.size)
+    shared = wanted[from..rng.between(from + 1, wanted.size)]
+    way = graduate + crowd(rng.below(4 + 3 * route.size), first + 2) + shared + mentor
+    routes.add(" {way}")
+    rivals.push((graduate, mentor, way.char_count() - 1))
+  }
+
+  var file = town(routes)
+  file.ask("G", "M", route.size - 1, start: 10_000)
+  starts = file.sweep_starts()
+  for (graduate, mentor, links) in rivals {
+    withdrawal = starts[2] - u32(rng.between(1, 3))
+    call = withdrawal - u32(rng.below([3, 2 * links][rng.below(2)]))
+    file.ask(graduate, mentor, links, start: call - file.ticks_to_call(graduate, mentor, links))
+    file.withdraw(withdrawal)
+    file.member(mentor).declines = [association.Name(graduate)]
+    if rng.chance(0.2) {
+      file.member(graduate).offline = [Outage { from: call - 1, until: withdrawal }]
+    }
+  }
+
+  file.member("M").offline = starts[..2].map(from => Outage { from, until: from + 4 })
+  file
+}
+
+fn expect_first_request_met(file: File, conditions: Conditions) {
+  alumni = Association.of(file)
+  var network = Network(alumni, conditions)
+  while network.step() is not none {}
+  expect network.search_for(alumni.requests[0].request).stage is :ended(:introduced(_))
+}
+
+const short_routes: [Str] = ["GM", "GaM", "GabM", "GabcdM", "GabcdefiM"]
+
+test "a last sweep gets a place that's only held for requests that have ended" (seed: Int) {
+  var rng = random.new(seed)
+  for route in short_routes {
+    file = crowded_last_sweep(edit rng, route, wanted: "M")
+    expect_first_request_met(file, Conditions { seed, repeat_percent: rng.below(3) * 50 })
+  }
+}
+
+test "a last sweep gets introducers' favors that are only held for such requests" (seed: Int) {
+  var rng = random.new(seed)
+  for route in short_routes[1..] {
+    file = crowded_last_sweep(edit rng, route, wanted: route[1..route.size - rng.below(2)])
+    expect_first_request_met(file, Conditions { seed, repeat_percent: rng.below(3) * 50 })
+  }
 }
