@@ -37,6 +37,8 @@
 13. Withdrawing one request never ends another, even one of my own.
 14. Once a mentor's no has reached my agent in their turn, their reason is "the mentor declined". It
     ends that turn in that tick, and never ends another mentor's.
+15. My turn never fails over a place that's held for a request which had ended, without using it, before
+    the turn's last sweep began, so long as the agents concerned stay online.
 
 ## Other rules that a user would notice
 - A request's mentors take turns as the search's other end. A turn begins in the tick that the last
@@ -60,7 +62,11 @@
   not be the shortest. A failing search probes everyone again at each reach, so a huge `max_links` is
   slow: on 20,000 members, 1,000 links takes ten times as long as 20.
 - A turn sweeps up to the requested length at most three times, with rests of 200 to 399 ticks. So
-  it can miss a chain whose people are offline, or whose favors are held for others, each time.
+  it can miss a chain whose people are offline, or whose favors are held for unfinished searches or
+  offline graduates, each time.
+- If the last sweep hears that the mentor's place is held, it runs that round once more, and then
+  waits ten more ticks. It goes on for as long as the holds in its way turn out to be for requests
+  that have ended.
 - The reason given for a mentor is what the graduate's agent saw in that turn: the newest answer from
   the mentor's, or else why its latest chain fell through. So "no answer" may mean that it was offline
   itself. "After N refusals" counts the introducers' refusals that got back to it in time, in all turns.
@@ -72,11 +78,12 @@
 - Once "no place free" has arrived in a mentor's turn, it's their reason whatever comes later, even
   silence. The turn still gets its sweeps, so a withdrawal during them gives "the graduate withdrew".
 - A held favor never expires. It's freed only when the graduate's agent says that it went unused.
-  Its holder asks at doubling intervals. It also asks about all its holds whenever they're in another
-  search's way, at most once in seven ticks, so many holds for offline graduates cost many messages.
+  Its holder asks at doubling intervals, and is told if the request has ended. It also asks about all
+  its holds whenever they're in another search's way, at most once in seven ticks, and about any that
+  it takes in those ticks. So many holds for offline graduates cost many messages.
 - A search doesn't wait for a held favor, except that a probe waits seven ticks for those answers. It's
   dropped if its agent is offline by then. A mentor's agent answers at once, and a place that it frees
-  is found by the next sweep.
+  before the last sweep is found by the next one.
 - A withdrawal comes before all else in its tick. So a turn that would have failed in that tick, or
   whose mentor was only full in its sweeps so far, gets "the graduate withdrew".
 - Everyone who holds a favor for a withdrawn request gets it back, even if its call for consent only

@@ -8,7 +8,7 @@ import ./consent { Consents }
 import ./favors { Favors }
 import ./message { Body, End, Message, Place, Refusal, Round, max_delay }
 import ./person { Person }
-import ./search { Event, Outcome, Search }
+import ./search { Event, Outcome, Search, max_sweeps }
 import ./trails { Trail, Trails }
 
 // Long enough for an inquiry and its verdict.
@@ -18,6 +18,7 @@ pub type Alarm =
   | time_up(Round)
   | inquire(Round, waited: Int)
   | end_check(Round)
+  | answer_again(Round, leftovers: Int)
   | resume_probe(Round, from: MemberId, End, links: Int)
 
 pub type Input = start(Request) | withdraw(Request) | receive(from: MemberId, Message) | wake(Alarm)
@@ -225,6 +226,7 @@ fn Core.decide(edit self, input: Input) -> List<Intent> {
       @is_checking = false
       []
     }
+    :wake(:answer_again(round, leftovers)) => @answer_again(round, leftovers)
     :wake(:resume_probe(round, from, end, links)) => @on_probe(from, round, end, links)
   }
 }
@@ -243,8 +245,8 @@ fn Core.receive(edit self, from: MemberId, received: Message) -> List<Intent> {
     :agreed(whole) if @has_withdrawn(round.request) => give_back_favors(round, whole)
     :agreed(whole) => @advance(round, :agreed(whole))
     :inquiry => @on_inquiry(from, round)
-    :verdict(was_used) => {
-      @favors.settle(round.request, round.number, was_used)
+    :verdict(verdict) => {
+      @favors.settle(round.request, round.number, verdict)
       []
     }
   }
@@ -309,6 +311,7 @@ fn Core.advance(edit self, round: Round, event: Event) -> List<Intent> {
     :spread => @explore(current, :graduate, Trail { via: none, links: 0 })
     :ask => @pass_on(current, Chain(current.request, current.mentor))
     :rest => [:act(:set_alarm(own.rest_ticks(), :time_up(current)))]
+    :linger => [:act(:set_alarm(check_ticks + max_delay, :time_up(current)))]
     :announce(outcome) => [:act(:announce(current.request, outcome))]
   }
 }
@@ -401,7 +404,11 @@ fn Core.on_ask(edit self, from: MemberId, round: Round, so_far: Chain) -> List<I
   if @known_refusal(round) is some(refusal) { return @refuse(round, refusal) }
   if not @consents.obtain(round.request, round.mentor) { return @refuse(round, :declined) }
   @favors.hold(round)
-  @pass_on(round, joined) + [inquire_after(round.duration(), round)]
+  var intents = @pass_on(round, joined) + [inquire_after(round.duration(), round)]
+
+  // Whoever shares the check that's under way relies on its covering every hold.
+  if @is_checking { intents.push(tell(round.request.graduate, round, :inquiry)) }
+  intents
 }
 
 fn Core.pass_on(self, round: Round, so_far: Chain) -> List<Intent> {
@@ -424,7 +431,16 @@ fn Core.refuse(edit self, round: Round, refusal: Refusal) -> List<Intent> {
 // The mentor's refusal goes straight to the graduate.
 fn Core.turn_away(edit self, round: Round, refusal: Refusal) -> List<Intent> {
   if refusal is :declined { return [tell(round.request.graduate, round, :declined)] }
-  [@answer(round, if @favors.is_tied_up(round.request) { :held } else { :full })]
+  if not @favors.is_tied_up(round.request) { return [@answer(round, :full)] }
+  if round.sweep < max_sweeps { return [@answer(round, :held)] }
+  [@answer(round, :held), :act(:set_alarm(check_ticks, :answer_again(round, @favors.leftovers)))]
+}
+
+// No later sweep would find a place that the check has freed. Only a leftover earns a new answer,
+// since two unfinished searches could go on freeing places for each other.
+fn Core.answer_again(edit self, round: Round, leftovers: Int) -> List<Intent> {
+  if @id != round.mentor or @favors.leftovers == leftovers { return [] }
+  @on_invite(round) + @check_holds(round)
 }
 
 // An introducer's refusal goes back a link at a time, so that it doesn't show who refused.
@@ -473,17 +489,16 @@ fn Core.check_holds(edit self, blocked: Round) -> List<Intent> {
 
 fn Core.on_inquiry(self, from: MemberId, round: Round) -> List<Intent> {
   own = @searches.get(round.request) else return []
-  was_used = own.verdict(round, from) else return []
-  [tell(from, round, :verdict(was_used))]
+  verdict = own.verdict(round, from) else return []
+  [tell(from, round, :verdict(verdict))]
 }
 
 // A withdrawal leaves a call for consent on its way. On a long chain, its helpers wouldn't ask for
-// a verdict for hundreds of ticks, and a few such calls could cost a later search all of its
-// sweeps.
+// a verdict for hundreds of ticks.
 fn give_back_favors(round: Round, unused: Chain) -> List<Intent> {
   claim every intent in result {
-    intent is :act(:send(_, sent)) and sent.round == round and sent.body is :verdict(false)
+    intent is :act(:send(_, sent)) and sent.round == round and sent.body is :verdict(:leftover)
   }
 
-  unused.people[1..].map(helper => tell(helper, round, :verdict(false)))
+  unused.people[1..].map(helper => tell(helper, round, :verdict(:leftover)))
 }

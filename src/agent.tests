@@ -1,4 +1,5 @@
 // These tests hand single messages to one agent: Ann's, unless they say otherwise.
+import ./message { Verdict }
 import ./samples { ann, bob, chain_through, graduate, mentor, request_within }
 
 const stranger = MemberId(9)
@@ -132,7 +133,7 @@ test "an agent that had no favor for a chain sits out the next try, but not the 
   agent.hear_both_ends()
   _ = agent.hear(graduate, :ask(Chain(rival().request, bob)), rival())
   _ = agent.hear(graduate, :ask(Chain(request(), mentor)))
-  _ = agent.hear(graduate, :verdict(false), rival())
+  _ = agent.hear(graduate, :verdict(:unused), rival())
 
   again = Round { ..round(), number: 8 }
   expect agent.hear(graduate, :probe(:graduate, 0), again).is_empty()
@@ -183,7 +184,7 @@ test "a chain that comes back after a withdrawal has its favors given back at on
   _ = agent.handle(:start(request()))
   _ = agent.handle(:withdraw(request()))
   expect agent.hear(mentor, :agreed(chain_through(request(), [ann, mentor])), first)
-    == [send(ann, first, :verdict(false)), send(mentor, first, :verdict(false))]
+    == [send(ann, first, :verdict(:leftover)), send(mentor, first, :verdict(:leftover))]
 }
 
 test "only the graduate's agent can withdraw a request" {
@@ -203,9 +204,10 @@ test "an agent asks about a held favor until it hears the verdict" {
   expect agent.handle(:wake(:inquire(round(), 50)))
     == [send(graduate, round(), :inquiry), :set_alarm(100, :inquire(round(), 100))]
 
-  was_used = each(true, false)
-  _ = agent.hear(graduate, :verdict(was_used))
-  expect agent.core.favors.spent.has(request()) == was_used and agent.core.favors.held.is_empty()
+  verdict = each(Verdict.all)
+  _ = agent.hear(graduate, :verdict(verdict))
+  expect agent.core.favors.spent.has(request()) == (verdict is :used)
+  expect agent.core.favors.held.is_empty()
   expect agent.handle(:wake(:inquire(round(), 100))).is_empty()
 }
 
@@ -216,7 +218,7 @@ test "the graduate's agent gives no verdict on a round until it's over" {
   expect agent.hear(ann, :inquiry, first).is_empty()
 
   _ = agent.handle(:wake(:time_up(first)))
-  expect agent.hear(ann, :inquiry, first) == [send(ann, first, :verdict(false))]
+  expect agent.hear(ann, :inquiry, first) == [send(ann, first, :verdict(:unused))]
 }
 
 // Returns Ann's agent, whose only favor is held for another request.
@@ -237,11 +239,11 @@ test "a probe waits once for the verdict on a hold, and only goes on if that fre
       :set_alarm(7, resume),
     ]
 
-  verdict: Bool? = each(none, true, false)
-  if verdict is some(was_used) { _ = agent.hear(graduate, :verdict(was_used), rival()) }
+  verdict: Verdict? = each(none, :used, :unused, :leftover)
+  if verdict is some(given) { _ = agent.hear(graduate, :verdict(given), rival()) }
   onward: Body = :probe(:graduate, 1)
   expect agent.handle(:wake(resume))
-    == if verdict == false {
+    == if verdict is some(:unused | :leftover) {
       [send(bob, round(), onward), send(mentor, round(), onward)]
     } else {
       []
@@ -273,10 +275,31 @@ test "the mentor's agent says that a place is held, until every favor is spent" 
 
   for at, other in others {
     expect agent.hear(graduate, :invite).first() == send(graduate, round(), :answer(:held, at + 1))
-    _ = agent.hear(other.request.graduate, :verdict(true), other)
+    _ = agent.hear(other.request.graduate, :verdict(:used), other)
   }
 
   expect agent.hear(graduate, :invite) == [send(graduate, round(), :answer(:full, 3))]
+}
+
+test "a hold that's taken during a check is asked about at once" {
+  var agent = tied_up_agent()
+  _ = agent.hear(graduate, :probe(:graduate, 0))
+  _ = agent.hear(graduate, :verdict(:unused), rival())
+  expect agent.hear_call(round()).last() == send(graduate, round(), :inquiry)
+}
+
+test "a mentor's agent answers a last sweep again, if a hold in its way was a leftover" {
+  var agent = tied_up_agent()
+  sweep = each(1..=max_sweeps)
+  blocked = Round { ..round(), request: Request(graduate, [ann], 4), mentor: ann, sweep }
+  again: Alarm = :answer_again(blocked, 0)
+  actions = agent.handle(:receive(graduate, Message { round: blocked, body: :invite }))
+  expect actions.has(:set_alarm(7, again)) == (sweep == max_sweeps)
+
+  verdict = each(Verdict.all)
+  _ = agent.hear(graduate, :verdict(verdict), rival())
+  expect agent.handle(:wake(again)).first()
+    == if verdict is :leftover { send(graduate, blocked, :answer(:free, 2)) } else { none }
 }
 
 // Returns a round from each turn of one request, with the same sweep and reach.

@@ -3,8 +3,8 @@ part of agent
 
 pub spec fn Alarm.request(self) -> Request {
   match self {
-    :time_up(round) | :inquire(round, _) | :end_check(round) | :resume_probe(round, _, _, _) =>
-      round.request
+    :time_up(round) | :inquire(round, _) | :end_check(round) => round.request
+    :answer_again(round, _) | :resume_probe(round, _, _, _) => round.request
   }
 }
 
@@ -111,7 +111,7 @@ pub spec fn Core.keeps_favors(self, earlier: Core, input: Input) -> Bool {
     every round: Int {
       if earlier.favors.covers(request, round) and not @favors.covers(request, round) {
         input is :receive(_, received)
-          and received.body is :verdict(false)
+          and received.body is :verdict(:unused | :leftover)
           and received.round.request == request
           and received.round.number >= round
       }
@@ -124,7 +124,7 @@ pub spec fn Core.keeps_favors(self, earlier: Core, input: Input) -> Bool {
 // round.
 pub spec fn Core.can_vouch_for(self, action: Action, input: Input) -> Bool {
   match action {
-    :send(to, sent) if sent.body is :verdict(false) =>
+    :send(to, sent) if sent.body is :verdict(:unused | :leftover) =>
       @has_released(sent.round.request, sent.round.number, to)
     :send(_, sent) => {
       carried = sent.body.chain() else return true
@@ -171,7 +171,7 @@ spec fn Input.says_full(self, request: Request, mentor: MemberId) -> Bool {
 // An agent only counts a favor as spent, or a mentor as full, when it's told so.
 pub spec fn Core.believes_only_what_it_hears(self, earlier: Core, input: Input) -> Bool {
   (every request in @favors.spent {
-    earlier.favors.spent.has(request) or input.says(request, :verdict(true))
+    earlier.favors.spent.has(request) or input.says(request, :verdict(:used))
   })
     and every request: Request {
       every mentor: MemberId {
@@ -203,7 +203,7 @@ pub spec fn Core.speaks_truly(self, action: Action, input: Input) -> Bool {
     :invite => to == sent.round.mentor
     :answer(:full, _) => @is_full()
       and (@id == sent.round.mentor or input.says_in_turn(request, sent.round.mentor, :invite))
-    :verdict(true) => @has_used(request, to)
+    :verdict(:used) => @has_used(request, to)
     else => true
   }
 }

@@ -1,18 +1,21 @@
 // Keeps a member within their limit on favors. Joining a chain holds one, since the introduction
 // may be made at any moment after that, and only the graduate's verdict frees it again.
 import ./chain { Request }
-import ./message { Round }
+import ./message { Round, Verdict }
 
 // A hold is for one round of a search, so that a late verdict on an earlier round can't free it.
 pub type Favors {
   pub readonly limit: Size,
   pub readonly held: Map<Request, Round>,
   pub readonly spent: Set<Request>,
+  pub readonly leftovers: Int,  // How often a hold has turned out to be for a request that's over.
 }
   claim @held.size + @spent.size <= @limit
   claim every request, round in @held { round.request == request and not @spent.has(request) }
 
-pub fn Favors.new(limit: Size) -> Favors { Favors { limit, held: Map(), spent: Set() } }
+pub fn Favors.new(limit: Size) -> Favors {
+  Favors { limit, held: Map(), spent: Set(), leftovers: 0 }
+}
 
 // A request costs one favor, however many of its chains pass through this member.
 pub fn Favors.can_spare(self, request: Request) -> Bool {
@@ -42,16 +45,17 @@ pub fn Favors.hold(edit self, round: Round) {
   @held[round.request] = round
 }
 
-pub fn Favors.settle(edit self, request: Request, round: Int, was_used: Bool) {
+pub fn Favors.settle(edit self, request: Request, round: Int, verdict: Verdict) {
   // A favor only comes back if it was held for this very round, and went unused.
   claim every other in (old self).spent { @spent.has(other) }
   claim every other, during in (old self).held {
     @held.has(other)
       or @spent.has(other)
-      or (other == request and during.number == round and not was_used)
+      or (other == request and during.number == round and verdict is not :used)
   }
 
+  if verdict is :leftover and @held.has(request) { @leftovers += 1 }
   if not @is_held(request, round) { return }
   @held.swap_remove(request)
-  if was_used { @spent.add(request) }
+  if verdict is :used { @spent.add(request) }
 }

@@ -19,17 +19,17 @@ test "a held favor isn't offered to another request until it's freed" {
   var favors = holding_the_only_favor(round: 1)
   expect favors.can_spare(first()) and not favors.can_spare(second())
 
-  favors.settle(first(), 1, was_used: false)
+  favors.settle(first(), 1, :unused)
   expect favors.can_spare(second())
 }
 
 test "a spent favor never comes back" {
   var favors = holding_the_only_favor(round: 2)
-  favors.settle(first(), 2, was_used: true)
+  favors.settle(first(), 2, :used)
 
   round = each(1, 2, 3)
   favors.hold(first_in(round))
-  favors.settle(first(), round, was_used: false)
+  favors.settle(first(), round, :unused)
   expect favors.spent.has(first()) and favors.held.is_empty()
 }
 
@@ -38,6 +38,18 @@ test "late messages from an earlier round don't free a newer hold" {
   favors.hold(first_in(2))
 
   favors.hold(first_in(1))
-  favors.settle(first(), 1, was_used: false)
+  favors.settle(first(), 1, :unused)
   expect favors.is_held(first(), 2)
+}
+
+test "a leftover is only counted while the request has a hold, from whichever round" {
+  var favors = holding_the_only_favor(round: 2)
+  favors.settle(first(), 1, :unused)
+  favors.settle(second(), 2, :leftover)
+  expect favors.leftovers == 0
+
+  favors.settle(first(), 1, :leftover)
+  expect favors.leftovers == 1 and favors.is_held(first(), 2)
+  for _ in 0..2 { favors.settle(first(), 2, :leftover) }
+  expect favors.leftovers == 2 and favors.held.is_empty()
 }

@@ -26,6 +26,9 @@ pub type Refusal = declined | no_favor
 // A mentor is only full once every favor is spent, since one that's held may still come free.
 pub type Place = free | held | full
 
+// A leftover is an unused favor whose request has ended, and so can never need it again.
+pub type Verdict = used | unused | leftover
+
 // A mentor numbers their answers about each request, since those can arrive in any order.
 pub type Body =
   | invite                      // graduate to mentor: start searching from your end
@@ -36,7 +39,7 @@ pub type Body =
   | turned_back(Refusal)        // back along the chain, without saying who refused
   | agreed(Chain)               // mentor to graduate: everyone has
   | inquiry                     // to the graduate: was my favor used?
-  | verdict(was_used: Bool)
+  | verdict(Verdict)
 
 pub fn Body.chain(self) -> read Chain? {
   match self {
@@ -73,8 +76,8 @@ spec fn say_the_same(a: Body, b: Body) -> Bool {
     :ask(one) => b is :ask(other) and is_same_chain(one, other)
     :agreed(one) => b is :agreed(other) and is_same_chain(one, other)
     // These name nobody.
-    :invite | :declined | :inquiry | :verdict(true | false) | :probe(:graduate | :mentor, _) =>
-      a == b
+    :invite | :declined | :inquiry | :probe(:graduate | :mentor, _) => a == b
+    :verdict(:used | :unused | :leftover) => a == b
     :answer(:free | :held | :full, _) | :turned_back(:declined | :no_favor) => a == b
   }
 }

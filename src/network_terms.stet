@@ -80,7 +80,7 @@ spec fn has_favor_for(agents: [Agent], round: Round, person: MemberId) -> Bool {
 // A verdict only frees a favor that can't be used any more. Until then, each helper in a chain
 // holds one, however late or often the chain arrives.
 spec fn respects_favors(agents: [Agent], to: MemberId, sent: Message) -> Bool {
-  if sent.body is :verdict(false) { return is_released(agents, sent.round, to) }
+  if sent.body is :verdict(:unused | :leftover) { return is_released(agents, sent.round, to) }
   carried = sent.body.chain() else return true
   every person in carried.people {
     person == carried.request.graduate
@@ -155,7 +155,7 @@ spec fn is_true(agents: [Agent], to: MemberId, sent: Message) -> Bool {
   match sent.body {
     :invite => to == sent.round.mentor
     :answer(:full, _) => is_full(agents, sent.round.mentor)
-    :verdict(true) => was_used(agents, request, to)
+    :verdict(:used) => was_used(agents, request, to)
     else => true
   }
 }

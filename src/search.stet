@@ -5,10 +5,13 @@
 // or goes quiet, the round is repeated to find another. A sweep that comes to nothing is repeated
 // after a rest, by which time agents may be back online, and favors may have been freed.
 //
+// The last sweep has no such hope, so it doesn't take the first word that the mentor's place is
+// held. It asks once more, and then lingers while the mentor's agent checks on its holds.
+//
 // Each mentor on the request's list gets a turn, with sweeps of its own, until one is introduced.
 import splitmix
 import ./chain { Chain, Links, MemberId, Request }
-import ./message { Place, Refusal, Round }
+import ./message { Place, Refusal, Round, Verdict }
 
 pub const max_sweeps = 3
 const min_rest_ticks = 200
@@ -29,7 +32,7 @@ pub data Miss { mentor: MemberId, reason: Reason }
 
 pub type Outcome = introduced(Chain) | gave_up
 
-pub type Stage = resting | inviting | spreading | asking | turned_away | ended(Outcome)
+pub type Stage = resting | inviting | spreading | asking | turned_away | lingering | ended(Outcome)
 
 pub type Event =
   | answered(Place, number: Int)
@@ -40,7 +43,7 @@ pub type Event =
   | time_up
 
 // What the agent has to do after an event.
-pub type Next = wait | invite | spread | ask | rest | announce(Outcome)
+pub type Next = wait | invite | spread | ask | rest | linger | announce(Outcome)
 
 pub type Search {
   pub readonly round: Round,
@@ -50,6 +53,7 @@ pub type Search {
   setback: Reason,                  // Why this turn's latest chain fell through, or :never_met.
   place: Place,                     // By this mentor's newest answer, or :free if there's none.
   newest_answer: Int,               // That answer's number.
+  has_asked_again: Bool,            // About a held place, in this turn's last sweep.
 }
   claim @round.reach <= @round.request.max_links
   claim @setback is not :mentor_full | :mentor_held
@@ -96,6 +100,7 @@ pub fn Search.new(request: Request) -> Search {
     setback: :never_met,
     place: :free,
     newest_answer: 0,
+    has_asked_again: false,
   }
 }
 
@@ -134,7 +139,7 @@ pub fn Search.advance(edit self, round: Round, event: Event) -> Next {
   // or give up on a mentor. One chain's failure says nothing about the others.
   claim if result is :rest | :announce(:gave_up) or @misses != old @misses {
     event is :declined
-      or (old @stage) is :inviting | :turned_away
+      or (old @stage) is :inviting | :turned_away | :lingering
       or ((old @stage) is :spreading and round.reach == round.request.max_links)
   }
 
@@ -162,9 +167,8 @@ pub fn Search.advance(edit self, round: Round, event: Event) -> Next {
     :declined => @end_turn(:mentor_declined)
     :met if @stage is :spreading => @enter(:asking, :ask)
     // A place that was held may have come free before the call for consent got there.
-    :agreed(whole)
-      if @stage is :asking | :turned_away and @place is not :full and whole.is_complete() =>
-        @enter(:ended(:introduced(whole)), :announce(:introduced(whole)))
+    :agreed(whole) if (@stage is :asking or @is_held_up()) and whole.is_complete() =>
+      @enter(:ended(:introduced(whole)), :announce(:introduced(whole)))
     :turned_back(:declined) if @stage is :asking => {
       @refusals += 1
       @try_another_way(:refused)
@@ -174,6 +178,8 @@ pub fn Search.advance(edit self, round: Round, event: Event) -> Next {
     :met | :agreed(_) | :turned_back(_) => :wait  // A repeat, or too late.
   }
 }
+
+fn Search.is_held_up(self) -> Bool { @stage is :turned_away | :lingering and @place is :held }
 
 fn Search.take_answer(edit self, round: Round, said: Place, number: Int) -> Next {
   proved require @stage is not :ended(_)
@@ -191,7 +197,7 @@ fn Search.take_answer(edit self, round: Round, said: Place, number: Int) -> Next
   if is_awaited and said is :free { return @enter(:spreading, :spread) }
 
   // This round was turned away, and the place has come free since.
-  if is_awaited or @stage is :turned_away { @repeat_round() } else { :wait }
+  if is_awaited or @stage is :turned_away | :lingering { @repeat_round() } else { :wait }
 }
 
 // Ends the current turn, and all that were still to come.
@@ -216,7 +222,14 @@ fn Search.time_up(edit self) -> Next {
   max_links = @round.request.max_links
   match @stage {
     :resting => @enter(:inviting, :invite)
-    :inviting | :turned_away => @end_sweep(match @place {
+    :turned_away if @place is :held and @round.sweep == max_sweeps => {
+      if @has_asked_again { return @enter(:lingering, :linger) }
+
+      // The first answer may rest on a check of the holds that began before this sweep did.
+      @has_asked_again = true
+      @repeat_round()
+    }
+    :inviting | :turned_away | :lingering => @end_sweep(match @place {
       :free => :mentor_silent
       :held => :mentor_held
       :full => :mentor_full
@@ -254,6 +267,7 @@ fn Search.end_turn(edit self, reason: Reason) -> Next {
   @setback = :never_met
   @place = :free
   @newest_answer = 0
+  @has_asked_again = false
   @enter(:inviting, :invite)
 }
 
@@ -310,11 +324,13 @@ pub spec fn Search.has_released(self, round: Int, member: MemberId) -> Bool {
     or (@stage is :ended(:introduced(whole)) and not whole.people.has(member))
 }
 
-// Returns whether the favor that a member held for a round was used, or none while it still may be.
-pub fn Search.verdict(self, round: Round, member: MemberId) -> Bool? {
-  claim (result == false) == @has_released(round.number, member)
+// Returns what became of the favor that a member held for a round, or none while it may be used.
+pub fn Search.verdict(self, round: Round, member: MemberId) -> Verdict? {
+  claim (result is some(:unused | :leftover)) == @has_released(round.number, member)
+  claim if result is some(:leftover) { @stage is :ended(_) }
 
-  if round.number < @round.number { return false }
-  :ended(outcome) = @stage else return none
-  outcome is :introduced(whole) and whole.people.has(member)
+  was_used = @stage is :ended(:introduced(whole)) and whole.people.has(member)
+  if @stage is :ended(_) and not was_used { return :leftover }
+  if round.number < @round.number { return :unused }
+  if was_used { :used } else { none }
 }

@@ -30,6 +30,9 @@ fn run_out(take search: Search, events: [Event]) -> (List<Int>, List<Reason>) {
     match search.on(:time_up) {
       :announce(:gave_up) => return (reaches, search.misses.map(miss => miss.reason))
       :rest => expect search.on(:time_up) == :invite
+      :linger => if search.on(:time_up) == :announce(:gave_up) {
+        return (reaches, search.misses.map(miss => miss.reason))
+      }
       else => expect search.stage == :inviting
     }
   }
@@ -58,7 +61,7 @@ test "a place is said to be held only if that was the mentor's last answer" {
   expect search.on(held) == :wait and search.on(:time_up) == :rest
   expect search.on(:time_up) == :invite
 
-  expect run_out(search, [held]) == ([1, 1], [:mentor_held])
+  expect run_out(search, [held]) == ([1, 1, 1], [:mentor_held])
   expect run_out(search, []).1 == [:mentor_held]
   expect run_out(search, [ready, :met, held]).1 == [:mentor_held]
   expect run_out(search, [ready]).1 == [:never_met]
@@ -97,6 +100,27 @@ test "a round that was turned away is run again if the place has come free since
   }
 
   expect search.round == Round { ..first, number: 2 }
+}
+
+test "the last sweep asks again about a held place, and then lingers after each such answer" {
+  var search = Search(Request(graduate, [mentor, bob], 1))
+  for _ in [mentor, bob] {
+    for _ in 1..max_sweeps {
+      expect search.on(held) == :wait and search.on(:time_up) == :rest
+      expect search.on(:time_up) == :invite
+    }
+
+    expect search.on(held) == :wait and search.on(:time_up) == :invite
+    for _ in 0..2 {
+      expect search.on(held) == :wait and search.on(:time_up) == :linger
+    }
+
+    expect search.on(ready) == :invite and search.round.sweep == max_sweeps
+    expect search.on(held) == :wait and search.on(:time_up) == :linger
+    _ = search.on(:time_up)
+  }
+
+  expect search.misses.map(miss => miss.reason) == [:mentor_held, :mentor_held]
 }
 
 test "a chain that comes back is used, though the place was held while it was on its way" {
@@ -145,7 +169,8 @@ test "a complete chain is announced once, and uses only its own people's favors"
 
   expect search.on(:agreed(through_ann())) == :announce(:introduced(through_ann()))
   expect search.on(each(:agreed(through_ann()), :time_up)) == :wait
-  expect search.verdict(search.round, ann) == true and search.verdict(search.round, bob) == false
+  expect search.verdict(search.round, ann) == :used
+  expect search.verdict(search.round, bob) == :leftover
 }
 
 test "a chain that arrives after its favors were freed isn't used" {
@@ -153,7 +178,7 @@ test "a chain that arrives after its favors were freed isn't used" {
   late_round = search.round
   expect search.on(:time_up) == :invite
 
-  expect search.verdict(late_round, ann) == false
+  expect search.verdict(late_round, ann) == :unused
   expect search.advance(late_round, :agreed(through_ann())) == :wait
 }
 
@@ -166,7 +191,7 @@ test "a reason is about one turn, but refusals are counted through all of them" 
   var search = asking_search([mentor, bob])
   expect search.on(:turned_back(:declined)) == :invite
   while search.round.mentor == mentor {
-    _ = search.on(held)
+    if search.stage is :inviting { _ = search.on(held) }
     _ = search.on(:time_up)
   }
 
@@ -179,7 +204,7 @@ test "nothing that arrives from a turn that's over has any effect" {
   var search = asking_search([mentor, bob])
   late_round = search.round
   expect search.on(:declined) == :invite
-  expect search.verdict(late_round, ann) == false
+  expect search.verdict(late_round, ann) == :unused
   expect search.on(ready) == :spread and search.on(:time_up) == :invite
   expect search.on(ready) == :spread and search.on(:met) == :ask
 
@@ -208,5 +233,5 @@ test "a chain that comes back to a withdrawn search isn't used, and its favors a
   var search = asking_search()
   search.withdraw()
   expect search.on(:agreed(through_ann())) == :wait
-  expect search.verdict(search.round, each(ann, mentor)) == false
+  expect search.verdict(search.round, each(ann, mentor)) == :leftover
 }

@@ -35,7 +35,8 @@ fn wording(alumni: Association, sent: Message) -> Text {
     :turned_back(:no_favor) => "someone has no favor left"
     :agreed(whole) => "all agreed: {report.route(alumni, whole)}"
     :inquiry => "was my favor used?"
-    :verdict(true) => "your favor was used"
-    :verdict(false) => "your favor is free again"
+    :verdict(:used) => "your favor was used"
+    :verdict(:unused) => "your favor is free again"
+    :verdict(:leftover) => "your favor is free again, and my search is over"
   }
 }
