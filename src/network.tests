@@ -311,13 +311,17 @@ fn File.sweep_starts(self) -> List<u32> {
 // some of them as they come back online. Their calls for consent need some of the `wanted` people,
 // and reach them before that sweep or all through it. Each rival's own mentor declines.
 fn crowded_last_sweep(edit rng: random.Rng, route: Str, wanted: Str) -> File {
+  // G's call for consent is made in the sweep's last round, and a rival's covers a link in two
+  // ticks.
+  rounds = List.filled_by(route.size - 1, at => 9 * (at + 1) + 10)
   var routes: Text = route, rivals = List<(Text, Text, Links)>()
   for at in 0..rng.between(1, 24) {
-    first = 0x4e00 + 100 * at
+    first = 0x4e00 + 300 * at
     (graduate, mentor) = (crowd(1, first), crowd(1, first + 1))
     from = rng.below(wanted.size)
     shared = wanted[from..rng.between(from + 1, wanted.size)]
-    way = graduate + crowd(rng.below(4 + 3 * route.size), first + 2) + shared + mentor
+    arrival = rng.between([0, rounds[..rounds.size - 1].sum()][rng.below(2)], rounds.sum() + 30)
+    way = graduate + crowd(arrival / 2, first + 2) + shared + mentor
     routes.add(" {way}")
     rivals.push((graduate, mentor, way.char_count() - 1))
   }
@@ -327,7 +331,7 @@ fn crowded_last_sweep(edit rng: random.Rng, route: Str, wanted: Str) -> File {
   starts = file.sweep_starts()
   for (graduate, mentor, links) in rivals {
     withdrawal = starts[2] - u32(rng.between(1, 3))
-    call = withdrawal - u32(rng.below([3, 2 * links][rng.below(2)]))
+    call = withdrawal - u32(rng.below([8, 8, 2 * links][rng.below(3)]))
     file.ask(graduate, mentor, links, start: call - file.ticks_to_call(graduate, mentor, links))
     file.withdraw(withdrawal)
     file.member(mentor).declines = [association.Name(graduate)]
