@@ -22,12 +22,8 @@
 8. If my search starts after all the others have ended, and no agent is offline from then on, I'm
    introduced whenever there's a willing chain within my limit, of up to eight links, whose people
    each have a favor that no introduction has used. I get the first mentor on my list who has such a
-   chain, unless a longer one within my limit gets me a better mentor. This promises nothing to a
-   request that's withdrawn.
-   - Known limit: a call for consent that's hundreds of ticks late can outlive its search, and take a
-     favor again after mine has had it freed. A mentor's turn that lost all three sweeps to such holds
-     would fail. That needs chains of about a hundred links, whose requests were withdrawn with their
-     calls on the way, or on which message after message was lost and then repeated.
+   chain, unless a longer one within my limit gets me a better mentor. No withdrawn request costs
+   me such a mentor, however long its chain. This promises nothing to a request that's itself withdrawn.
 9. I'm only told that a mentor has no place free if every favor that they offered went to an
    introduction that was made.
 10. A mentor's turn that's over never leads to an introduction, whatever arrives late.
@@ -38,7 +34,8 @@
 14. Once a mentor's no has reached my agent in their turn, their reason is "the mentor declined". It
     ends that turn in that tick, and never ends another mentor's.
 15. My turn never fails over a place that's held for a request which had ended, without using it, before
-    the turn's last sweep began, so long as the agents concerned stay online.
+    the turn's last sweep began, so long as the agents concerned stay online. The same goes for the
+    introducers' favors, on a chain of up to eight links.
 
 ## Other rules that a user would notice
 - A request's mentors take turns as the search's other end. A turn begins in the tick that the last

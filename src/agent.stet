@@ -19,7 +19,7 @@ pub type Alarm =
   | inquire(Round, waited: Int)
   | end_check(Round)
   | answer_again(Round, leftovers: Int)
-  | resume_probe(Round, from: MemberId, End, links: Int)
+  | resume_probe(Round, from: MemberId, End, links: Int, leftovers: Int)
 
 pub type Input = start(Request) | withdraw(Request) | receive(from: MemberId, Message) | wake(Alarm)
 
@@ -41,6 +41,7 @@ pub type Core {
   pub readonly searches: Map<Request, Search>,  // The owner's own requests.
   trails: Map<Request, Trails>,                 // For the latest round that has come by.
   answers: Map<Request, Int>,                   // How many it has given as the mentor.
+  cleared: Map<Request, Int>,                   // The latest round whose probes no hold may stop.
   is_checking: Bool,                            // Whether it has just asked about all its holds.
 }
   claim every request, own in @searches { own.round.request == request and request.graduate == @id }
@@ -65,6 +66,7 @@ pub fn Agent.new(id: MemberId, contacts: [MemberId], favors: Size, declines: [Me
     searches: Map(),
     trails: Map(),
     answers: Map(),
+    cleared: Map(),
     is_checking: false,
   }
 
@@ -119,7 +121,7 @@ pub fn Agent.handle(edit self, input: Input) -> List<Action> {
 fn Input.neighbor(self) -> MemberId? {
   match self {
     :receive(from, received) if received.body is :probe(_, _) | :ask(_) => from
-    :wake(:resume_probe(_, from, _, _)) => from
+    :wake(:resume_probe(_, from, _, _, _)) => from
     else => none
   }
 }
@@ -227,7 +229,10 @@ fn Core.decide(edit self, input: Input) -> List<Intent> {
       []
     }
     :wake(:answer_again(round, leftovers)) => @answer_again(round, leftovers)
-    :wake(:resume_probe(round, from, end, links)) => @on_probe(from, round, end, links)
+    :wake(:resume_probe(round, from, end, links, leftovers)) => {
+      if @favors.leftovers != leftovers { @clear_way(round) }
+      @on_probe(from, round, end, links)
+    }
   }
 }
 
@@ -237,8 +242,10 @@ fn Core.receive(edit self, from: MemberId, received: Message) -> List<Intent> {
     :invite => @on_invite(round) + @check_holds(round)
     :answer(place, number) => @advance(round, :answered(place, number))
     :declined => @advance(round, :declined)
-    :probe(end, links) if @should_put_off_probe(round) =>
-      @check_holds(round) + [:act(:set_alarm(check_ticks, :resume_probe(round, from, end, links)))]
+    :probe(end, links) if @should_put_off_probe(round) => {
+      resume: Alarm = :resume_probe(round, from, end, links, @favors.leftovers)
+      @check_holds(round) + [:act(:set_alarm(check_ticks, resume))]
+    }
     :probe(end, links) => @on_probe(from, round, end, links)
     :ask(so_far) => @on_ask(from, round, so_far) + @check_holds(round)
     :turned_back(refusal) => @turn_back(round, refusal)
@@ -331,14 +338,29 @@ fn Core.answer(edit self, round: Round, place: Place) -> Intent {
 // A probe waits once, while the holds in its way are checked. If it were dropped, each sweep would
 // only free the next person on a chain, and a search could run out of sweeps.
 fn Core.should_put_off_probe(self, round: Round) -> Bool {
-  @is_blocked_by_holds(round) and not round.has_end(@id)
+  @is_blocked_by_holds(round) and not round.has_end(@id) and not @overlooks_holds(round)
+}
+
+// If a probe's wait turns up a leftover, the round's probes go on even if the favor has been taken
+// again. Calls from withdrawn requests can keep coming, and the round has no time to wait for each.
+fn Core.clear_way(edit self, round: Round) {
+  edit latest = @cleared.get_or_insert(round.request, round.number)
+  latest = max(latest, round.number)
+}
+
+fn Core.overlooks_holds(self, round: Round) -> Bool {
+  @is_blocked_by_holds(round) and @cleared.get(round.request) == round.number
 }
 
 // An agent that couldn't introduce anyone lets probes drop, which is how the round after a refusal
 // finds another way.
 fn Core.on_probe(edit self, from: MemberId, round: Round, end: End, links: Int) -> List<Intent> {
-  if not round.has_end(@id) and @known_refusal(round) is not none { return [] }
-  if @trails.get(round.request) is some(known) and known.sits_out(round) { return [] }
+  may_help = round.has_end(@id) or @known_refusal(round) is none or @overlooks_holds(round)
+  if not may_help { return [] }
+  if @trails.get(round.request) is some(known) and known.sits_out(round, @favors.leftovers) {
+    return []
+  }
+
   @explore(round, end, Trail { via: from, links: links + 1 })
 }
 
@@ -424,7 +446,7 @@ fn Core.onward(self, request: Request) -> MemberId? { @trails.get(request)?.to_m
 
 fn Core.refuse(edit self, round: Round, refusal: Refusal) -> List<Intent> {
   if @id == round.mentor { return @turn_away(round, refusal) }
-  @trails[round.request].has_refused = true
+  @trails[round.request].leftovers_at_refusal = @favors.leftovers
   @turn_back(round, refusal)
 }
 

@@ -142,6 +142,15 @@ test "an agent that had no favor for a chain sits out the next try, but not the 
   expect agent.hear(graduate, :probe(:graduate, 0), later).size == 2
 }
 
+test "it doesn't sit out if its favor was only held for a request that has ended" {
+  var agent = anns_agent()
+  agent.hear_both_ends()
+  _ = agent.hear_call(rival())
+  _ = agent.hear(graduate, :ask(Chain(request(), mentor)))
+  _ = agent.hear(graduate, :verdict(:leftover), rival())
+  expect agent.hear(graduate, :probe(:graduate, 0), Round { ..round(), number: 8 }).size == 2
+}
+
 test "the mentor's agent searches when invited, and sends the whole chain to the graduate" {
   var agent = Agent(mentor, [ann], 1, [])
   expect agent.hear(graduate, :invite)
@@ -231,7 +240,7 @@ fn tied_up_agent() -> Agent {
 
 test "a probe waits once for the verdict on a hold, and only goes on if that frees the favor" {
   var agent = tied_up_agent()
-  resume: Alarm = :resume_probe(round(), graduate, :graduate, 0)
+  resume: Alarm = :resume_probe(round(), graduate, :graduate, 0, 0)
   expect agent.handle(:receive(graduate, Message { round: round(), body: :probe(:graduate, 0) }))
     == [
       send(graduate, rival(), :inquiry),
@@ -250,6 +259,24 @@ test "a probe waits once for the verdict on a hold, and only goes on if that fre
     }
 
   expect agent.core.favors.held.has(rival().request) == (verdict is none)
+}
+
+test "after a wait that finds a leftover, that round's probes pass a new hold" {
+  var agent = tied_up_agent()
+  _ = agent.hear(graduate, :probe(:graduate, 0))
+  verdict: Verdict = each(:unused, :leftover)
+  _ = agent.hear(graduate, :verdict(verdict), rival())
+  _ = agent.hear_call(Round {
+    ..rival(),
+    request: Request(graduate, [stranger], 4),
+    mentor: stranger,
+  })
+
+  is_clear = verdict is :leftover
+  expect agent.handle(:wake(:resume_probe(round(), graduate, :graduate, 0, 0))).is_empty()
+    != is_clear
+  expect agent.hear(mentor, :probe(:mentor, 0)).is_empty() != is_clear
+  expect agent.hear(graduate, :probe(:graduate, 0), Round { ..round(), number: 8 }).is_empty()
 }
 
 test "an agent checks the holds that are in a search's way, but not twice at once" {

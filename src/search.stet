@@ -271,8 +271,8 @@ fn Search.end_turn(edit self, reason: Reason) -> Next {
   @enter(:inviting, :invite)
 }
 
-// This doesn't go on forever: whoever turned the chain back stays out of the new round, and a chain
-// only goes quiet when a message is lost or late.
+// This doesn't go on forever: whoever turned the chain back stays out of the new round unless they
+// find a leftover, and a chain only goes quiet when a message is lost or late.
 fn Search.try_another_way(edit self, setback: Reason) -> Next {
   proved require @stage is not :ended(_)
   require setback is not :mentor_full | :mentor_held
