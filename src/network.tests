@@ -311,10 +311,9 @@ fn File.sweep_starts(self) -> List<u32> {
 // some of them as they come back online. Their calls for consent need some of the `wanted` people,
 // and reach them before that sweep or all through it. Each rival's own mentor declines.
 fn crowded_last_sweep(edit rng: random.Rng, route: Str, wanted: Str) -> File {
-  // G's call for consent is made in the sweep's last round, and a rival's covers a link in two
-  // ticks.
+  // How long G's rounds take. Many calls are aimed at the last one, at two ticks to a link.
   rounds = List.filled_by(route.size - 1, at => 9 * (at + 1) + 10)
-  var routes: Text = route, rivals = List<(Text, Text, Links)>()
+  var routes: Text = route, rivals = List<(Text, Text, Links, u32)>()
   for at in 0..rng.between(1, 24) {
     first = 0x4e00 + 300 * at
     (graduate, mentor) = (crowd(1, first), crowd(1, first + 1))
@@ -323,16 +322,17 @@ fn crowded_last_sweep(edit rng: random.Rng, route: Str, wanted: Str) -> File {
     arrival = rng.between([0, rounds[..rounds.size - 1].sum()][rng.below(2)], rounds.sum() + 30)
     way = graduate + crowd(arrival / 2, first + 2) + shared + mentor
     routes.add(" {way}")
-    rivals.push((graduate, mentor, way.char_count() - 1))
+    links = way.char_count() - 1
+    rivals.push((graduate, mentor, links, town(way).ticks_to_call(graduate, mentor, links)))
   }
 
   var file = town(routes)
   file.ask("G", "M", route.size - 1, start: 10_000)
   starts = file.sweep_starts()
-  for (graduate, mentor, links) in rivals {
+  for (graduate, mentor, links, ticks_to_call) in rivals {
     withdrawal = starts[2] - u32(rng.between(1, 3))
     call = withdrawal - u32(rng.below([8, 8, 2 * links][rng.below(3)]))
-    file.ask(graduate, mentor, links, start: call - file.ticks_to_call(graduate, mentor, links))
+    file.ask(graduate, mentor, links, start: call - ticks_to_call)
     file.withdraw(withdrawal)
     file.member(mentor).declines = [association.Name(graduate)]
     if rng.chance(0.2) {
@@ -351,19 +351,21 @@ fn expect_first_request_met(file: File, conditions: Conditions) {
   expect network.search_for(alumni.requests[0].request).stage is :ended(:introduced(_))
 }
 
-const short_routes: [Str] = ["GM", "GaM", "GabM", "GabcdM", "GabcdefiM"]
+// Returns a route from G to M through this many introducers.
+fn route_through(introducers: Int) -> Text { "G{"abcdefi"[..introducers]}M" }
 
 test "a last sweep gets a place that's only held for requests that have ended" (seed: Int) {
   var rng = random.new(seed)
-  for route in short_routes {
-    file = crowded_last_sweep(edit rng, route, wanted: "M")
+  for introducers in [0, rng.below(8)] {
+    file = crowded_last_sweep(edit rng, route_through(introducers), wanted: "M")
     expect_first_request_met(file, Conditions { seed, repeat_percent: rng.below(3) * 50 })
   }
 }
 
 test "a last sweep gets introducers' favors that are only held for such requests" (seed: Int) {
   var rng = random.new(seed)
-  for route in short_routes[1..] {
+  for introducers in [1, rng.between(2, 7)] {
+    route = route_through(introducers)
     file = crowded_last_sweep(edit rng, route, wanted: route[1..route.size - rng.below(2)])
     expect_first_request_met(file, Conditions { seed, repeat_percent: rng.below(3) * 50 })
   }
