@@ -196,6 +196,9 @@ test "a file is refused if someone is in it twice, or a name reads as two people
   (first, second, complaint) = each(
     ("Ben", "ben ", "two members are called"),
     ("Jos\u{e9}", "Jose\u{301}", "two members are called"),
+    ("Yıldız", "YILDIZ", "two members are called"),
+    ("Ali", "ALİ", "two members are called"),
+    ("İpek", "ipek", "two members are called"),
     ("Ben", "Cleo -> Dev", "->"),
   )
   with_tool(() => {
