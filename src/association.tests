@@ -1,3 +1,5 @@
+import random
+
 const sample = `
   {
     "members": [
@@ -49,6 +51,40 @@ test "case, whitespace at either end and the way an accent is typed don't make a
 
 test "accents and spaces inside a name do" {
   expect of_names(["Jose", "Jos\u{e9}", "Jose\u{300}", "Jo se", "Jo  se"]).members.size == 5
+}
+
+// Each row has ways to write one letter, and no two rows are the same letter.
+const spellings: [[Str]] = [
+  ["i", "I", "ı", "İ", "I\u{307}", "i\u{307}"],
+  ["í", "Í", "i\u{301}", "ı\u{301}", "İ\u{301}"],
+  ["î", "Î", "I\u{302}", "ı\u{302}"],
+  ["ị", "Ị", "ı\u{323}", "İ\u{323}", "I\u{323}\u{307}"],
+  ["z", "Z"],
+  ["ż", "Ż", "z\u{307}"],
+  ["c", "C"],
+  ["ç", "Ç", "C\u{327}"],
+  ["ß", "ss", "SS"],
+]
+
+fn spell(edit rng: random.Rng, letters: [Int]) -> Name {
+  Name(letters.map(letter => spellings[letter][rng.below(spellings[letter].size)]).join(""))
+}
+
+test "two names are one person's just when they have the same letters" (seed: Int) {
+  var rng = random.new(seed)
+  letters = List.filled_by(rng.between(1, 4), _ => rng.below(spellings.size))
+  for at in 0..letters.size {
+    for letter in 0..spellings.size {
+      var others = copy letters
+      others[at] = letter
+      names = [spell(edit rng, letters), spell(edit rng, others)]
+      if others == letters {
+        expect of_names(names) fails Problem.repeated_member(_)
+      } else {
+        expect of_names(names).members.size == 2
+      }
+    }
+  }
 }
 
 test "a name is kept, and has to be referred to, exactly as it's entered" {
