@@ -70,8 +70,10 @@ later than its `start`.
 
 Names are referred to and printed exactly as they're entered. A file is refused if a name contains
 `->`, or if two members' names differ only in case, in whitespace at either end, or in whether an
-accented letter is one character or two. Accents count, so Jose and José are two people. Other
-look-alikes aren't caught, such as a Cyrillic letter for a Latin one, or two spaces inside a name.
+accented letter is one character or two. Because of Turkish capitals, i, I, ı and İ count as one
+letter. That makes Yıldız and Yildiz one name, as Groß and Gross already are. Other accents count, so
+Jose and José are two people. Other look-alikes aren't caught, such as a Cyrillic letter for a Latin
+one, or two spaces inside a name.
 
 ## How a search works
 1. The graduate's agent invites the mentor's to a round, and both send probes to their contacts. A
@@ -98,9 +100,8 @@ Proved for every association, and any timing of delays, repeats and outages:
 - **The file.** If it's accepted, each agent has the contacts, `favors` and `declines` of its member's
   entry, for the whole run. Every message and result is about one of the file's requests, with its
   mentors in the file's order. No graduate names a mentor twice.
-- **Names.** No two members have names that count as alike. Which names count is only tested, and
-  Turkish capitals are missed, so Yıldız and YILDIZ pass as two people. The rules below take each entry
-  to be a different person.
+- **Names.** No two members have names that count as alike. Which names count is only tested. The
+  rules below take each entry to be a different person.
 - **Consent.** An introduction runs from its request's graduate to a mentor on its list, who is a
   volunteer. Everyone in it after the graduate was asked about that request and said yes to that
   mentor, and has neither end in their `declines`.

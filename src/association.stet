@@ -12,6 +12,22 @@ fn is_name(text: Str) -> Bool {
   not unicode.trim(text).is_empty() and not text.chars.any(c => c.is_unsafe_to_print())
 }
 
+// Two names are one person's if they have the same key.
+fn person_key(name: Str) -> Text { with_one_i(unicode.name_key(name)) }
+
+// Turkish pairs i with İ and ı with I, so all four count as one letter. In lower case, İ is an i
+// with a dot above, and another accent may come between the two.
+fn with_one_i(lowercase: Str) -> Text {
+  var merged = "", is_on_i = false
+  for c in unicode.nfd(lowercase).chars {
+    if unicode.category(c) is not :nonspacing_mark { is_on_i = c is 'i' | 'ı' }
+    if is_on_i and c == '\u{307}' { continue }
+    merged.push_char(if c == 'ı' { 'i' } else { c })
+  }
+
+  merged
+}
+
 // The agent is away from the tick `from`, and back at the tick `until`.
 pub data Outage { from: u32, until: u32 } where from < until, "an outage must end after it begins"
 
@@ -120,7 +136,7 @@ pub fn Association.of(file: File) -> Association {
   // Nobody is entered twice, in another case, with stray spaces or with an accent typed
   // differently.
   claim if succeeds {
-    result.members.all_distinct(member => unicode.name_key(member.name))
+    result.members.all_distinct(member => person_key(member.name))
   }
 
   claim if succeeds {
@@ -211,11 +227,11 @@ fn File.ids_by_name(self) -> Map<Text, MemberId> {
     @members.all_distinct(entry => entry.name) and every name, id in result { @names(id, name) }
   }
 
-  claim if succeeds { @members.all_distinct(entry => unicode.name_key(entry.name)) }
+  claim if succeeds { @members.all_distinct(entry => person_key(entry.name)) }
 
   var ids = Map<Text, MemberId>(), keys = Set<Text>()
   for index, entry in @members {
-    if not keys.add(unicode.name_key(entry.name)) { fail Problem.repeated_member(entry.name) }
+    if not keys.add(person_key(entry.name)) { fail Problem.repeated_member(entry.name) }
     ids[entry.name] = MemberId(index)
   }
 
