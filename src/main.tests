@@ -207,6 +207,24 @@ test "a file is refused if someone is in it twice, or a name reads as two people
   })
 }
 
+test "a name that ends in a right-to-left mark is refused for that" with scenarios {
+  file = `
+    {"members": [
+       {"name": "Ada", "favors": 1, "contacts": ["Ben"]},
+       {"name": "Ben", "favors": 1, "contacts": ["Ada", "NAME"]},
+       {"name": "NAME", "favors": 1, "contacts": ["Ben", "Mira"]},
+       {"name": "Mira", "favors": 1, "contacts": ["NAME"], "is_mentor": true}],
+     "requests": [{"graduate": "Ada", "mentor": "Mira", "max_links": 3}]}
+    `
+  with_tool(() => {
+    input = file.replace("NAME", "\u{5e9}\u{5e8}\u{5d4}\u{200f}")
+    expect run_command("run - --brief", input: input) == CommandResult {
+      exit_code: 2,
+      stderr: "introduce: \"members[1].contacts[1]\": has an invisible or control character\n",
+    }
+  })
+}
+
 test "a request ends at its first introduction" with scenarios {
   file = `
     {"members": [
