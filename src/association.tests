@@ -113,6 +113,28 @@ test "numbers out of range and unprintable names are refused" {
   expect parse_edited("Ada", each(" ", `A\nda`, `\u001b[2J`)) fails json.Error { .. }
 }
 
+fn complaint_about_name(name: Str) -> Text {
+  _ = json.decode<Name>(json.encode(name)) catch json.Error(e) { return "{e}" }
+  "accepted"
+}
+
+// This range has every control character, line break and mark of direction.
+test "whatever is in a name, the complaint about it is true" {
+  for code in 0..0x2100 {
+    odd = Char.of(u32(code)) else panic("not a character")
+    for name in ["{odd}", "{odd}Ada", "A{odd}da", "Ada{odd}"] {
+      complaint = complaint_about_name(name)
+      if name.chars.all(c => c.is_space()) or odd is '\n' | '\r' {
+        expect complaint.ends_with("must be one line of text, and not blank")
+      } else if odd.is_unsafe_to_print() {
+        expect complaint.ends_with("has an invisible or control character")
+      } else {
+        expect complaint == "accepted"
+      }
+    }
+  }
+}
+
 test "a misspelled field is refused, so that a refusal can't be lost" {
   expect parse_edited("declines", "decline") fails json.Error { .. }
 }
