@@ -89,6 +89,8 @@
 - A file is refused if it has an unknown field or name, names that README.md rules out, a request
   for oneself or for someone who isn't a mentor, or the same graduate and mentor twice, within a list
   or across requests. A null `mentor` or `mentors` is refused too, and doesn't count as left out.
+- A name is refused if it's blank, or has a line break, a control character or a mark that changes the
+  direction of text. For the last two, the message says "has an invisible or control character".
 - An error quotes a name that begins the message or isn't one plain word, as in `"Ada" can't be their
   own mentor`. The exception is `Ada asks for Noor more than once`, which has no quotes.
 - `max_links` is 1 to 1,000,000,000, and a tick in the file is below 2^32.

@@ -5,11 +5,12 @@ import unicode
 import ./chain { Links, MemberId, Request }
 
 pub type Name = Text
-  where is_name(it), "must be one line of text, and not blank",
+  where is_one_line(it), "must be one line of text, and not blank",
+    not it.chars.any(c => c.is_unsafe_to_print()), "has an invisible or control character",
     not it.contains("->"), "can't contain ->, which reads as two people"
 
-fn is_name(text: Str) -> Bool {
-  not unicode.trim(text).is_empty() and not text.chars.any(c => c.is_unsafe_to_print())
+fn is_one_line(text: Str) -> Bool {
+  not unicode.trim(text).is_empty() and not text.has('\n') and not text.has('\r')
 }
 
 // Two names are one person's if they have the same key.
