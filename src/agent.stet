@@ -86,6 +86,10 @@ pub fn Agent.handle(edit self, input: Input) -> List<Action> {
     if action is :send(to, sent) and sent.body is :ask(_) { @lists(to) }
   }
 
+  claim if input is :receive(from, received) and received.body is :ask(_) and not @lists(from) {
+    result.is_empty()
+  }
+
   // An agent can't make up a request, whose list of mentors would be a place for contacts' names.
   claim every action in result { (old @core).knows_of(action.request(), input) }
   claim every request, _ in @core.favors.held { (old @core).knows_of(request, input) }
@@ -105,7 +109,10 @@ pub fn Agent.handle(edit self, input: Input) -> List<Action> {
   }
 
   claim @core.believes_only_what_it_hears(old @core, input)
-  claim @core.heeds_mentors(old @core, input)
+  claim if input is :receive(_, received) {
+    @core.heeds_mentors(old @core, received.round, received.body)
+  }
+
   claim every action in result { @core.speaks_truly(action, input) }
 
   // A withdrawal ends its own request, and no input touches the search for another.
@@ -211,7 +218,10 @@ fn Core.decide(edit self, input: Input) -> List<Intent> {
   }
 
   claim @believes_only_what_it_hears(old self, input)
-  claim @heeds_mentors(old self, input)
+  claim if input is :receive(_, received) {
+    @heeds_mentors(old self, received.round, received.body)
+  }
+
   claim every intent in result {
     if intent is :act(action) { @speaks_truly(action, input) }
   }
@@ -307,7 +317,44 @@ fn invite(round: Round) -> List<Intent> {
 }
 
 fn Core.advance(edit self, round: Round, event: Event) -> List<Intent> {
-  proved require if event is :agreed(whole) { whole.mentor == round.mentor }
+  proved require if event is :agreed(whole) {
+    whole.request == round.request and whole.mentor == round.mentor
+  }
+
+  claim identical(self, Core { ..old self, searches: @searches, trails: @trails })
+  claim @follows(old self) and @leaves_other_searches(old self, round.request)
+  claim @asks_along_trails(result) and @has_no_new_trail(old self)
+  claim every intent in result { intent.request() == round.request }
+  claim every intent in result {
+    match intent {
+      :act(:announce(request, outcome)) => result.size == 1
+        and @has_just_ended(old self, request, outcome)
+        and Action.announce(request, outcome).is_faithful()
+        and if outcome is :introduced(whole) {
+          event == :agreed(whole) and @searches.get(request)?.round == round
+        } else {
+          true
+        }
+      :act(:send(to, sent)) if sent.body is :invite => to == sent.round.mentor
+      else => intent is :act(:set_alarm(_, _)) or intent.is_exploring()
+    }
+  }
+
+  claim if @outcome(round.request) is some(outcome) and (old self).outcome(round.request) is none {
+    result == [:act(:announce(round.request, outcome))]
+  }
+
+  claim every mentor: MemberId {
+    if @believes_full(round.request, mentor)
+        and not (old self).believes_full(round.request, mentor) {
+      event is :answered(:full, _) and round.mentor == mentor
+    }
+  }
+
+  claim if event is :declined { @heeds_mentors(old self, round, :declined) }
+  claim if event is :answered(place, number) {
+    @heeds_mentors(old self, round, :answer(place, number))
+  }
 
   edit own = @searches.get(round.request) else return []
   next = own.advance(round, event)
@@ -326,6 +373,19 @@ fn Core.advance(edit self, round: Round, event: Event) -> List<Intent> {
 // ---- Searching from both ends ----
 
 fn Core.on_invite(edit self, round: Round) -> List<Intent> {
+  claim identical(self, Core {
+    ..old self,
+    searches: @searches,
+    trails: @trails,
+    answers: @answers,
+  })
+
+  claim @follows(old self) and @leaves_other_searches(old self, round.request)
+  claim @concludes_nothing(old self) and @asks_along_trails(result) and @has_no_new_trail(old self)
+  claim every intent in result {
+    intent.request() == round.request and (intent.is_exploring() or @may_reply(intent, round))
+  }
+
   if @known_refusal(round) is some(refusal) { return @turn_away(round, refusal) }
   [@answer(round, :free)] + @explore(round, :mentor, Trail { via: none, links: 0 })
 }
@@ -445,6 +505,8 @@ fn Core.pass_on(self, round: Round, so_far: Chain) -> List<Intent> {
 fn Core.onward(self, request: Request) -> MemberId? { @trails.get(request)?.to_mentor?.via }
 
 fn Core.refuse(edit self, round: Round, refusal: Refusal) -> List<Intent> {
+  proved require refusal is :declined or not @favors.can_spare(round.request)
+
   if @id == round.mentor { return @turn_away(round, refusal) }
   @trails[round.request].leftovers_at_refusal = @favors.leftovers
   @turn_back(round, refusal)
@@ -452,6 +514,10 @@ fn Core.refuse(edit self, round: Round, refusal: Refusal) -> List<Intent> {
 
 // The mentor's refusal goes straight to the graduate.
 fn Core.turn_away(edit self, round: Round, refusal: Refusal) -> List<Intent> {
+  proved require refusal is :declined or not @favors.can_spare(round.request)
+  claim identical(self, Core { ..old self, answers: @answers })
+  claim every intent in result { @may_reply(intent, round) }
+
   if refusal is :declined { return [tell(round.request.graduate, round, :declined)] }
   if not @favors.is_tied_up(round.request) { return [@answer(round, :full)] }
   if round.sweep < max_sweeps { return [@answer(round, :held)] }

@@ -183,19 +183,18 @@ pub spec fn Core.believes_only_what_it_hears(self, earlier: Core, input: Input) 
 }
 
 // The graduate's agent acts on a mentor's answer, whichever round it's from.
-pub spec fn Core.heeds_mentors(self, earlier: Core, input: Input) -> Bool {
-  :receive(_, received) = input else return true
-  before = earlier.searches.get(received.round.request) else return true
-  own = @searches.get(received.round.request) else return false
-  match received.body {
-    :declined => own.has_taken_no(before, received.round.mentor)
-    :answer(:full, _) if before.is_turn_of(received.round.mentor) =>
-      own.believes_full(received.round.mentor)
+pub spec fn Core.heeds_mentors(self, earlier: Core, round: Round, heard: Body) -> Bool {
+  before = earlier.searches.get(round.request) else return true
+  own = @searches.get(round.request) else return false
+  match heard {
+    :declined => own.has_taken_no(before, round.mentor)
+    :answer(:full, _) if before.is_turn_of(round.mentor) => own.believes_full(round.mentor)
     else => true
   }
 }
 
-// It only says those things when they're so. Whoever is invited answers as the mentor.
+// It only says that a favor was used, or that it's full, when that's so. Whoever is invited answers
+// as the mentor.
 pub spec fn Core.speaks_truly(self, action: Action, input: Input) -> Bool {
   :send(to, sent) = action else return true
   request = sent.round.request
@@ -214,6 +213,22 @@ spec fn Core.asks_along_trails(self, intents: [Intent]) -> Bool {
     if intent is :act(:send(to, sent)) and sent.body is :ask(_) {
       @onward(sent.round.request) == to
     }
+  }
+}
+
+spec fn Core.has_no_new_trail(self, earlier: Core) -> Bool {
+  every request: Request {
+    if @onward(request) is some(next) { earlier.onward(request) == next }
+  }
+}
+
+// This is a mentor's true reply in the round, or an alarm for another.
+spec fn Core.may_reply(self, intent: Intent, round: Round) -> Bool {
+  match intent {
+    :act(:send(_, sent)) if sent.body is :answer(:full, _) => sent.round == round and @is_full()
+    :act(:send(_, sent)) => sent.round == round and sent.body is :answer(_, _) | :declined
+    :act(:set_alarm(_, alarm)) => alarm.request() == round.request
+    else => false
   }
 }
 

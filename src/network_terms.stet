@@ -51,6 +51,25 @@ spec fn keeps_to_contacts(members: [Member], from: MemberId, to: MemberId, sent:
   is_linked(members, sent.body.chain()) and (sent.body is not :ask(_) or lists(members, from, to))
 }
 
+// An agent only takes a call for consent from a contact, and only passes it on to one.
+proof fn turn_keeps_to_contacts(members: [Member], actor: Agent, input: Input, actions: [Action]) {
+  require members.get(Int(actor.core.id)) is some(member) and acts_for(actor, member)
+  require if input is :receive(from, sent) {
+    keeps_to_contacts(members, from, actor.core.id, sent)
+      and (sent.body is not :ask(_) or actor.lists(from) or actions.is_empty())
+  }
+
+  require every action in actions { actor.core.can_vouch_for(action, input) }
+  require every action in actions {
+    if action is :send(to, sent) and sent.body is :ask(_) { actor.lists(to) }
+  }
+
+  claim every action in actions { is_linked(members, action.chain()) }
+  claim every action in actions {
+    if action is :send(to, sent) { keeps_to_contacts(members, actor.core.id, to, sent) }
+  }
+}
+
 spec fn is_requested(alumni: Association, request: Request) -> Bool {
   any scheduled in alumni.requests { scheduled.request == request }
 }
