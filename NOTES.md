@@ -1,13 +1,7 @@
 # Notes
 
 ## Open questions about the spec
-- **Should withdrawing undo an introduction that was already made?** The ticket says that everyone gets
-  their favor back, and only excepts a request that had already failed. But people who got a used favor
-  back could do more than they offered (rules 6 and 11). So an introduction made before the `withdraw`
-  tick stands, keeps its favors and prints as usual.
-- **Are three sweeps still enough?** Withdrawals can reach rule 8's known limit with no message lost. A
-  search failed in about half of the runs where three requests, on chains of 61 to 221 links through its
-  mentor, were withdrawn together and their calls for consent were then refused. It's still three.
+None.
 
 ## Rules that must always hold
 1. I'm only part of an introduction if I agreed to it. I'm never in a chain to a mentor whom I didn't
@@ -22,8 +16,8 @@
 8. If my search starts after all the others have ended, and no agent is offline from then on, I'm
    introduced whenever there's a willing chain within my limit, of up to eight links, whose people
    each have a favor that no introduction has used. I get the first mentor on my list who has such a
-   chain, unless a longer one within my limit gets me a better mentor. No withdrawn request costs
-   me such a mentor, however long its chain. This promises nothing to a request that's itself withdrawn.
+   chain, unless a longer one within my limit gets me a better mentor. No withdrawn request costs me
+   such a mentor, however long its chain. This promises nothing to a request that's itself withdrawn.
 9. I'm only told that a mentor has no place free if every favor that they offered went to an
    introduction that was made.
 10. A mentor's turn that's over never leads to an introduction, whatever arrives late.
@@ -78,14 +72,13 @@
   Its holder asks at doubling intervals, and is told if the request has ended. It also asks about all
   its holds whenever they're in another search's way, at most once in seven ticks, and about any that
   it takes in those ticks. So many holds for offline graduates cost many messages.
-- A search doesn't wait for a held favor, except that a probe waits seven ticks for those answers. It's
-  dropped if its agent is offline by then. A mentor's agent answers at once, and a place that it frees
-  before the last sweep is found by the next one.
+- A probe waits seven ticks for those answers, and is dropped if its agent is offline by then. A mentor's
+  agent answers at once, and a place that it frees in the first two sweeps is found by the next.
 - A withdrawal comes before all else in its tick. So a turn that would have failed in that tick, or
   whose mentor was only full in its sweeps so far, gets "the graduate withdrew".
 - Everyone who holds a favor for a withdrawn request gets it back, even if its call for consent only
   reached them afterward. If a whole chain comes back too late, its people are told at once. Otherwise
-  they find out when they ask, as with any hold, so a mentor's place may be called held until then.
+  they find out when they ask, as with any hold.
 - A file is refused if it has an unknown field or name, names that README.md rules out, a request
   for oneself or for someone who isn't a mentor, or the same graduate and mentor twice, within a list
   or across requests. A null `mentor` or `mentors` is refused too, and doesn't count as left out.

@@ -40,8 +40,8 @@ Each person is asked at most once, about the whole list. In a trace, the bracket
 turn a message belongs to.
 
 `invent --choices N` gives each request N mentors, or all that it could name if there are fewer. A
-larger N only adds later choices, so runs can be compared. With `--members 500`, 54 of 100 graduates
-are introduced with one choice, 78 with three and 84 with five.
+larger N only adds later choices, so runs can be compared. With `--members 500`, 53 of 100 graduates
+are introduced with one choice, 78 with three and 85 with five.
 
 ## Withdrawing a request
 A request with a `withdraw` tick is called off then, before anything else in that tick. If the
@@ -88,9 +88,9 @@ one, or two spaces inside a name.
 5. If the mentor declines, or three sweeps up to the requested length come to nothing, the next
    mentor's turn begins.
 
-Known limit: a very late call for consent can outlive its search, and hold a favor in a later one's way.
-Withdrawing a request on a very long chain can leave such a call. To cost the later search a mentor, it
-has to happen in all three sweeps (rule 8 in NOTES.md).
+A call for consent can outlive its request, and hold a favor in a later search's way. An agent that
+finds such a leftover lets that search through again, and a last sweep waits a few ticks for the
+mentor's agent to look. No search waits for an offline graduate, or for another search to finish.
 
 src/agent.stet has the rules that each node follows, and src/network.stet has the simulation. An
 agent's messages are written by its core, which can't see the address book.
@@ -113,6 +113,9 @@ Proved for every association, and any timing of delays, repeats and outages:
   no agent has more than that held or spent.
 - **Full mentors.** A mentor's turn only ends with "no place free" if they have taken part in as many
   introductions for others as their `favors`.
+- **Mentors' answers.** A no that the graduate's agent gets in that mentor's turn ends the turn at once,
+  with "the mentor declined". It never ends another's. Once the agent has got "no place free" in a
+  turn, only a no or a withdrawal can give that turn another reason.
 - **Endings.** A request ends at most once, so it makes at most one introduction. Its ending is never
   taken back.
 - **Turns.** An introduction is to the first mentor on the list whose turn hadn't already failed. A
@@ -146,11 +149,14 @@ Only tested, on hand-made and generated associations:
 - A search that starts after all the others have ended, with nobody offline from then on, can use
   every favor that no introduction did, on a chain of up to eight links. It gets the first mentor who
   has such a chain.
+- A last sweep gets a place, and introducers' favors, that are only held for requests which ended
+  before it began. That's tried on chains of up to eight links, against crowds of withdrawn calls.
 - A favor that's held from one turn can be used in the next, and whoever ruled out a mentor stays out
   of that turn.
 - A run is the same as without a withdrawal until its tick. The request ends as soon as its agent is
   online, and the favors that were held for it can go to a later search.
-- Which reason is given for a mentor, beyond the rule about full mentors, and when agents are offline.
+- A place is called held just when that was the newest of the mentor's answers to arrive in their turn.
+- Which other reason is given for a mentor, and when agents are offline.
 - Decoding the JSON, with its limits on `mentors` and `withdraw`, accepting a valid file, inventing
   one, and wording the output. The printed introductions are compared with the file by name.
 

@@ -222,7 +222,7 @@ spec fn Core.has_no_new_trail(self, earlier: Core) -> Bool {
   }
 }
 
-// This is a mentor's true reply in the round, or an alarm for another.
+// This is a mentor's reply, which only says "full" if that's so, or an alarm to reply again.
 spec fn Core.may_reply(self, intent: Intent, round: Round) -> Bool {
   match intent {
     :act(:send(_, sent)) if sent.body is :answer(:full, _) => sent.round == round and @is_full()
