@@ -1,48 +1,13 @@
 // Whole searches, on associations that are small enough to follow by hand.
 import random
-import ./association { File, MemberEntry, RequestEntry }
 import ./chain { Links }
-
-// Each member is one letter, and each word of `routes` is a line of people who know each other.
-// Everyone is a willing mentor with one favor.
-fn town(routes: Str) -> File {
-  var contacts = Map<Text, List<Text>>()
-  for route in routes.words() {
-    names = route.char_list().map(letter => "{letter}")
-    for at, name in names {
-      edit known = contacts.get_or_insert(name, [])
-      if at > 0 { known.push(names[at - 1]) }
-      if at + 1 < names.size { known.push(names[at + 1]) }
-    }
-  }
-
-  members = contacts.map((name, known) => MemberEntry {
-    name,
-    is_mentor: true,
-    favors: 1,
-    contacts: known.map(each_name => association.Name(each_name)),
-  })
-
-  File { members, requests: [] }
-}
-
-fn File.member(self, name: Str) -> edit MemberEntry {
-  @members.first_where(entry => entry.name == name) else panic("no such member")
-}
-
-fn File.ask(edit self, graduate: Str, mentor: Str, max_links: Links, start: u32 = 0) {
-  @requests.push(RequestEntry { graduate, mentor, max_links, start })
-}
-
-// Withdraws the latest request.
-fn File.withdraw(edit self, tick: u32) { @requests[@requests.size - 1].withdraw = tick }
+import ./towns { Town, far_future, run_to_end, town }
 
 // Returns each search's chain or reason, in the order that they ended. The test is run for several
 // seeds, with no repeats and with every message repeated.
-fn File.outcomes(self) -> List<Text> {
-  alumni = Association.of(self)
-  var network = Network(alumni, Conditions { seed: each(0..10), repeat_percent: each(0, 100) })
-  while network.step() is not none {}
+fn Town.outcomes(self) -> List<Text> {
+  alumni = @association()
+  network = run_to_end(alumni, Conditions { seed: each(0..10), repeat_percent: each(0, 100) })
   network.endings.map(ending => match ending.outcome {
     :introduced(whole) => whole.people.map(person => alumni.name(person)).join("")
     :gave_up => network.search_for(ending.request).misses.map(miss => miss.reason.name).join(" ")
@@ -50,11 +15,10 @@ fn File.outcomes(self) -> List<Text> {
 }
 
 // Returns how many of 300 seeds lead to another number of introductions.
-fn File.runs_without(self, introductions: Int) -> Int {
-  alumni = Association.of(self)
+fn Town.runs_without(self, introductions: Int) -> Int {
+  alumni = @association()
   List.filled_by(300, seed => seed).count(seed => {
-    var network = Network(alumni, Conditions { seed, repeat_percent: 0 })
-    while network.step() is not none {}
+    network = run_to_end(alumni, Conditions { seed, repeat_percent: 0 })
     network.endings.count(ending => ending.outcome is :introduced(_)) != introductions
   })
 }
@@ -102,21 +66,21 @@ test "the mentor has the last word" {
 
 test "a search outlasts a short outage anywhere on the chain" {
   var file = town("GabM")
-  file.member(each("G", "a", "b", "M")).offline = [Outage { from: 3, until: 300 }]
+  file.go_offline(each("G", "a", "b", "M"), from: 3, until: 300)
   file.ask("G", "M", 3)
   expect file.outcomes() == ["GabM"]
 }
 
 test "a long outage is avoided if there's another way" {
   var file = town("GaM GbcM")
-  file.member("a").offline = [Outage { from: 0, until: 4_000_000_000 }]
+  file.go_offline("a", from: 0, until: far_future)
   file.ask("G", "M", 3)
   expect file.outcomes() == ["GbcM"]
 }
 
 test "a mentor who stays offline is reported" {
   var file = town("GaM")
-  file.member("M").offline = [Outage { from: 0, until: 4_000_000_000 }]
+  file.go_offline("M", from: 0, until: far_future)
   file.ask("G", "M", 3)
   expect file.outcomes() == ["mentor_silent"]
 }
@@ -140,7 +104,7 @@ test "a favor that a refused chain held goes to the next search" {
 test "a search gets through eight people whose favors were all left held" {
   var file = town("HabcdefiMN Ga")
   file.member("N").declines = ["H"]
-  file.member("H").offline = [Outage { from: 480, until: 1_000_000 }]
+  file.go_offline("H", from: 480, until: 1_000_000)
   file.ask("H", "N", 9)
   file.ask("G", "M", 8, start: 1_000_000)
   expect file.outcomes() == ["mentor_declined", "GabcdefiM"]
@@ -150,17 +114,17 @@ test "a search gets through eight people whose favors were all left held" {
 test "a favor that a long round left held goes to the next search" {
   var file = town("GaM HaN")
   file.member("M").declines = ["G"]
-  file.member("a").offline = [Outage { from: 0, until: 100_000 }]
+  file.go_offline("a", from: 0, until: 100_000)
   file.ask("G", "M", 1_000_000)
   file.ask("H", "N", 2, start: 130_000)
   expect file.outcomes() == ["mentor_declined", "HaN"]
 }
 
 // Adds a search along a route of three people, which leaves the middle one's favor held.
-fn File.leave_held(edit self, route: Str, start: u32, until: u32) {
+fn Town.leave_held(edit self, route: Str, start: u32, until: u32) {
   (graduate, mentor) = (route[..1], route[2..])
   @member(mentor).declines = [association.Name(graduate)]
-  @member(graduate).offline = [Outage { from: start + 44, until }]
+  @go_offline(graduate, from: start + 44, until: until)
   @ask(graduate, mentor, 2, start)
 }
 
@@ -180,15 +144,15 @@ test "a probe that was put off doesn't come back after an outage to take a later
     ("H", "a", "c", "N", 1400),
     ("J", "b", "d", "O", 1100),
   ] {
-    file.member(holder).offline = [Outage { from: round_start + 12, until: round_end - u32(lead) }]
-    file.member(shortcut).offline = [Outage { from: 0, until: round_end }]
+    file.go_offline(holder, from: round_start + 12, until: round_end - u32(lead))
+    file.go_offline(shortcut, from: 0, until: round_end)
     file.member(mentor).declines = [association.Name(graduate)]
     file.ask(graduate, mentor, 400, start: 100)
   }
 
   for route in ["paq", "rbs"] { file.leave_held(route, 0, round_start) }
   file.leave_held("tMu", round_end - 500, round_end)
-  file.member("M").offline = [Outage { from: round_end, until: round_end + 30 }]
+  file.go_offline("M", from: round_end, until: round_end + 30)
   file.ask("G", "M", 1, start: round_end + 30)
   expect file.outcomes().has("GM")
 }
@@ -204,7 +168,7 @@ test "two searches that cross don't block each other in every sweep" {
 test "a search that loses an introducer's last favor to a rival tries another way" {
   var file = town("GaM GbM HaM HbM")
   file.member("M").favors = 2
-  file.member("M").offline = [Outage { from: 150, until: 5000 }]
+  file.go_offline("M", from: 150, until: 5000)
   file.ask("G", "M", 2)
   file.ask("H", "M", 2)
   outcomes = file.outcomes().sorted()
@@ -228,7 +192,7 @@ test "two searches that cross on any of three bridges don't chase each other rou
   var file = town("GabcdefM GopqrstM GuvwxyzM Hf Ht Hz aN oN uN")
   file.ask("G", "M", 7)
   file.ask("H", "N", 7)
-  var network = Network(Association.of(file), Conditions { seed: each(0..60), repeat_percent: 0 })
+  var network = Network(file.association(), Conditions { seed: each(0..60), repeat_percent: 0 })
   var losses = Map<Request, Int>()
   while network.step() is some(step) {
     :receive(_, sent) = step.delivery.input else continue
@@ -254,8 +218,7 @@ test "an agent that's back from several outages withdraws before it catches up" 
   var file = town("GM")
   file.member("M").favors = 0
   file.ask("G", "M", 1)
-  var usual = Network(Association.of(file), Conditions { seed: 1, repeat_percent: 0 })
-  while usual.step() is not none {}
+  usual = run_to_end(file.association(), Conditions { seed: 1, repeat_percent: 0 })
   last_tick = u32(usual.endings[0].at)
 
   file.member("G").offline = [
@@ -268,9 +231,10 @@ test "an agent that's back from several outages withdraws before it catches up" 
 }
 
 // Returns how long a lone request takes to get its first call for consent under way.
-fn File.ticks_to_call(self, graduate: Str, mentor: Str, max_links: Links) -> u32 {
-  alone = File { ..self, requests: [RequestEntry { graduate, mentor, max_links }] }
-  var network = Network(Association.of(alone), Conditions { seed: 1, repeat_percent: 0 })
+fn Town.ticks_to_call(self, graduate: Str, mentor: Str, max_links: Links) -> u32 {
+  var alone = Town { ..self, requests: [] }
+  alone.ask(graduate, mentor, max_links)
+  var network = Network(alone.association(), Conditions { seed: 1, repeat_percent: 0 })
   loop {
     delivery = (network.step() else panic("nobody was asked")).delivery
     if delivery.input is :receive(_, sent) and sent.body is :ask(_) { return u32(delivery.at) }
@@ -293,10 +257,10 @@ test "calls for consent that outlive their withdrawn requests don't keep a mento
 }
 
 // Returns the tick at which each sweep begins, if the only request's mentor never answers.
-fn File.sweep_starts(self) -> List<u32> {
+fn Town.sweep_starts(self) -> List<u32> {
   var alone = copy self
-  alone.member("M").offline = [Outage { from: 0, until: 4_000_000_000 }]
-  var network = Network(Association.of(alone), Conditions { seed: 1, repeat_percent: 0 })
+  alone.go_offline("M", from: 0, until: far_future)
+  var network = Network(alone.association(), Conditions { seed: 1, repeat_percent: 0 })
   var starts: List<u32> = [@requests[0].start]
   while network.step() is some(step) {
     if step.delivery.input is :wake(:time_up(round)) and round.sweep > starts.size {
@@ -310,7 +274,7 @@ fn File.sweep_starts(self) -> List<u32> {
 // G's way to M is `route`, and only G's last sweep finds M online. Rivals withdraw just before it,
 // some of them as they come back online. Their calls for consent need some of the `wanted` people,
 // and reach them before that sweep or all through it. Each rival's own mentor declines.
-fn crowded_last_sweep(edit rng: random.Rng, route: Str, wanted: Str) -> File {
+fn crowded_last_sweep(edit rng: random.Rng, route: Str, wanted: Str) -> Town {
   // How long G's rounds take. Many calls are aimed at the last one, at two ticks to a link.
   rounds = List.filled_by(route.size - 1, at => 9 * (at + 1) + 10)
   var routes: Text = route, rivals = List<(Text, Text, Links, u32)>()
@@ -335,19 +299,16 @@ fn crowded_last_sweep(edit rng: random.Rng, route: Str, wanted: Str) -> File {
     file.ask(graduate, mentor, links, start: call - ticks_to_call)
     file.withdraw(withdrawal)
     file.member(mentor).declines = [association.Name(graduate)]
-    if rng.chance(0.2) {
-      file.member(graduate).offline = [Outage { from: call - 1, until: withdrawal }]
-    }
+    if rng.chance(0.2) { file.go_offline(graduate, from: call - 1, until: withdrawal) }
   }
 
   file.member("M").offline = starts[..2].map(from => Outage { from, until: from + 4 })
   file
 }
 
-fn expect_first_request_met(file: File, conditions: Conditions) {
-  alumni = Association.of(file)
-  var network = Network(alumni, conditions)
-  while network.step() is not none {}
+fn expect_first_request_met(file: Town, conditions: Conditions) {
+  alumni = file.association()
+  network = run_to_end(alumni, conditions)
   expect network.search_for(alumni.requests[0].request).stage is :ended(:introduced(_))
 }
 

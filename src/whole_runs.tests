@@ -2,17 +2,28 @@
 // own data, and use none of the agents' helpers.
 import random
 import ./agent { Agent, Input }
-import ./association { Association, File, MemberEntry, Outage, RequestEntry }
+import ./association { Association, MemberEntry, Name, Outage, RequestEntry }
 import ./chain { MemberId, Request }
 import ./message { Body }
 import ./network { Conditions, Ending, Network, Percent }
 import ./search { Outcome, Reason }
+import ./towns { Town, run_to_end }
+
+fn numbered_names(count: Size) -> List<Name> { List.filled_by(count, at => Name("m{at}")) }
+
+// Everyone is a volunteer, and the first `links` + 1 of them know each other in a line.
+fn line_among(names: [Name], links: Int) -> Town {
+  members = names.map(name => MemberEntry { name, is_mentor: true, favors: 1, contacts: [] })
+  var file = Town { members }
+  for at in 0..links { file.link(at, at + 1) }
+  file
+}
 
 // Favors are scarce and refusals are common, so that searches get in each other's way. Some
 // contacts are one-sided or listed twice, and some members list themselves.
-fn small_file(edit rng: random.Rng, requests: Int, has_outages: Bool, most_mentors: Int) -> File {
-  names = List.filled_by(rng.between(2, 12), at => association.Name("m{at}"))
-  var members = names.map(name => MemberEntry {
+fn small_file(edit rng: random.Rng, requests: Int, has_outages: Bool, most_mentors: Int) -> Town {
+  names = numbered_names(rng.between(2, 12))
+  members = names.map(name => MemberEntry {
     name,
     is_mentor: true,
     favors: [0, 1, 1, 1, 1, 2, 2, 3][rng.below(8)],
@@ -20,28 +31,28 @@ fn small_file(edit rng: random.Rng, requests: Int, has_outages: Bool, most_mento
     declines: rng.sample(names, rng.below(2)),
   })
 
+  var file = Town { members }
   for _ in 0..2 * names.size {
     (a, b) = (rng.below(names.size), rng.below(names.size))
-    members[a].contacts.push(names[b])
-    members[b].contacts.push(names[a])
+    file.link(a, b)
     if has_outages and rng.chance(0.5) {
       from = u32(rng.below(300))
-      members[a].offline.push(Outage { from, until: from + u32(rng.between(1, 200)) })
+      file.go_offline(names[a], from, until: from + u32(rng.between(1, 200)))
     }
   }
 
-  var entries = List<RequestEntry>()
   for _ in 0..requests {
     people = rng.sample(names, 1 + rng.between(1, most_mentors))
     graduate = people[0]
-    taken = entries.filter(entry => entry.graduate == graduate).flat_map(entry => entry.choices())
+    taken =
+      file.requests.filter(entry => entry.graduate == graduate).flat_map(entry => entry.choices())
     mentors = people[1..].filter(name => not taken.has(name))
     if mentors.is_empty() { continue }
     (max_links, start) = (rng.between(1, 8), u32(rng.below(20)))
-    entries.push(RequestEntry { graduate, mentors, max_links, start })
+    file.requests.push(RequestEntry { graduate, mentors, max_links, start })
   }
 
-  File { members, requests: entries }
+  file
 }
 
 fn small_association(
@@ -50,11 +61,11 @@ fn small_association(
   has_outages: Bool,
   most_mentors: Int,
 ) -> Association {
-  Association.of(small_file(edit rng, requests, has_outages, most_mentors))
+  small_file(edit rng, requests, has_outages, most_mentors).association()
 }
 
 // Withdraws about half of the requests. Some will have ended by then.
-fn add_withdrawals(edit rng: random.Rng, edit file: File) {
+fn add_withdrawals(edit rng: random.Rng, edit file: Town) {
   for edit entry in file.requests {
     longest_wait = [20, 80, 1000][rng.below(3)]
     if rng.chance(0.5) {
@@ -146,12 +157,11 @@ fn expect_rules_held(alumni: Association, agents: [Agent], endings: [(Request, O
   }
 }
 
-fn run_to_end(alumni: Association, conditions: Conditions) -> Network {
-  var running = Network(alumni, conditions)
-  while running.step() is not none {}
-  endings = running.endings.map(ending => (ending.request, ending.outcome))
-  expect_rules_held(alumni, running.agents, endings)
-  running
+fn checked_run(alumni: Association, conditions: Conditions) -> Network {
+  finished = run_to_end(alumni, conditions)
+  endings = finished.endings.map(ending => (ending.request, ending.outcome))
+  expect_rules_held(alumni, finished.agents, endings)
+  finished
 }
 
 test "a lone search finds a shortest willing chain to the first mentor who has one" (
@@ -163,7 +173,7 @@ test "a lone search finds a shortest willing chain to the first mentor who has o
   for _ in 0..10 {
     alumni =
       small_association(edit rng, requests: 1, has_outages: false, most_mentors: most_mentors)
-    finished = run_to_end(alumni, Conditions { seed, repeat_percent })
+    finished = checked_run(alumni, Conditions { seed, repeat_percent })
     ending = finished.endings[0]
     request = ending.request
     expect introduced_to(ending.outcome) == best_reachable_mentor(alumni, request)
@@ -183,7 +193,7 @@ test "the rules hold when searches compete and agents go offline" (
 ) {
   var rng = random.new(seed)
   alumni = small_association(edit rng, requests: 10, has_outages: true, most_mentors: each(1, 5))
-  _ = run_to_end(alumni, Conditions { seed, repeat_percent })
+  _ = checked_run(alumni, Conditions { seed, repeat_percent })
 }
 
 fn first_tick_online(alumni: Association, person: MemberId, from: Int) -> Int {
@@ -196,11 +206,11 @@ fn first_tick_online(alumni: Association, person: MemberId, from: Int) -> Int {
 }
 
 fn deliveries_before(
-  file: File,
+  file: Town,
   conditions: Conditions,
   tick: Int,
 ) -> List<(Int, MemberId, Input)> {
-  var running = Network(Association.of(file), conditions), seen = List<(Int, MemberId, Input)>()
+  var running = Network(file.association(), conditions), seen = List<(Int, MemberId, Input)>()
   while running.step() is some(step) and step.delivery.at < tick {
     seen.push((step.delivery.at, step.delivery.to, step.delivery.input))
   }
@@ -219,16 +229,16 @@ test "a withdrawal changes nothing before its tick, and then ends a request that
   var kept = small_file(edit rng, requests: 6, has_outages: true, most_mentors: each(1, 5))
   add_withdrawals(edit rng, edit kept)
   kept.requests[0].withdraw = none
-  alumni = Association.of(kept)
+  alumni = kept.association()
   (request, start) = (alumni.requests[0].request, Int(alumni.requests[0].start))
-  model = run_to_end(alumni, conditions)
+  model = checked_run(alumni, conditions)
   usual = model.endings.first_where(ending => ending.request == request) else panic("no ending")
 
   earliest = each(start, usual.at - 2)
   tick = max(rng.between(earliest, usual.at + 1), start + 1)
   var file = copy kept
   file.requests[0].withdraw = u32(tick)
-  finished = run_to_end(Association.of(file), conditions)
+  finished = checked_run(file.association(), conditions)
   expect deliveries_before(file, conditions, tick) == deliveries_before(kept, conditions, tick)
   if usual.at < tick {
     expect finished.endings == model.endings and finished.traffic == model.traffic
@@ -247,37 +257,30 @@ test "a withdrawal changes nothing before its tick, and then ends a request that
 // and free. The rest offer detours and shortcuts, but may decline, drop out or be taken by a rival.
 fn around_a_reliable_chain(edit rng: random.Rng, links: Int) -> Association {
   rivals = 4
-  names = List.filled_by(4 * links + 1, at => association.Name("m{at}"))
-  var members = names.map(name => MemberEntry { name, is_mentor: true, favors: 1, contacts: [] })
-  var pairs = List.filled_by(links, at => (at, at + 1))
-  for at in 0..=links { members[at].favors = rivals + 1 }
+  names = numbered_names(4 * links + 1)
+  var file = line_among(names, links)
+  for at in 0..=links { file.members[at].favors = rivals + 1 }
 
   longest_skip = rng.between(2, 4)
   for at in links + 1..names.size {
     near = rng.below(links)
-    pairs.extend([(at, near), (at, min(near + rng.between(2, longest_skip), links))])
-    if rng.chance(0.2) { members[at].declines = [names[0]] }
+    file.link(at, near)
+    file.link(at, min(near + rng.between(2, longest_skip), links))
+    if rng.chance(0.2) { file.members[at].declines = [names[0]] }
     period = rng.between(4, 12)
-    members[at].offline = List.filled_by(rng.below(100), turn => Outage {
-      from: u32(period * turn + period / 2),
-      until: u32(period * (turn + 1)),
+    file.members[at].offline = List.filled_by(rng.below(100), cycle => Outage {
+      from: u32(period * cycle + period / 2),
+      until: u32(period * (cycle + 1)),
     })
   }
 
-  for (a, b) in pairs {
-    members[a].contacts.push(names[b])
-    members[b].contacts.push(names[a])
-  }
-
   max_links = rng.between(links, 8)
-  var requests: List<RequestEntry> = [
-    RequestEntry { graduate: names[0], mentor: names[links], max_links },
-  ]
+  file.ask(names[0], names[links], max_links)
   for graduate in rng.sample(names[links + 1..], rivals) {
-    requests.push(RequestEntry { graduate, mentor: names[rng.between(1, links)], max_links })
+    file.ask(graduate, names[rng.between(1, links)], max_links)
   }
 
-  Association.of(File { members, requests })
+  file.association()
 }
 
 test "a search does as well as a reliable chain, whatever happens to everyone else" (
@@ -287,7 +290,7 @@ test "a search does as well as a reliable chain, whatever happens to everyone el
   var rng = random.new(seed)
   for links in 1..=8 {
     alumni = around_a_reliable_chain(edit rng, links)
-    finished = run_to_end(alumni, Conditions { seed, repeat_percent })
+    finished = checked_run(alumni, Conditions { seed, repeat_percent })
     own = finished.agents[0].core.searches[alumni.requests[0].request]
     expect own.stage is :ended(:introduced(whole)) and whole.people.size - 1 <= links
 
@@ -298,31 +301,26 @@ test "a search does as well as a reliable chain, whatever happens to everyone el
 
 // The first `links` + 1 members know each other in a line. Rivals' searches pass through them, and
 // mostly fail. Rivals and helpers drop out, perhaps for very long, around the time of the verdicts.
-fn after_rivals(edit rng: random.Rng, links: Int) -> File {
+fn after_rivals(edit rng: random.Rng, links: Int) -> Town {
   rivals = 2 * links
-  names = List.filled_by(links + 1 + 2 * rivals, at => association.Name("m{at}"))
-  var members = names.map(name => MemberEntry { name, is_mentor: true, favors: 1, contacts: [] })
-  var pairs = List.filled_by(links, at => (at, at + 1)), requests = List<RequestEntry>()
+  names = numbered_names(links + 1 + 2 * rivals)
+  var file = line_among(names, links)
   for graduate in links + 1..names.size by 2 {
     (helper, mentor) = (rng.between(1, links), graduate + 1)
-    pairs.extend([(graduate, helper), (helper, mentor)])
-    members[helper].favors = rng.between(1, 2)
-    if rng.chance(0.85) { members[mentor].declines = [names[graduate]] }
-    requests.push(RequestEntry { graduate: names[graduate], mentor: names[mentor], max_links: 2 })
+    file.link(graduate, helper)
+    file.link(helper, mentor)
+    file.members[helper].favors = rng.between(1, 2)
+    if rng.chance(0.85) { file.members[mentor].declines = [names[graduate]] }
+    file.ask(names[graduate], names[mentor], 2)
 
     for at in [graduate, helper] {
       from = u32(rng.between(40, 70))
       until = from + u32([20, 8000, 4_000_000_000][rng.below(3)])
-      if rng.chance(0.8) { members[at].offline = [Outage { from, until }] }
+      if rng.chance(0.8) { file.members[at].offline = [Outage { from, until }] }
     }
   }
 
-  for (a, b) in pairs {
-    members[a].contacts.push(names[b])
-    members[b].contacts.push(names[a])
-  }
-
-  File { members, requests }
+  file
 }
 
 test "a search that has the network to itself can use any favor that no introduction did" (
@@ -335,9 +333,9 @@ test "a search that has the network to itself can use any favor that no introduc
   for links in 1..=8 {
     var file = after_rivals(edit rng, links)
     if rivals_withdraw { add_withdrawals(edit rng, edit file) }
-    earlier = run_to_end(Association.of(file), conditions).endings
+    earlier = checked_run(file.association(), conditions).endings
     returns = file.members.flat_map(member => member.offline.map(outage => Int(outage.until)))
-    var mentors: List<association.Name> = [file.members[links].name]
+    var mentors: List<Name> = [file.members[links].name]
     for other in rng.sample(file.members[1..], other_choices) { mentors.push_unique(other.name) }
     rng.shuffle(edit mentors)
     file.requests.push(RequestEntry {
@@ -347,7 +345,7 @@ test "a search that has the network to itself can use any favor that no introduc
       start: u32((earlier.map(ending => ending.at) + returns).max() else 0),
     })
 
-    last = run_to_end(Association.of(file), conditions).endings[earlier.size]
+    last = checked_run(file.association(), conditions).endings[earlier.size]
 
     // The model only sees the favors that are left.
     for ending in earlier {
@@ -355,7 +353,7 @@ test "a search that has the network to itself can use any favor that no introduc
       for helper in whole.people[1..] { file.members[Int(helper)].favors -= 1 }
     }
 
-    expect introduced_to(last.outcome) == best_reachable_mentor(Association.of(file), last.request)
+    expect introduced_to(last.outcome) == best_reachable_mentor(file.association(), last.request)
   }
 }
 
@@ -366,17 +364,16 @@ test "the rules hold for searches whose mentors are still waiting for verdicts" 
   var rng = random.new(seed)
   var file = after_rivals(edit rng, links: 4)
   for at in 1..=4 {
-    (graduate, mentor) = (file.members[at - 1].name, file.members[at].name)
-    file.requests.push(RequestEntry { graduate, mentor, max_links: 1, start: u32(rng.below(100)) })
+    file.ask(file.members[at - 1].name, file.members[at].name, 1, start: u32(rng.below(100)))
   }
 
-  _ = run_to_end(Association.of(file), Conditions { seed, repeat_percent })
+  _ = checked_run(file.association(), Conditions { seed, repeat_percent })
 }
 
 // A few graduates want the same two mentors, who have hardly any places. Everyone drops out now and
 // then, so that answers are lost, and come again in a later round or turn.
-fn around_busy_mentors(edit rng: random.Rng) -> File {
-  names = List.filled_by(rng.between(4, 7), at => association.Name("m{at}"))
+fn around_busy_mentors(edit rng: random.Rng) -> Town {
+  names = numbered_names(rng.between(4, 7))
   var members = List<MemberEntry>(), requests = List<RequestEntry>()
   for at, name in names {
     var offline = List<Outage>()
@@ -394,7 +391,7 @@ fn around_busy_mentors(edit rng: random.Rng) -> File {
     requests.push(RequestEntry { graduate: name, mentors, max_links, start })
   }
 
-  var file = File { members, requests }
+  var file = Town { members, requests }
   add_withdrawals(edit rng, edit file)
   file
 }
@@ -414,7 +411,7 @@ fn reason_in(body: Body) -> Reason? {
 test "a reason is the newest answer that arrived in the mentor's turn" (seed: Int) {
   var rng = random.new(seed)
   for _ in 0..40 {
-    alumni = Association.of(around_busy_mentors(edit rng))
+    alumni = around_busy_mentors(edit rng).association()
     var running = Network(alumni, Conditions { seed, repeat_percent: [10, 100][rng.below(2)] })
     var turns = Map<Request, Int>(), newest = Map<(Request, MemberId), (Int, Reason)>()
     while running.step() is some(step) {
@@ -474,7 +471,7 @@ test "the rules hold on a network that breaks every timeout" (seed: Int) {
   var rng = random.new(seed)
   var file = small_file(edit rng, requests: 10, has_outages: false, most_mentors: each(1, 5))
   if each(false, true) { add_withdrawals(edit rng, edit file) }
-  alumni = Association.of(file)
+  alumni = file.association()
   var agents = copy Network(alumni, Conditions { seed, repeat_percent: 0 }).agents
   var messages = List<(MemberId, Input)>(), history = List<(MemberId, Input)>()
   var alarms = alumni.requests.map(entry => (entry.request.graduate, Input.start(entry.request)))
