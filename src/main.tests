@@ -4,7 +4,7 @@ import ./association { File, MemberEntry, Name, RequestEntry }
 
 const example: [u8] = embed "../examples/alumni.json"
 
-fn with_tool(scene: fn()) {
+pub fn with_tool(scene: fn()) {
   scenarios.run(main, autostart: false, files: [("alumni.json", example.utf8_lossy())], scene)
 }
 
@@ -184,47 +184,6 @@ test "a mentor who has spent every favor, or offered none, has no place free" wi
   ])
 }
 
-test "a file is refused if someone is in it twice, or a name reads as two people" with scenarios {
-  file = `
-    {"members": [
-       {"name": "Ada", "favors": 0, "contacts": ["FIRST"]},
-       {"name": "FIRST", "favors": 1, "contacts": ["Ada", "SECOND"]},
-       {"name": "SECOND", "favors": 1, "contacts": ["FIRST", "Mira"]},
-       {"name": "Mira", "favors": 1, "contacts": ["SECOND"], "is_mentor": true}],
-     "requests": [{"graduate": "Ada", "mentor": "Mira", "max_links": 3}]}
-    `
-  (first, second, complaint) = each(
-    ("Ben", "ben ", "two members are called"),
-    ("Jos\u{e9}", "Jose\u{301}", "two members are called"),
-    ("Yıldız", "YILDIZ", "two members are called"),
-    ("Ali", "ALİ", "two members are called"),
-    ("İpek", "ipek", "two members are called"),
-    ("Ben", "Cleo -> Dev", "->"),
-  )
-  with_tool(() => {
-    refused = run_command("run -", input: file.replace("FIRST", first).replace("SECOND", second))
-    expect refused.exit_code == 2 and refused.stdout == "" and refused.stderr.contains(complaint)
-  })
-}
-
-test "a name that ends in a right-to-left mark is refused for that" with scenarios {
-  file = `
-    {"members": [
-       {"name": "Ada", "favors": 1, "contacts": ["Ben"]},
-       {"name": "Ben", "favors": 1, "contacts": ["Ada", "NAME"]},
-       {"name": "NAME", "favors": 1, "contacts": ["Ben", "Mira"]},
-       {"name": "Mira", "favors": 1, "contacts": ["NAME"], "is_mentor": true}],
-     "requests": [{"graduate": "Ada", "mentor": "Mira", "max_links": 3}]}
-    `
-  with_tool(() => {
-    input = file.replace("NAME", "\u{5e9}\u{5e8}\u{5d4}\u{200f}")
-    expect run_command("run - --brief", input: input) == CommandResult {
-      exit_code: 2,
-      stderr: "introduce: \"members[1].contacts[1]\": has an invisible or control character\n",
-    }
-  })
-}
-
 test "a request ends at its first introduction" with scenarios {
   file = `
     {"members": [
@@ -354,26 +313,6 @@ test "each of five mentors has their own reason" with scenarios {
   )
 }
 
-test "a file is refused if it names a mentor twice, or has both fields" with scenarios {
-  file = `
-    {"members": [
-       {"name": "Ada", "favors": 0, "contacts": ["Mira", "Noor"]},
-       {"name": "Mira", "favors": 1, "contacts": ["Ada"], "is_mentor": true},
-       {"name": "Noor", "favors": 1, "contacts": ["Ada"], "is_mentor": true}],
-     "requests": [REQUESTS]}
-    `
-  twice = `
-    {"graduate": "Ada", "mentors": ["Mira", "Noor"], "max_links": 2},
-    {"graduate": "Ada", "mentor": "Noor", "max_links": 1}
-    `
-  both = `{"graduate": "Ada", "mentors": ["Noor"], "max_links": 2, "mentor": "Mira"}`
-  (requests, complaint) = each((twice, "Ada asks for Noor more than once"), (both, "mentors"))
-  with_tool(() => {
-    refused = run_command("run - --brief", input: file.replace("REQUESTS", requests))
-    expect refused.exit_code == 2 and refused.stdout == "" and refused.stderr.contains(complaint)
-  })
-}
-
 // Ada and, long afterward, Cleo both need Ben's one favor and Mira's one place.
 fn ada_withdraws(tick: Int, ada_offline: Str = "", mira_offline: Str = "") -> Text {
   file = `
@@ -472,20 +411,6 @@ test "withdrawing a request that has already failed changes nothing" with scenar
   with_tool(() => {
     expect run_command("run - --trace", input: file)
       == run_command("run - --trace", input: file.replace(`, "withdraw": 20000`, ""))
-  })
-}
-
-test "a file is refused if a request is withdrawn as it starts" with scenarios {
-  file = `
-    {"members": [
-       {"name": "Ada", "favors": 0, "contacts": ["Mira"]},
-       {"name": "Mira", "favors": 1, "contacts": ["Ada"], "is_mentor": true}],
-     "requests": [
-       {"graduate": "Ada", "mentor": "Mira", "max_links": 1, "start": 50, "withdraw": 50}]}
-    `
-  with_tool(() => {
-    refused = run_command("run - --brief", input: file)
-    expect refused.exit_code == 2 and refused.stdout == "" and refused.stderr.contains("withdraw")
   })
 }
 
