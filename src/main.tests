@@ -1,11 +1,28 @@
 // These tests run the real main on a simulated machine.
 import server/scenarios { CommandResult, run_command }
 import ./association { File, MemberEntry, Name, RequestEntry }
+import ./towns { Town }
 
-const example: [u8] = embed "../examples/alumni.json"
+pub const example: [u8] = embed "../examples/alumni.json"
 
 pub fn with_tool(scene: fn()) {
   scenarios.run(main, autostart: false, files: [("alumni.json", example.utf8_lossy())], scene)
+}
+
+// Returns what `run` prints for the town. It has to succeed, with nothing on standard error.
+pub fn output_for(file: Town, options: Str = "") -> Text {
+  var output = ""
+  with_tool(() => {
+    ran = run_command("run - {options}", input: json.encode(file.file()))
+    expect ran == CommandResult { stdout: ran.stdout }
+    output = ran.stdout
+  })
+
+  output
+}
+
+pub fn expect_brief(file: Town, lines: [Str], options: Str = "") {
+  expect output_for(file, "--brief {options}") == lines.join("\n") + "\n"
 }
 
 const example_report = """
@@ -108,7 +125,7 @@ test "a brief report takes the whole one's place, after any trace" with scenario
   })
 }
 
-fn expect_brief(input: Str, lines: [Str], command: Str = "run - --brief") {
+fn expect_brief_of_json(input: Str, lines: [Str], command: Str = "run - --brief") {
   with_tool(() => {
     expect run_command(command, input: input) == CommandResult { stdout: lines.join("\n") + "\n" }
   })
@@ -123,7 +140,7 @@ test "a brief report keeps a name's accents and parentheses" with scenarios {
        {"name": "Mira", "favors": 1, "contacts": ["José (2019)"], "is_mentor": true}],
      "requests": [{"graduate": "Ada", "mentor": "Mira", "max_links": 3}]}
     `
-  expect_brief(file, ["Ada -> Jose (2019) -> José (2019) -> Mira"])
+  expect_brief_of_json(file, ["Ada -> Jose (2019) -> José (2019) -> Mira"])
 }
 
 test "an unused favor can be had as soon as its graduate is back" with scenarios {
@@ -138,7 +155,7 @@ test "an unused favor can be had as soon as its graduate is back" with scenarios
        {"graduate": "Cleo", "mentor": "Mira", "max_links": 2, "start": START}]}
     `
   (back, start) = each((8000, 11_000), (4_000_000_000, 4_000_000_000))
-  expect_brief(file.replace("BACK", "{back}").replace("START", "{start}"), [
+  expect_brief_of_json(file.replace("BACK", "{back}").replace("START", "{start}"), [
     "Ada seeking Mira: the mentor declined",
     "Cleo -> Ben -> Mira",
   ])
@@ -156,7 +173,7 @@ test "a mentor's place that's only held isn't reported as gone" with scenarios {
        {"graduate": "Ada", "mentor": "Mira", "max_links": 2},
        {"graduate": "Cleo", "mentor": "Mira", "max_links": 1, "start": 100}]}
     `
-  expect_brief(file, [
+  expect_brief_of_json(file, [
     "Ada seeking Mira: a chain was found, but no answer came back along it",
     "Cleo seeking Mira: the mentor's place is held for another search",
   ])
@@ -176,242 +193,12 @@ test "a mentor who has spent every favor, or offered none, has no place free" wi
        {"graduate": "Cleo", "mentor": "Mira", "max_links": 1, "start": 100},
        {"graduate": "Cleo", "mentor": "Noor", "max_links": 1}]}
     `
-  expect_brief(file, [
+  expect_brief_of_json(file, [
     "Dev seeking Mira: the mentor has no place free",
     "Ada -> Mira",
     "Cleo seeking Mira: the mentor has no place free",
     "Cleo seeking Noor: the mentor has no place free",
   ])
-}
-
-test "a request ends at its first introduction" with scenarios {
-  file = `
-    {"members": [
-       {"name": "Ada", "favors": 0, "contacts": ["Ben"]},
-       {"name": "Ben", "favors": 1, "contacts": ["Ada", "Mira", "Noor", "Omar"]},
-       {"name": "Mira", "favors": 1, "contacts": ["Ben"], "is_mentor": true, "declines": ["Ada"]},
-       {"name": "Noor", "favors": 1, "contacts": ["Ben"], "is_mentor": true},
-       {"name": "Omar", "favors": 1, "contacts": ["Ben"], "is_mentor": true}],
-     "requests": [
-       {"graduate": "Ada", "mentors": ["Mira", "Noor", "Omar"], "max_links": 2}]}
-    `
-  expect_brief(file, ["Ada -> Ben -> Noor; not Mira: the mentor declined"])
-  with_tool(() => {
-    output = run_command("run - --trace", input: file).stdout
-    expect output.contains("People were asked 3 questions, and did 2 favors.")
-    expect output.contains("[Ada seeking Mira, round 2] Mira to Ada: no, thank you")
-    expect output.contains("[Ada seeking Noor, round 4] Ada to Ben: your favor was used")
-    expect not output.contains("seeking Omar")
-
-    // Ben's hold from Mira's turn is settled after Noor's has begun.
-    later = output.cut_text("[Ada seeking Noor").1 else panic("Noor had no turn")
-    expect later.contains("[Ada seeking Mira, round 2] Ada to Ben: your favor is free again")
-  })
-}
-
-test "a better mentor beats a shorter chain" with scenarios {
-  file = `
-    {"members": [
-       {"name": "Ada", "favors": 0, "contacts": ["Ben", "Noor"]},
-       {"name": "Ben", "favors": 1, "contacts": ["Ada", "Dev"]},
-       {"name": "Cleo", "favors": 0, "contacts": ["Noor"]},
-       {"name": "Dev", "favors": 1, "contacts": ["Ben", "Mira"]},
-       {"name": "Mira", "favors": 1, "contacts": ["Dev"], "is_mentor": true},
-       {"name": "Noor", "favors": 1, "contacts": ["Ada", "Cleo"], "is_mentor": true}],
-     "requests": [
-       {"graduate": "Ada", "mentors": ["Mira", "Noor"], "max_links": 3},
-       {"graduate": "Cleo", "mentors": ["Noor"], "max_links": 1, "start": 20000}]}
-    `
-  expect_brief(file, ["Ada -> Ben -> Dev -> Mira", "Cleo -> Noor"])
-}
-
-test "a no to one mentor isn't a no to the others" with scenarios {
-  file = `
-    {"members": [
-       {"name": "Ada", "favors": 0, "contacts": ["Ben"]},
-       {"name": "Ben", "favors": 1, "contacts": ["Ada", "Mira", "Noor"], "declines": ["Mira"]},
-       {"name": "Mira", "favors": 1, "contacts": ["Ben"], "is_mentor": true},
-       {"name": "Noor", "favors": 1, "contacts": ["Ben"], "is_mentor": true},
-       {"name": "Omar", "favors": 1, "contacts": [], "is_mentor": true}],
-     "requests": [
-       {"graduate": "Ada", "mentors": ["Mira", "Omar", "Noor"], "max_links": 2}]}
-    `
-  expect_brief(file, [
-    "Ada -> Ben -> Noor"
-      + "; not Mira: someone declined, and no other way was found within 2 links"
-      + "; not Omar: no chain of available people was found within 2 links",
-  ])
-  with_tool(() => {
-    line = run_command("run -", input: file).stdout.lines()[1]
-    expect line.count("(") == 1 and line.ends_with("within 2 links (tick 1609, after 1 refusal)")
-  })
-}
-
-test "a yes to one mentor isn't a yes to the others" with scenarios {
-  file = `
-    {"members": [
-       {"name": "Ada", "favors": 0, "contacts": ["Ben", "Omar"]},
-       {"name": "Ben", "favors": 1, "contacts": ["Ada", "Cleo", "Mira", "Noor"], "declines": ["Noor"]},
-       {"name": "Cleo", "favors": 0, "contacts": ["Ben"]},
-       {"name": "Mira", "favors": 1, "contacts": ["Ben"], "is_mentor": true, "declines": ["Ada"]},
-       {"name": "Noor", "favors": 1, "contacts": ["Ben"], "is_mentor": true},
-       {"name": "Omar", "favors": 0, "contacts": ["Ada"], "is_mentor": true}],
-     "requests": [
-       {"graduate": "Ada", "mentors": ["Mira", "Noor", "Omar"], "max_links": 2},
-       {"graduate": "Cleo", "mentor": "Mira", "max_links": 2, "start": 20000}]}
-    `
-  expect_brief(file, [
-    "Ada seeking Mira: the mentor declined"
-      + "; then Noor: no chain of available people was found within 2 links"
-      + "; then Omar: the mentor has no place free",
-    "Cleo -> Ben -> Mira",
-  ])
-}
-
-test "a listed mentor may be an introducer to another" with scenarios {
-  file = `
-    {"members": [
-       {"name": "Ada", "favors": 0, "contacts": ["Noor"]},
-       {"name": "Cleo", "favors": 0, "contacts": ["Noor", "Mira"]},
-       {"name": "Mira", "favors": 1, "contacts": ["Noor", "Cleo"], "is_mentor": true, "declines": ["Ada"]},
-       {"name": "Noor", "favors": 1, "contacts": ["Ada", "Mira", "Cleo"], "is_mentor": true}],
-     "requests": [
-       {"graduate": "Ada", "mentors": ["Mira", "Noor"], "max_links": 2},
-       {"graduate": "Cleo", "mentors": ["Noor", "Mira"], "max_links": 1, "start": 20000}]}
-    `
-  expect_brief(file, [
-    "Ada -> Noor; not Mira: the mentor declined",
-    "Cleo -> Mira; not Noor: the mentor has no place free",
-  ])
-}
-
-test "each of five mentors has their own reason" with scenarios {
-  file = `
-    {"members": [
-       {"name": "Ada", "favors": 0, "contacts": ["Mira", "Ben"]},
-       {"name": "Ben", "favors": 1, "contacts": ["Ada", "Dev", "Omar", "Pia", "Rosa"]},
-       {"name": "Dev", "favors": 1, "contacts": ["Ben", "Noor"]},
-       {"name": "Mira", "favors": 1, "contacts": ["Ada"], "is_mentor": true,
-        "offline": [{"from": 0, "until": 100000}]},
-       {"name": "Noor", "favors": 1, "contacts": ["Dev"], "is_mentor": true},
-       {"name": "Omar", "favors": 0, "contacts": ["Ben"], "is_mentor": true},
-       {"name": "Pia", "favors": 1, "contacts": ["Ben"], "is_mentor": true, "declines": ["Ada"]},
-       {"name": "Rosa", "favors": 1, "contacts": ["Ben"], "is_mentor": true}],
-     "requests": [
-       {"graduate": "Ada", "mentors": ["Mira", "Noor", "Omar", "Pia", "Rosa"], "max_links": 2}]}
-    `
-  expect_brief(
-    file,
-    [
-      "Ada -> Ben -> Rosa"
-        + "; not Mira: no answer came from the mentor's agent"
-        + "; not Noor: no chain of available people was found within 2 links"
-        + "; not Omar: the mentor has no place free"
-        + "; not Pia: the mentor declined",
-    ],
-    command: "run - --brief --repeats 100",
-  )
-}
-
-// Ada and, long afterward, Cleo both need Ben's one favor and Mira's one place.
-fn ada_withdraws(tick: Int, ada_offline: Str = "", mira_offline: Str = "") -> Text {
-  file = `
-    {"members": [
-       {"name": "Ada", "favors": 0, "contacts": ["Ben"], "offline": [ADA]},
-       {"name": "Ben", "favors": 1, "contacts": ["Ada", "Cleo", "Mira"]},
-       {"name": "Cleo", "favors": 0, "contacts": ["Ben"]},
-       {"name": "Mira", "favors": 1, "contacts": ["Ben"], "is_mentor": true, "offline": [MIRA]}],
-     "requests": [
-       {"graduate": "Ada", "mentor": "Mira", "max_links": 2, "withdraw": TICK},
-       {"graduate": "Cleo", "mentor": "Mira", "max_links": 2, "start": 20000}]}
-    `
-  file.replace("TICK", "{tick}").replace("ADA", ada_offline).replace("MIRA", mira_offline)
-}
-
-const cleo_instead: [Str] = ["Ada seeking Mira: the graduate withdrew", "Cleo -> Ben -> Mira"]
-
-test "a withdrawn request leaves its mentor's place for someone else" with scenarios {
-  expect_brief(ada_withdraws(100, mira_offline: `{"from": 0, "until": 150}`), cleo_instead)
-}
-
-test "the favors that a withdrawn request was given come back" with scenarios {
-  expect_brief(ada_withdraws(33), cleo_instead, command: "run - --brief --repeats 100")
-}
-
-test "an agent that's offline withdraws when it's back, before it starts" with scenarios {
-  file = ada_withdraws(100, ada_offline: `{"from": 0, "until": 500}`)
-  expect_brief(file, cleo_instead)
-  with_tool(() => {
-    output = run_command("run - --trace", input: file).stdout
-    expect output.contains("Other searches: 1\n  {cleo_instead[0]} (tick 500)\n")
-    expect not output.contains("[Ada seeking")
-  })
-}
-
-test "an introduction that was already made stands, and keeps its favors" with scenarios {
-  expect_brief(ada_withdraws(100), [
-    "Ada -> Ben -> Mira",
-    "Cleo seeking Mira: the mentor has no place free",
-  ])
-}
-
-test "a withdrawn request keeps the reasons of the turns that had failed" with scenarios {
-  file = `
-    {"members": [
-       {"name": "Ada", "favors": 0, "contacts": ["Mira", "Noor", "Omar"]},
-       {"name": "Mira", "favors": 1, "contacts": ["Ada"], "is_mentor": true, "declines": ["Ada"]},
-       {"name": "Noor", "favors": 1, "contacts": ["Ada"], "is_mentor": true,
-        "offline": [{"from": 0, "until": 100000}]},
-       {"name": "Omar", "favors": 1, "contacts": ["Ada"], "is_mentor": true}],
-     "requests": [
-       {"graduate": "Ada", "mentors": ["Mira", "Noor", "Omar"], "max_links": 2, "withdraw": 200}]}
-    `
-  expect_brief(file, [
-    "Ada seeking Mira: the mentor declined"
-      + "; then Noor: the graduate withdrew; then Omar: the graduate withdrew",
-  ])
-}
-
-test "a chain that comes back in the very tick is too late, and refusals are kept" with scenarios {
-  var file = json.decode<File>(example)
-  file.requests[0].withdraw = 78
-  with_tool(() => {
-    lines = run_command("run -", input: json.encode(file)).stdout.lines()
-    expect lines.has("  Ada seeking Mira: the graduate withdrew (tick 78, after 1 refusal)")
-  })
-}
-
-test "withdrawing one request leaves the same graduate's other one running" with scenarios {
-  file = `
-    {"members": [
-       {"name": "Ada", "favors": 0, "contacts": ["Mira", "Noor"]},
-       {"name": "Mira", "favors": 1, "contacts": ["Ada"], "is_mentor": true,
-        "offline": [{"from": 0, "until": 150}]},
-       {"name": "Noor", "favors": 1, "contacts": ["Ada"], "is_mentor": true,
-        "offline": [{"from": 0, "until": 150}]}],
-     "requests": [
-       {"graduate": "Ada", "mentor": "Mira", "max_links": 1, "withdraw": 100},
-       {"graduate": "Ada", "mentor": "Noor", "max_links": 1}]}
-    `
-  expect_brief(file, ["Ada seeking Mira: the graduate withdrew", "Ada -> Noor"])
-}
-
-test "withdrawing a request that has already failed changes nothing" with scenarios {
-  file = `
-    {"members": [
-       {"name": "Ada", "favors": 0, "contacts": ["Mira", "Noor"]},
-       {"name": "Mira", "favors": 1, "contacts": ["Ada"], "is_mentor": true, "declines": ["Ada"]},
-       {"name": "Noor", "favors": 0, "contacts": ["Ada"], "is_mentor": true}],
-     "requests": [
-       {"graduate": "Ada", "mentors": ["Mira", "Noor"], "max_links": 1, "withdraw": 20000}]}
-    `
-  expect_brief(file, [
-    "Ada seeking Mira: the mentor declined; then Noor: the mentor has no place free",
-  ])
-  with_tool(() => {
-    expect run_command("run - --trace", input: file)
-      == run_command("run - --trace", input: file.replace(`, "withdraw": 20000`, ""))
-  })
 }
 
 // With these seeds, Mira's no is lost, and its repeat arrives while Ada rests between sweeps.
@@ -443,7 +230,7 @@ test "a late no doesn't cost the graduate her second choice" with scenarios {
        {"graduate": "Ada", "mentors": ["Mira", "Noor"], "max_links": 1},
        {"graduate": "Cleo", "mentor": "Noor", "max_links": 1, "start": 300}]}
     `
-  expect_brief(
+  expect_brief_of_json(
     file,
     [
       "Ada -> Noor; not Mira: the mentor declined",
@@ -464,7 +251,7 @@ test "no place free is the reason, even after word that the place was held" with
        {"graduate": "Ada", "mentor": "Mira", "max_links": 1},
        {"graduate": "Cleo", "mentor": "Mira", "max_links": 1, "start": 12}]}
     `
-  expect_brief(
+  expect_brief_of_json(
     file,
     ["Ada -> Mira", "Cleo seeking Mira: the mentor has no place free"],
     command: "run - --brief --seed 12",
@@ -481,7 +268,7 @@ test "no place free outlasts the mentor's silence, but not a withdrawal" with sc
     `
   (more, reason) =
     each(("", "the mentor has no place free"), (`, "withdraw": 400`, "the graduate withdrew"))
-  expect_brief(file.replace("MORE", more), ["Ada seeking Mira: {reason}"])
+  expect_brief_of_json(file.replace("MORE", more), ["Ada seeking Mira: {reason}"])
 }
 
 // Mira's place is held for Ada, who comes back and withdraws between Cleo's last two sweeps.
@@ -497,7 +284,7 @@ const held_until_withdrawn = `
 
 // With this seed, Cleo's last invitation is repeated, and Mira's second answer is that she's free.
 test "a place isn't called held after a newer answer that it's free" with scenarios {
-  expect_brief(
+  expect_brief_of_json(
     held_until_withdrawn,
     ["Ada seeking Mira: the graduate withdrew", "Cleo -> Mira"],
     command: "run - --brief --seed 537",
@@ -505,7 +292,10 @@ test "a place isn't called held after a newer answer that it's free" with scenar
 }
 
 test "a place that's held for a withdrawn request is had in the last sweep" with scenarios {
-  expect_brief(held_until_withdrawn, ["Ada seeking Mira: the graduate withdrew", "Cleo -> Mira"])
+  expect_brief_of_json(held_until_withdrawn, [
+    "Ada seeking Mira: the graduate withdrew",
+    "Cleo -> Mira",
+  ])
 }
 
 // Ada, Ben and Dev each withdraw while a call for consent is on its way down a long chain, through
@@ -552,7 +342,7 @@ fn after_long_chains() -> Text {
 }
 
 test "requests withdrawn on long chains don't cost a later one its mentor" with scenarios {
-  expect_brief(after_long_chains(), [
+  expect_brief_of_json(after_long_chains(), [
     "Ada seeking Noor: the graduate withdrew",
     "Ben seeking Omar: the graduate withdrew",
     "Dev seeking Pia: the graduate withdrew",

@@ -34,6 +34,15 @@ pub fn town(routes: Str) -> Town {
   town_along(routes.words().map(route => route.char_list().map(letter => Name("{letter}"))))
 }
 
+// Each route is names joined by hyphens, as in "Ada-Ben-Mira, Cleo-Ben". A name by itself is a
+// member who knows nobody.
+pub fn named_town(routes: Str, without_favors: [Str] = []) -> Town {
+  var built =
+    town_along(routes.split_text(", ").map(route => route.split('-').map(name => Name(name))))
+  for name in without_favors { built.member(name).favors = 0 }
+  built
+}
+
 // Has the members at these two positions list each other.
 pub fn Town.link(edit self, a: Int, b: Int) {
   (first, second) = (@members[a].name, @members[b].name)
@@ -53,6 +62,18 @@ pub fn Town.go_offline(edit self, name: Str, from: u32, until: u32) {
 pub fn Town.ask(edit self, graduate: Str, mentor: Str, max_links: Links, start: u32 = 0) {
   @member(mentor).is_mentor = true
   @requests.push(RequestEntry { graduate, mentor, max_links, start })
+}
+
+// Does the same for a request that lists its mentors, best first.
+pub fn Town.ask_in_order(
+  edit self,
+  graduate: Str,
+  mentors: List<Name>,
+  max_links: Links,
+  start: u32 = 0,
+) {
+  for mentor in mentors { @member(mentor).is_mentor = true }
+  @requests.push(RequestEntry { graduate, mentors, max_links, start })
 }
 
 // Withdraws the latest request.
