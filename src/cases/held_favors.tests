@@ -36,6 +36,26 @@ test "a place isn't called held after a newer answer that it's free" with scenar
   expect_brief(held_until_withdrawn(), cleo_instead, "--seed 537")
 }
 
+// Ada gets Mira, but is offline until Cleo's last sweep, so Mira doesn't know that until then.
+test "a held place that turns out in the last sweep to have been used is gone" with scenarios {
+  var file = named_town("Ada-Mira-Cleo")
+  file.go_offline("Ada", from: 16, until: 650)
+  file.ask("Ada", "Mira", 1)
+  file.ask("Cleo", "Mira", 1, start: 50)
+  expect_brief(file, ["Ada -> Mira", "Cleo seeking Mira: the mentor has no place free"])
+}
+
+// Ben's favor is held for Ada, who comes back and withdraws between Cleo's last two sweeps.
+test "an introducer's favor that's held for a withdrawn request is had in the last sweep"
+    with scenarios {
+  var file = named_town("Ada-Ben-Noor, Cleo-Ben-Mira")
+  file.go_offline("Ada", from: 31, until: 650)
+  file.ask("Ada", "Noor", 2)
+  file.withdraw(650)
+  file.ask("Cleo", "Mira", 2, start: 100)
+  expect_brief(file, ["Ada seeking Noor: the graduate withdrew", "Cleo -> Ben -> Mira"])
+}
+
 // A route of this many links, whose last introducer is Mira. Ada's others are A1, A2 and so on.
 fn through_mira(graduate: Str, mentor: Str, links: Int) -> List<Name> {
   introducers = List.filled_by(links - 2, at => Name("{graduate[..1]}{at + 1}"))

@@ -82,3 +82,30 @@ test "no place free outlasts the mentor's silence, but not a withdrawal" with sc
   file.withdraw(400)
   expect_brief(file, ["Ada seeking Mira: the graduate withdrew"])
 }
+
+// Mira answers nine invitations in her turn. Noor answers just one in hers, while her place is held
+// for Cleo, and then goes offline.
+test "a second choice's only answer counts, however many the first choice gave" with scenarios {
+  var file = named_town("Ada-Noor-Cleo, Mira")
+  file.go_offline("Noor", from: 940, until: 4000)
+  file.go_offline("Cleo", from: 13, until: 5000)
+  file.ask("Cleo", "Noor", 1)
+  file.ask_in_order("Ada", ["Mira", "Noor"], 3, start: 100)
+  lines = [
+    "Cleo -> Noor",
+    "Ada seeking Mira: no chain of available people was found within 3 links"
+      + "; then Noor: the mentor's place is held for another search",
+  ]
+  expect_brief(file, lines, "--repeats 0")
+}
+
+// Ben passes on both searches' probes, and then Ada's call for consent reaches him first.
+test "a chain whose last favor went to a rival is the reason if no other is found" with scenarios {
+  var file = named_town("Ada-Ben-Mira, Cleo-Ben-Noor")
+  file.ask("Ada", "Mira", 2)
+  file.ask("Cleo", "Noor", 2, start: 3)
+  expect_brief(file, [
+    "Ada -> Ben -> Mira",
+    "Cleo seeking Noor: a chain was found, but someone on it had no favor left",
+  ])
+}

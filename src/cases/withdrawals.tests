@@ -86,3 +86,23 @@ test "withdrawing a request that has already failed changes nothing" with scenar
     "Ada seeking Mira: the mentor declined; then Noor: the mentor has no place free",
   ])
 }
+
+const late_chain_trace = """
+  tick 3 [Ada seeking Mira, round 1] Ada to Mira: let's search within 1 of 1 link, in sweep 1
+  tick 5 [Ada seeking Mira, round 1] Mira to Ada: searching
+  tick 8 [Ada seeking Mira, round 1] Ada to Mira: I'm the graduate
+  tick 9 [Ada seeking Mira, round 1] Mira to Ada: I'm the mentor
+  tick 12 [Ada seeking Mira, round 1] Ada to Mira: will you join Ada?
+  tick 15 [Ada seeking Mira, round 1] Mira to Ada: all agreed: Ada -> Mira
+  tick 18 [Ada seeking Mira, round 1] Ada to Mira: your favor is free again, and my search is over
+  Ada seeking Mira: the graduate withdrew
+
+  """
+
+test "a mentor who agrees after a withdrawal is told at once that their place is free"
+    with scenarios {
+  var file = named_town("Ada-Mira")
+  file.ask("Ada", "Mira", 1)
+  file.withdraw(10)
+  expect output_for(file, "--brief --trace --repeats 0") == late_chain_trace
+}
