@@ -10,6 +10,10 @@ fn round() -> Round {
   Round { request: request(), mentor, number: 7, sweep: 1, reach: 4 }
 }
 
+fn first_round() -> Round {
+  Round { request: request(), mentor, number: 1, sweep: 1, reach: 1 }
+}
+
 fn rival() -> Round {
   Round { ..round(), request: Request(graduate, [bob], 4), mentor: bob }
 }
@@ -30,6 +34,17 @@ fn Agent.hear(edit self, from: MemberId, body: Body, during: Round = round()) ->
 fn Agent.hear_both_ends(edit self, during: Round = round()) {
   _ = @hear(graduate, :probe(:graduate, 0), during)
   _ = @hear(mentor, :probe(:mentor, 0), during)
+}
+
+// Returns the agent's reply to a call for consent that comes straight from the graduate.
+fn Agent.hear_ask(edit self, during: Round = round()) -> List<Action> {
+  @hear(graduate, :ask(Chain(during.request, during.mentor)), during)
+}
+
+// Plays a round as far as its call for consent, and returns the agent's reply to that.
+fn Agent.hear_call(edit self, during: Round = round()) -> List<Action> {
+  @hear_both_ends(during)
+  @hear_ask(during)
 }
 
 fn Agent.has_every_favor(self) -> Bool {
@@ -87,10 +102,9 @@ test "a willing owner joins the chain in each round, and is asked only in the fi
   var agent = anns_agent()
   for number in 7..9 {
     current = Round { ..round(), number }
-    agent.hear_both_ends(current)
-    expect agent.hear(graduate, :ask(Chain(request(), mentor)), current)
+    expect agent.hear_call(current)
       == [send(mentor, current, :ask(chain_through(request(), [ann])))]
-    expect agent.hear(graduate, :ask(Chain(request(), mentor)), current).is_empty()
+    expect agent.hear_ask(current).is_empty()
   }
 
   expect agent.core.consents.owner.asked == [request()] and agent.core.favors.is_held(request(), 8)
@@ -98,9 +112,7 @@ test "a willing owner joins the chain in each round, and is asked only in the fi
 
 test "an unwilling owner turns the chain back, and stays out of later rounds" {
   var agent = anns_agent(declines: [graduate])
-  agent.hear_both_ends()
-  expect agent.hear(graduate, :ask(Chain(request(), mentor)))
-    == [send(graduate, round(), :turned_back(:declined))]
+  expect agent.hear_call() == [send(graduate, round(), :turned_back(:declined))]
 
   expect agent.hear(graduate, :probe(:graduate, 0), Round { ..round(), number: 8 }).is_empty()
   expect agent.has_every_favor()
@@ -108,8 +120,7 @@ test "an unwilling owner turns the chain back, and stays out of later rounds" {
 
 test "a refusal from further on is passed back once" {
   var agent = anns_agent()
-  agent.hear_both_ends()
-  _ = agent.hear(graduate, :ask(Chain(request(), mentor)))
+  _ = agent.hear_call()
 
   refusal: Body = :turned_back(each(Refusal.all))
   expect agent.hear(mentor, refusal) == [send(graduate, round(), refusal)]
@@ -119,10 +130,9 @@ test "a refusal from further on is passed back once" {
 test "the owner isn't asked once another request has taken their last favor" {
   var agent = anns_agent()
   agent.hear_both_ends(rival())
-  agent.hear_both_ends()
-  _ = agent.hear(graduate, :ask(Chain(request(), mentor)))
+  _ = agent.hear_call()
 
-  expect agent.hear(graduate, :ask(Chain(rival().request, bob)), rival())
+  expect agent.hear_ask(rival())
     == [send(graduate, rival(), :turned_back(:no_favor)), send(graduate, round(), :inquiry)]
   expect agent.core.consents.owner.asked == [request()]
 }
@@ -131,8 +141,8 @@ test "an agent that had no favor for a chain sits out the next try, but not the 
   var agent = anns_agent()
   agent.hear_both_ends(rival())
   agent.hear_both_ends()
-  _ = agent.hear(graduate, :ask(Chain(rival().request, bob)), rival())
-  _ = agent.hear(graduate, :ask(Chain(request(), mentor)))
+  _ = agent.hear_ask(rival())
+  _ = agent.hear_ask()
   _ = agent.hear(graduate, :verdict(:unused), rival())
 
   again = Round { ..round(), number: 8 }
@@ -146,7 +156,7 @@ test "it doesn't sit out if its favor was only held for a request that has ended
   var agent = anns_agent()
   agent.hear_both_ends()
   _ = agent.hear_call(rival())
-  _ = agent.hear(graduate, :ask(Chain(request(), mentor)))
+  _ = agent.hear_ask()
   _ = agent.hear(graduate, :verdict(:leftover), rival())
   expect agent.hear(graduate, :probe(:graduate, 0), Round { ..round(), number: 8 }).size == 2
 }
@@ -161,7 +171,7 @@ test "the mentor's agent searches when invited, and sends the whole chain to the
 
 test "the graduate's agent starts a request once" {
   var agent = Agent(graduate, [ann], 0, [])
-  first = Round { request: request(), mentor, number: 1, sweep: 1, reach: 1 }
+  first = first_round()
   expect agent.handle(:start(request()))
     == [send(mentor, first, :invite), :set_alarm(first.duration(), :time_up(first))]
   expect agent.handle(:start(request())).is_empty()
@@ -175,7 +185,7 @@ test "a request that's withdrawn before it starts ends once, and never starts" {
 
 test "the graduate's agent does no more searching for a request that it has withdrawn" {
   var agent = Agent(graduate, [mentor], 0, [])
-  first = Round { request: request(), mentor, number: 1, sweep: 1, reach: 1 }
+  first = first_round()
   _ = agent.handle(:start(request()))
   if each(false, true) {
     expect not agent.hear(mentor, :answer(:free, 1), first).is_empty()
@@ -189,7 +199,7 @@ test "the graduate's agent does no more searching for a request that it has with
 
 test "a chain that comes back after a withdrawal has its favors given back at once" {
   var agent = Agent(graduate, [ann], 0, [])
-  first = Round { request: request(), mentor, number: 1, sweep: 1, reach: 1 }
+  first = first_round()
   _ = agent.handle(:start(request()))
   _ = agent.handle(:withdraw(request()))
   expect agent.hear(mentor, :agreed(chain_through(request(), [ann, mentor])), first)
@@ -222,7 +232,7 @@ test "an agent asks about a held favor until it hears the verdict" {
 
 test "the graduate's agent gives no verdict on a round until it's over" {
   var agent = Agent(graduate, [ann], 0, [])
-  first = Round { request: request(), mentor, number: 1, sweep: 1, reach: 1 }
+  first = first_round()
   _ = agent.handle(:start(request()))
   expect agent.hear(ann, :inquiry, first).is_empty()
 
@@ -233,8 +243,7 @@ test "the graduate's agent gives no verdict on a round until it's over" {
 // Returns Ann's agent, whose only favor is held for another request.
 fn tied_up_agent() -> Agent {
   var agent = anns_agent()
-  agent.hear_both_ends(rival())
-  _ = agent.hear(graduate, :ask(Chain(rival().request, bob)), rival())
+  _ = agent.hear_call(rival())
   agent
 }
 
@@ -312,7 +321,7 @@ test "a hold that's taken during a check is asked about at once" {
   var agent = tied_up_agent()
   _ = agent.hear(graduate, :probe(:graduate, 0))
   _ = agent.hear(graduate, :verdict(:unused), rival())
-  expect agent.hear_call(round()).last() == send(graduate, round(), :inquiry)
+  expect agent.hear_call().last() == send(graduate, round(), :inquiry)
 }
 
 test "a mentor's agent answers a last sweep again, if a hold in its way was a leftover" {
@@ -333,12 +342,6 @@ test "a mentor's agent answers a last sweep again, if a hold in its way was a le
 fn two_turns(second_choice: MemberId) -> (Round, Round) {
   first = Round { ..round(), request: Request(graduate, [mentor, second_choice], 4) }
   (first, Round { ..first, mentor: second_choice, number: first.number + 4 })
-}
-
-// Plays a round as far as its call for consent, and returns the agent's reply to that.
-fn Agent.hear_call(edit self, during: Round) -> List<Action> {
-  @hear_both_ends(during)
-  @hear(graduate, :ask(Chain(during.request, during.mentor)), during)
 }
 
 test "an owner's one answer decides whether their agent takes part in the next turn" {
