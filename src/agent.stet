@@ -1,25 +1,24 @@
 // The rules that each member's agent follows. An agent has no clock and no network of its own: it
 // takes one input at a time, and returns what should be done. Any message may be lost, late or
 // repeated.
-part agent_terms, privacy
+//
+// hold_check.stet has the rules for when a favor that's held is in another search's way.
+part agent_terms, hold_check, privacy
 
 import ./chain { Chain, MemberId, Request }
 import ./consent { Consents }
 import ./favors { Favors }
-import ./message { Body, End, Message, Place, Refusal, Round, max_delay }
+import ./message { Body, End, Message, Place, Refusal, Round, Verdict, max_delay }
 import ./person { Person }
 import ./search { Event, Outcome, Search, max_sweeps }
 import ./trails { Trail, Trails }
-
-// Long enough for an inquiry and its verdict.
-const check_ticks = 2 * max_delay + 1
 
 pub type Alarm =
   | time_up(Round)
   | inquire(Round, waited: Int)
   | end_check(Round)
-  | answer_again(Round, leftovers: Int)
-  | resume_probe(Round, from: MemberId, End, links: Int, leftovers: Int)
+  | answer_again(Round, since: Mark)
+  | resume_probe(PutOffProbe)
 
 pub type Input = start(Request) | withdraw(Request) | receive(from: MemberId, Message) | wake(Alarm)
 
@@ -41,8 +40,7 @@ pub type Core {
   pub readonly searches: Map<Request, Search>,  // The owner's own requests.
   trails: Map<Request, Trails>,                 // For the latest round that has come by.
   answers: Map<Request, Int>,                   // How many it has given as the mentor.
-  cleared: Map<Request, Int>,                   // The latest round whose probes no hold may stop.
-  is_checking: Bool,                            // Whether it has just asked about all its holds.
+  check: HoldCheck,
 }
   claim every request, own in @searches { own.round.request == request and request.graduate == @id }
   // A turn that's over never leads to an introduction.
@@ -66,8 +64,7 @@ pub fn Agent.new(id: MemberId, contacts: [MemberId], favors: Size, declines: [Me
     searches: Map(),
     trails: Map(),
     answers: Map(),
-    cleared: Map(),
-    is_checking: false,
+    check: HoldCheck {},
   }
 
   Agent { core, contacts: Set.of(contacts) }
@@ -128,7 +125,7 @@ pub fn Agent.handle(edit self, input: Input) -> List<Action> {
 fn Input.neighbor(self) -> MemberId? {
   match self {
     :receive(from, received) if received.body is :probe(_, _) | :ask(_) => from
-    :wake(:resume_probe(_, from, _, _, _)) => from
+    :wake(:resume_probe(probe)) => probe.from
     else => none
   }
 }
@@ -234,15 +231,9 @@ fn Core.decide(edit self, input: Input) -> List<Intent> {
     :receive(from, received) => @receive(from, received)
     :wake(:time_up(round)) => @advance(round, :time_up)
     :wake(:inquire(round, waited)) => @inquire(round, waited)
-    :wake(:end_check(_)) => {
-      @is_checking = false
-      []
-    }
-    :wake(:answer_again(round, leftovers)) => @answer_again(round, leftovers)
-    :wake(:resume_probe(round, from, end, links, leftovers)) => {
-      if @favors.leftovers != leftovers { @clear_way(round) }
-      @on_probe(from, round, end, links)
-    }
+    :wake(:end_check(_)) => @end_check()
+    :wake(:answer_again(round, since)) => @answer_again(round, since)
+    :wake(:resume_probe(probe)) => @resume_probe(probe)
   }
 }
 
@@ -252,20 +243,14 @@ fn Core.receive(edit self, from: MemberId, received: Message) -> List<Intent> {
     :invite => @on_invite(round) + @check_holds(round)
     :answer(place, number) => @advance(round, :answered(place, number))
     :declined => @advance(round, :declined)
-    :probe(end, links) if @should_put_off_probe(round) => {
-      resume: Alarm = :resume_probe(round, from, end, links, @favors.leftovers)
-      @check_holds(round) + [:act(:set_alarm(check_ticks, resume))]
-    }
+    :probe(end, links) if @should_put_off_probe(round) => @put_off_probe(from, round, end, links)
     :probe(end, links) => @on_probe(from, round, end, links)
     :ask(so_far) => @on_ask(from, round, so_far) + @check_holds(round)
     :turned_back(refusal) => @turn_back(round, refusal)
     :agreed(whole) if @has_withdrawn(round.request) => give_back_favors(round, whole)
     :agreed(whole) => @advance(round, :agreed(whole))
     :inquiry => @on_inquiry(from, round)
-    :verdict(verdict) => {
-      @favors.settle(round.request, round.number, verdict)
-      []
-    }
+    :verdict(verdict) => @on_verdict(round, verdict)
   }
 }
 
@@ -365,7 +350,7 @@ fn Core.advance(edit self, round: Round, event: Event) -> List<Intent> {
     :spread => @explore(current, :graduate, Trail { via: none, links: 0 })
     :ask => @pass_on(current, Chain(current.request, current.mentor))
     :rest => [:act(:set_alarm(own.rest_ticks(), :time_up(current)))]
-    :linger => [:act(:set_alarm(check_ticks + max_delay, :time_up(current)))]
+    :linger => [:act(:set_alarm(linger_ticks, :time_up(current)))]
     :announce(outcome) => [:act(:announce(current.request, outcome))]
   }
 }
@@ -395,32 +380,11 @@ fn Core.answer(edit self, round: Round, place: Place) -> Intent {
   tell(round.request.graduate, round, :answer(place, @answers[round.request]))
 }
 
-// A probe waits once, while the holds in its way are checked. If it were dropped, each sweep would
-// only free the next person on a chain, and a search could run out of sweeps.
-fn Core.should_put_off_probe(self, round: Round) -> Bool {
-  @is_blocked_by_holds(round) and not round.has_end(@id) and not @overlooks_holds(round)
-}
-
-// If a probe's wait turns up a leftover, the round's probes go on even if the favor has been taken
-// again. Calls from withdrawn requests can keep coming, and the round has no time to wait for each.
-fn Core.clear_way(edit self, round: Round) {
-  edit latest = @cleared.get_or_insert(round.request, round.number)
-  latest = max(latest, round.number)
-}
-
-fn Core.overlooks_holds(self, round: Round) -> Bool {
-  @is_blocked_by_holds(round) and @cleared.get(round.request) == round.number
-}
-
 // An agent that couldn't introduce anyone lets probes drop, which is how the round after a refusal
 // finds another way.
 fn Core.on_probe(edit self, from: MemberId, round: Round, end: End, links: Int) -> List<Intent> {
   may_help = round.has_end(@id) or @known_refusal(round) is none or @overlooks_holds(round)
-  if not may_help { return [] }
-  if @trails.get(round.request) is some(known) and known.sits_out(round, @favors.leftovers) {
-    return []
-  }
-
+  if not may_help or @check.sits_out(round) { return [] }
   @explore(round, end, Trail { via: from, links: links + 1 })
 }
 
@@ -486,11 +450,7 @@ fn Core.on_ask(edit self, from: MemberId, round: Round, so_far: Chain) -> List<I
   if @known_refusal(round) is some(refusal) { return @refuse(round, refusal) }
   if not @consents.obtain(round.request, round.mentor) { return @refuse(round, :declined) }
   @favors.hold(round)
-  var intents = @pass_on(round, joined) + [inquire_after(round.duration(), round)]
-
-  // Whoever shares the check that's under way relies on its covering every hold.
-  if @is_checking { intents.push(tell(round.request.graduate, round, :inquiry)) }
-  intents
+  @pass_on(round, joined) + [inquire_after(round.duration(), round)] + @check_new_hold(round)
 }
 
 fn Core.pass_on(self, round: Round, so_far: Chain) -> List<Intent> {
@@ -508,7 +468,7 @@ fn Core.refuse(edit self, round: Round, refusal: Refusal) -> List<Intent> {
   proved require refusal is :declined or not @favors.can_spare(round.request)
 
   if @id == round.mentor { return @turn_away(round, refusal) }
-  @trails[round.request].leftovers_at_refusal = @favors.leftovers
+  @check.note_refusal(round)
   @turn_back(round, refusal)
 }
 
@@ -519,16 +479,7 @@ fn Core.turn_away(edit self, round: Round, refusal: Refusal) -> List<Intent> {
   claim every intent in result { @may_reply(intent, round) }
 
   if refusal is :declined { return [tell(round.request.graduate, round, :declined)] }
-  if not @favors.is_tied_up(round.request) { return [@answer(round, :full)] }
-  if round.sweep < max_sweeps { return [@answer(round, :held)] }
-  [@answer(round, :held), :act(:set_alarm(check_ticks, :answer_again(round, @favors.leftovers)))]
-}
-
-// No later sweep would find a place that the check has freed. Only a leftover earns a new answer,
-// since two unfinished searches could go on freeing places for each other.
-fn Core.answer_again(edit self, round: Round, leftovers: Int) -> List<Intent> {
-  if @id != round.mentor or @favors.leftovers == leftovers { return [] }
-  @on_invite(round) + @check_holds(round)
+  if @favors.is_tied_up(round.request) { @answer_held(round) } else { [@answer(round, :full)] }
 }
 
 // An introducer's refusal goes back a link at a time, so that it doesn't show who refused.
@@ -543,6 +494,8 @@ fn Core.turn_back(edit self, round: Round, refusal: Refusal) -> List<Intent> {
 
 // ---- Settling favors ----
 
+fn inquiry_about(round: Round) -> Intent { tell(round.request.graduate, round, :inquiry) }
+
 fn inquire_after(ticks: Int, round: Round) -> Intent {
   :act(:set_alarm(ticks, :inquire(round, ticks)))
 }
@@ -551,34 +504,19 @@ fn inquire_after(ticks: Int, round: Round) -> Intent {
 // was lost. So the agent keeps asking, less and less often.
 fn Core.inquire(self, round: Round, waited: Int) -> List<Intent> {
   if not @favors.is_held(round.request, round.number) { return [] }
-  [tell(round.request.graduate, round, :inquiry), inquire_after(2 * waited, round)]
-}
-
-fn Core.is_blocked_by_holds(self, round: Round) -> Bool {
-  @favors.is_tied_up(round.request) and not @consents.has_declined(round.request, round.mentor)
-}
-
-// The next inquiry may be far off, so holds that are in another search's way are asked about now.
-// Searches that come by together share one check.
-fn Core.check_holds(edit self, blocked: Round) -> List<Intent> {
-  claim every intent in result {
-    match intent {
-      :act(:send(_, sent)) => sent.body is :inquiry and @favors.held.has(sent.round.request)
-      :act(:set_alarm(_, alarm)) => alarm.request() == blocked.request
-      else => false
-    }
-  }
-
-  if @is_checking or not @is_blocked_by_holds(blocked) { return [] }
-  @is_checking = true
-  @favors.held.values().map(round => tell(round.request.graduate, round, :inquiry))
-    + [:act(:set_alarm(check_ticks, :end_check(blocked)))]
+  [inquiry_about(round), inquire_after(2 * waited, round)]
 }
 
 fn Core.on_inquiry(self, from: MemberId, round: Round) -> List<Intent> {
   own = @searches.get(round.request) else return []
   verdict = own.verdict(round, from) else return []
   [tell(from, round, :verdict(verdict))]
+}
+
+fn Core.on_verdict(edit self, round: Round, verdict: Verdict) -> List<Intent> {
+  @count_if_leftover(round.request, verdict)
+  @favors.settle(round.request, round.number, verdict)
+  []
 }
 
 // A withdrawal leaves a call for consent on its way. On a long chain, its helpers wouldn't ask for

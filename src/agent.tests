@@ -1,5 +1,4 @@
 // These tests hand single messages to one agent: Ann's, unless they say otherwise.
-import ./message { Verdict }
 import ./samples { ann, bob, chain_through, graduate, mentor, request_within }
 
 const stranger = MemberId(9)
@@ -137,30 +136,6 @@ test "the owner isn't asked once another request has taken their last favor" {
   expect agent.core.consents.owner.asked == [request()]
 }
 
-test "an agent that had no favor for a chain sits out the next try, but not the next sweep" {
-  var agent = anns_agent()
-  agent.hear_both_ends(rival())
-  agent.hear_both_ends()
-  _ = agent.hear_ask(rival())
-  _ = agent.hear_ask()
-  _ = agent.hear(graduate, :verdict(:unused), rival())
-
-  again = Round { ..round(), number: 8 }
-  expect agent.hear(graduate, :probe(:graduate, 0), again).is_empty()
-
-  later = Round { request: request(), mentor, number: 9, sweep: 2, reach: 4 }
-  expect agent.hear(graduate, :probe(:graduate, 0), later).size == 2
-}
-
-test "it doesn't sit out if its favor was only held for a request that has ended" {
-  var agent = anns_agent()
-  agent.hear_both_ends()
-  _ = agent.hear_call(rival())
-  _ = agent.hear_ask()
-  _ = agent.hear(graduate, :verdict(:leftover), rival())
-  expect agent.hear(graduate, :probe(:graduate, 0), Round { ..round(), number: 8 }).size == 2
-}
-
 test "the mentor's agent searches when invited, and sends the whole chain to the graduate" {
   var agent = Agent(mentor, [ann], 1, [])
   expect agent.hear(graduate, :invite)
@@ -240,66 +215,6 @@ test "the graduate's agent gives no verdict on a round until it's over" {
   expect agent.hear(ann, :inquiry, first) == [send(ann, first, :verdict(:unused))]
 }
 
-// Returns Ann's agent, whose only favor is held for another request.
-fn tied_up_agent() -> Agent {
-  var agent = anns_agent()
-  _ = agent.hear_call(rival())
-  agent
-}
-
-test "a probe waits once for the verdict on a hold, and only goes on if that frees the favor" {
-  var agent = tied_up_agent()
-  resume: Alarm = :resume_probe(round(), graduate, :graduate, 0, 0)
-  expect agent.handle(:receive(graduate, Message { round: round(), body: :probe(:graduate, 0) }))
-    == [
-      send(graduate, rival(), :inquiry),
-      :set_alarm(7, :end_check(round())),
-      :set_alarm(7, resume),
-    ]
-
-  verdict: Verdict? = each(none, :used, :unused, :leftover)
-  if verdict is some(given) { _ = agent.hear(graduate, :verdict(given), rival()) }
-  onward: Body = :probe(:graduate, 1)
-  expect agent.handle(:wake(resume))
-    == if verdict is some(:unused | :leftover) {
-      [send(bob, round(), onward), send(mentor, round(), onward)]
-    } else {
-      []
-    }
-
-  expect agent.core.favors.held.has(rival().request) == (verdict is none)
-}
-
-test "after a wait that finds a leftover, that round's probes pass a new hold" {
-  var agent = tied_up_agent()
-  _ = agent.hear(graduate, :probe(:graduate, 0))
-  verdict: Verdict = each(:unused, :leftover)
-  _ = agent.hear(graduate, :verdict(verdict), rival())
-  _ = agent.hear_call(Round {
-    ..rival(),
-    request: Request(graduate, [stranger], 4),
-    mentor: stranger,
-  })
-
-  is_clear = verdict is :leftover
-  expect agent.handle(:wake(:resume_probe(round(), graduate, :graduate, 0, 0))).is_empty()
-    != is_clear
-  expect agent.hear(mentor, :probe(:mentor, 0)).is_empty() != is_clear
-  expect agent.hear(graduate, :probe(:graduate, 0), Round { ..round(), number: 8 }).is_empty()
-}
-
-test "an agent checks the holds that are in a search's way, but not twice at once" {
-  var agent = tied_up_agent()
-  blocked = Round { ..round(), request: Request(graduate, [ann], 4), mentor: ann }
-  body: Body = each(:invite, :ask(Chain(blocked.request, ann)))
-  inquiry = send(graduate, rival(), :inquiry)
-  expect agent.hear(graduate, body, blocked).has(inquiry)
-  expect not agent.hear(graduate, body, blocked).has(inquiry)
-
-  _ = agent.handle(:wake(:end_check(blocked)))
-  expect agent.hear(graduate, body, blocked).has(inquiry)
-}
-
 test "the mentor's agent says that a place is held, until every favor is spent" {
   var agent = Agent(mentor, [ann, bob], 2, [])
   others =
@@ -315,27 +230,6 @@ test "the mentor's agent says that a place is held, until every favor is spent" 
   }
 
   expect agent.hear(graduate, :invite) == [send(graduate, round(), :answer(:full, 3))]
-}
-
-test "a hold that's taken during a check is asked about at once" {
-  var agent = tied_up_agent()
-  _ = agent.hear(graduate, :probe(:graduate, 0))
-  _ = agent.hear(graduate, :verdict(:unused), rival())
-  expect agent.hear_call().last() == send(graduate, round(), :inquiry)
-}
-
-test "a mentor's agent answers a last sweep again, if a hold in its way was a leftover" {
-  var agent = tied_up_agent()
-  sweep = each(1..=max_sweeps)
-  blocked = Round { ..round(), request: Request(graduate, [ann], 4), mentor: ann, sweep }
-  again: Alarm = :answer_again(blocked, 0)
-  actions = agent.handle(:receive(graduate, Message { round: blocked, body: :invite }))
-  expect actions.has(:set_alarm(7, again)) == (sweep == max_sweeps)
-
-  verdict = each(Verdict.all)
-  _ = agent.hear(graduate, :verdict(verdict), rival())
-  expect agent.handle(:wake(again)).first()
-    == if verdict is :leftover { send(graduate, blocked, :answer(:free, 2)) } else { none }
 }
 
 // Returns a round from each turn of one request, with the same sweep and reach.

@@ -3,8 +3,9 @@ part of agent
 
 pub spec fn Alarm.request(self) -> Request {
   match self {
-    :time_up(round) | :inquire(round, _) | :end_check(round) => round.request
-    :answer_again(round, _) | :resume_probe(round, _, _, _, _) => round.request
+    :time_up(round) | :inquire(round, _) => round.request
+    :end_check(round) | :answer_again(round, _) => round.request
+    :resume_probe(probe) => probe.round.request
   }
 }
 
@@ -40,7 +41,7 @@ pub spec fn Core.knows_of(self, request: Request, input: Input) -> Bool {
 spec fn Input.is_probe_from(self, member: MemberId) -> Bool {
   match self {
     :receive(from, received) => received.body is :probe(_, _) and from == member
-    :wake(:resume_probe(_, from, _, _, _)) => from == member
+    :wake(:resume_probe(probe)) => probe.from == member
     else => false
   }
 }

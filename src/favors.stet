@@ -8,14 +8,11 @@ pub type Favors {
   pub readonly limit: Size,
   pub readonly held: Map<Request, Round>,
   pub readonly spent: Set<Request>,
-  pub readonly leftovers: Int,  // How often a hold has turned out to be for a request that's over.
 }
   claim @held.size + @spent.size <= @limit
   claim every request, round in @held { round.request == request and not @spent.has(request) }
 
-pub fn Favors.new(limit: Size) -> Favors {
-  Favors { limit, held: Map(), spent: Set(), leftovers: 0 }
-}
+pub fn Favors.new(limit: Size) -> Favors { Favors { limit, held: Map(), spent: Set() } }
 
 // A request costs one favor, however many of its chains pass through this member.
 pub fn Favors.can_spare(self, request: Request) -> Bool {
@@ -54,7 +51,6 @@ pub fn Favors.settle(edit self, request: Request, round: Int, verdict: Verdict) 
       or (other == request and during.number == round and verdict is not :used)
   }
 
-  if verdict is :leftover and @held.has(request) { @leftovers += 1 }
   if not @is_held(request, round) { return }
   @held.swap_remove(request)
   if verdict is :used { @spent.add(request) }

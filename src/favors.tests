@@ -41,15 +41,3 @@ test "late messages from an earlier round don't free a newer hold" {
   favors.settle(first(), 1, :unused)
   expect favors.is_held(first(), 2)
 }
-
-test "a leftover is only counted while the request has a hold, from whichever round" {
-  var favors = holding_the_only_favor(round: 2)
-  favors.settle(first(), 1, :unused)
-  favors.settle(second(), 2, :leftover)
-  expect favors.leftovers == 0
-
-  favors.settle(first(), 1, :leftover)
-  expect favors.leftovers == 1 and favors.is_held(first(), 2)
-  for _ in 0..2 { favors.settle(first(), 2, :leftover) }
-  expect favors.leftovers == 2 and favors.held.is_empty()
-}

@@ -271,7 +271,7 @@ pub fn Network.step(edit self) -> Step? {
     match delivery.input {
       :receive(_, _) => @traffic.lost += 1
       // A probe that went on so late could start a call for consent that outlives its search.
-      :wake(:resume_probe(_, _, _, _, _)) => {}
+      :wake(:resume_probe(_)) => {}
       :start(_) | :withdraw(_) | :wake(_) => @agenda.add(outage.until, member, delivery.input)
     }
 

@@ -53,7 +53,7 @@ pub fn contacts_change_no_message(
 ) -> ProofOnly<Bool> fails nothing {
   proved require differ_only_in_contacts(a, b)
   proved require a.contacts.has(reader) == b.contacts.has(reader)
-  proved require if input is :receive(from, _) | :wake(:resume_probe(_, from, _, _, _)) {
+  proved require if input is :receive(from, _) | :wake(:resume_probe(PutOffProbe { from, .. })) {
     a.contacts.has(from) == b.contacts.has(from)
   }
 

@@ -14,18 +14,6 @@ pub data Trails {
   to_graduate: Trail? = none,
   to_mentor: Trail? = none,
   call: Call = :not_seen,
-  // If it was this agent that turned the call back, how many leftovers it had found by then.
-  leftovers_at_refusal: Int? = none,
-}
-
-// An agent that refused a chain sits out the rounds that look for another way, even if a favor has
-// come free. Otherwise, two searches could go on taking the same favors from each other. A
-// request that has ended can't, so finding one of its leftovers lets the agent back in.
-pub fn Trails.sits_out(self, later: Round, leftovers: Int) -> Bool {
-  @leftovers_at_refusal == leftovers
-    and later.mentor == @round.mentor
-    and later.sweep == @round.sweep
-    and later.reach == @round.reach
 }
 
 // Keeps the trail if it's the shortest so far, and returns whether it was. Probes can overtake each
