@@ -45,19 +45,40 @@ pub type Event =
 // What the agent has to do after an event.
 pub type Next = wait | invite | spread | ask | rest | linger | announce(Outcome)
 
+// Why a chain that was found fell through.
+table Setback | reason: Reason {
+  refused     | :refused
+  no_favor    | :no_favor
+  went_quiet  | :went_quiet
+}
+
+data Answer { place: Place, number: Int }
+
+// What a search has learned in one mentor's turn. The next turn starts with a new one.
+data Turn {
+  newest_answer: Answer? = none,
+  setback: Setback? = none,       // For the latest chain.
+  has_asked_again: Bool = false,  // About a held place, in the last sweep.
+}
+
+// Returns none if the mentor hasn't answered.
+fn Turn.place(self) -> Place? { @newest_answer?.place }
+
+// A spent favor never comes back, so no answer can be newer than word that the mentor is full.
+fn Turn.is_news(self, heard: Answer) -> Bool {
+  known = @newest_answer else return true
+  known.place is not :full and (heard.place is :full or heard.number > known.number)
+}
+
 pub type Search {
   pub readonly round: Round,
   pub readonly stage: Stage,
   pub readonly refusals: Int,       // In all turns.
   pub readonly misses: List<Miss>,  // The turns that have ended with no introduction.
-  setback: Reason,                  // Why this turn's latest chain fell through, or :never_met.
-  place: Place,                     // By this mentor's newest answer, or :free if there's none.
-  newest_answer: Int,               // That answer's number.
-  has_asked_again: Bool,            // About a held place, in this turn's last sweep.
+  turn: Turn,
 }
   claim @round.reach <= @round.request.max_links
-  claim @setback is not :mentor_full | :mentor_held
-  claim if @stage is :spreading | :asking { @place is :free }
+  claim if @stage is :spreading | :asking { @turn.place() == :free }
   // Mentors take their turns in the list's order, and a search only gives up after the last.
   claim every at, miss in @misses { @round.request.mentors.get(at) == miss.mentor }
   claim if @stage is :ended(:gave_up) {
@@ -86,22 +107,14 @@ pub spec fn Search.has_taken_no(self, earlier: Search, mentor: MemberId) -> Bool
 }
 
 pub spec fn Search.believes_full(self, mentor: MemberId) -> Bool {
-  (@is_turn_of(mentor) and @place is :full) or @misses.has(Miss { mentor, reason: :mentor_full })
+  (@is_turn_of(mentor) and @turn.place() == :full)
+    or @misses.has(Miss { mentor, reason: :mentor_full })
 }
 
 // A new search is waiting for the reply to its first invitation.
 pub fn Search.new(request: Request) -> Search {
   round = Round { request, mentor: request.mentors[0], number: 1, sweep: 1, reach: 1 }
-  Search {
-    round,
-    stage: :inviting,
-    refusals: 0,
-    misses: [],
-    setback: :never_met,
-    place: :free,
-    newest_answer: 0,
-    has_asked_again: false,
-  }
+  Search { round, stage: :inviting, refusals: 0, misses: [], turn: Turn {} }
 }
 
 pub fn Search.advance(edit self, round: Round, event: Event) -> Next {
@@ -145,13 +158,18 @@ pub fn Search.advance(edit self, round: Round, event: Event) -> Next {
 
   // A place is only called held if the mentor's newest answer said so.
   claim if @misses != old @misses and @misses.last()?.reason == :mentor_held {
-    (old @place) is :held
+    (old @turn).place() == :held
   }
 
+  // Short of "no place free", the newest answer is the one with the highest number.
   claim if event is :answered(place, number) and (old self).is_turn_of(round.mentor) {
-    @newest_answer == max(number, old @newest_answer)
-      and (@place is :full
-        or @place == if number > old @newest_answer { place } else { old @place })
+    @turn.place() == :full
+      or @turn.newest_answer
+        == if (old @turn).newest_answer is some(known) and known.number >= number {
+          known
+        } else {
+          Answer { place, number }
+        }
   }
 
   // The agent expects nothing else of a meeting.
@@ -163,7 +181,7 @@ pub fn Search.advance(edit self, round: Round, event: Event) -> Next {
   if round != @round and event is not :answered(_, _) | :declined { return :wait }
 
   match event {
-    :answered(place, number) => @take_answer(round, place, number)
+    :answered(place, number) => @take_answer(round, Answer { place, number })
     :declined => @end_turn(:mentor_declined)
     :met if @stage is :spreading => @enter(:asking, :ask)
     // A place that was held may have come free before the call for consent got there.
@@ -179,25 +197,34 @@ pub fn Search.advance(edit self, round: Round, event: Event) -> Next {
   }
 }
 
-fn Search.is_held_up(self) -> Bool { @stage is :turned_away | :lingering and @place is :held }
+fn Search.is_held_up(self) -> Bool {
+  @stage is :turned_away | :lingering and @turn.place() == :held
+}
 
-fn Search.take_answer(edit self, round: Round, said: Place, number: Int) -> Next {
+fn Search.take_answer(edit self, round: Round, heard: Answer) -> Next {
   proved require @stage is not :ended(_)
 
-  // A spent favor never comes back, so no answer can be newer than word that the mentor is full.
-  is_news = @place is not :full and (said is :full or number > @newest_answer)
-  @newest_answer = max(@newest_answer, number)
-  if is_news {
-    if said is not :free and @stage is not :resting { @stage = :turned_away }
-    @place = said
+  @note_answer(heard)
+  if @turn.place() != :free { return :wait }
+
+  match @stage {
+    // This is the reply that the round was waiting for.
+    :inviting if round == @round and heard.place is :free => @enter(:spreading, :spread)
+    // In these, the round was turned away, but a newer answer says that the place has come free.
+    :inviting if round == @round => @repeat_round()
+    :turned_away | :lingering => @repeat_round()
+    // Otherwise, the round is still waiting for its own reply, has had it or hasn't begun.
+    :inviting | :spreading | :asking | :resting | :ended(_) => :wait
   }
+}
 
-  if @place is not :free { return :wait }
-  is_awaited = @stage is :inviting and round == @round
-  if is_awaited and said is :free { return @enter(:spreading, :spread) }
+// News that the place isn't free turns away whichever round is under way.
+fn Search.note_answer(edit self, heard: Answer) {
+  proved require @stage is not :ended(_)
 
-  // This round was turned away, and the place has come free since.
-  if is_awaited or @stage is :turned_away | :lingering { @repeat_round() } else { :wait }
+  if not @turn.is_news(heard) { return }
+  if heard.place is not :free and @stage is not :resting { @stage = :turned_away }
+  @turn.newest_answer = heard
 }
 
 // Ends the current turn, and all that were still to come.
@@ -222,23 +249,23 @@ fn Search.time_up(edit self) -> Next {
   max_links = @round.request.max_links
   match @stage {
     :resting => @enter(:inviting, :invite)
-    :turned_away if @place is :held and @round.sweep == max_sweeps => {
-      if @has_asked_again { return @enter(:lingering, :linger) }
+    :turned_away if @turn.place() == :held and @round.sweep == max_sweeps => {
+      if @turn.has_asked_again { return @enter(:lingering, :linger) }
 
       // The first answer may rest on a check of the holds that began before this sweep did.
-      @has_asked_again = true
+      @turn.has_asked_again = true
       @repeat_round()
     }
-    :inviting | :turned_away | :lingering => @end_sweep(match @place {
-      :free => :mentor_silent
-      :held => :mentor_held
-      :full => :mentor_full
+    :inviting | :turned_away | :lingering => @end_sweep(match @turn.place() {
+      none | some(:free) => :mentor_silent
+      some(:held) => :mentor_held
+      some(:full) => :mentor_full
     })
     :spreading if @round.reach < max_links => {
       @next_round(@round.sweep, wider(@round.reach, max_links))
       @enter(:inviting, :invite)
     }
-    :spreading => @end_sweep(@setback)
+    :spreading => @end_sweep(@turn.setback?.reason else :never_met)
     :asking => @try_another_way(:went_quiet)
     :ended(_) => :wait
   }
@@ -264,20 +291,17 @@ fn Search.end_turn(edit self, reason: Reason) -> Next {
   }
 
   @round = Round { ..@round, mentor, number: @round.number + 1, sweep: 1, reach: 1 }
-  @setback = :never_met
-  @place = :free
-  @newest_answer = 0
-  @has_asked_again = false
-  @enter(:inviting, :invite)
+  @stage = :inviting
+  @turn = Turn {}
+  :invite
 }
 
 // This doesn't go on forever: whoever turned the chain back stays out of the new round unless they
 // find a leftover, and a chain only goes quiet when a message is lost or late.
-fn Search.try_another_way(edit self, setback: Reason) -> Next {
+fn Search.try_another_way(edit self, setback: Setback) -> Next {
   proved require @stage is not :ended(_)
-  require setback is not :mentor_full | :mentor_held
 
-  @setback = setback
+  @turn.setback = setback
   @repeat_round()
 }
 
@@ -311,7 +335,7 @@ fn Search.next_round(edit self, sweep: Int, reach: Links) {
 
 fn Search.enter(edit self, stage: Stage, next: Next) -> Next {
   proved require @stage is not :ended(_) and stage is not :ended(:gave_up)
-  proved require if stage is :spreading | :asking { @place is :free }
+  proved require if stage is :spreading | :asking { @turn.place() == :free }
 
   @stage = stage
   next

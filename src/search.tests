@@ -7,7 +7,7 @@ const full: Event = :answered(:full, 0)
 // Plays an event in the current round. An answer is numbered as the mentor's newest.
 fn Search.on(edit self, event: Event) -> Next {
   if event is :answered(place, _) {
-    return @advance(@round, :answered(place, @newest_answer + 1))
+    return @advance(@round, :answered(place, (@turn.newest_answer?.number else 0) + 1))
   }
 
   @advance(@round, event)
@@ -198,6 +198,13 @@ test "a reason is about one turn, but refusals are counted through all of them" 
   expect search.refusals == 1
   expect run_out(search, []).1 == [:mentor_held, :mentor_silent]
   expect run_out(search, [ready]).1 == [:mentor_held, :never_met]
+}
+
+test "a mentor's first answer counts, though the last mentor's had higher numbers" {
+  var search = asking_search([mentor, bob])
+  expect search.on(:declined) == :invite
+  expect search.advance(search.round, :answered(:held, 1)) == :wait
+  expect run_out(search, []).1 == [:mentor_declined, :mentor_held]
 }
 
 test "nothing that arrives from a turn that's over has any effect" {
