@@ -39,7 +39,7 @@ pub type Core {
   pub readonly favors: Favors,
   pub readonly searches: Map<Request, Search>,  // The owner's own requests.
   trails: Map<Request, Trails>,                 // For the latest round that has come by.
-  answers: Map<Request, Int>,                   // How many it has given as the mentor.
+  last_answer_numbers: Map<Request, Int>,       // Of its own answers, as a mentor.
   check: HoldCheck,
 }
   claim every request, own in @searches { own.round.request == request and request.graduate == @id }
@@ -63,7 +63,7 @@ pub fn Agent.new(id: MemberId, contacts: [MemberId], favors: Size, declines: [Me
     favors: Favors(favors),
     searches: Map(),
     trails: Map(),
-    answers: Map(),
+    last_answer_numbers: Map(),
     check: HoldCheck {},
   }
 
@@ -362,7 +362,7 @@ fn Core.on_invite(edit self, round: Round) -> List<Intent> {
     ..old self,
     searches: @searches,
     trails: @trails,
-    answers: @answers,
+    last_answer_numbers: @last_answer_numbers,
   })
 
   claim @follows(old self) and @leaves_other_searches(old self, round.request)
@@ -376,8 +376,8 @@ fn Core.on_invite(edit self, round: Round) -> List<Intent> {
 }
 
 fn Core.answer(edit self, round: Round, place: Place) -> Intent {
-  @answers.increment(round.request)
-  tell(round.request.graduate, round, :answer(place, @answers[round.request]))
+  @last_answer_numbers.increment(round.request)
+  tell(round.request.graduate, round, :answer(place, @last_answer_numbers[round.request]))
 }
 
 // An agent that couldn't introduce anyone lets probes drop, which is how the round after a refusal
@@ -475,7 +475,7 @@ fn Core.refuse(edit self, round: Round, refusal: Refusal) -> List<Intent> {
 // The mentor's refusal goes straight to the graduate.
 fn Core.turn_away(edit self, round: Round, refusal: Refusal) -> List<Intent> {
   proved require refusal is :declined or not @favors.can_spare(round.request)
-  claim identical(self, Core { ..old self, answers: @answers })
+  claim identical(self, Core { ..old self, last_answer_numbers: @last_answer_numbers })
   claim every intent in result { @may_reply(intent, round) }
 
   if refusal is :declined { return [tell(round.request.graduate, round, :declined)] }

@@ -49,7 +49,7 @@ test "case, whitespace at either end and the way an accent is typed don't make a
   expect of_names([twin, "Ada", "Jos\u{e9}"]) fails Problem.repeated_member(_)
 }
 
-test "accents and spaces inside a name do" {
+test "an accent, or a space inside a name, makes another person" {
   expect of_names(["Jose", "Jos\u{e9}", "Jose\u{300}", "Jo se", "Jo  se"]).members.size == 5
 }
 
@@ -185,7 +185,7 @@ test "a request may be withdrawn at any later tick" {
   expect parse_edited("7}", "7, \"withdraw\": {tick}}").requests[0].withdraw == tick
 }
 
-test "any other withdraw is refused by name" {
+test "a withdraw that isn't a later tick is refused, and the message names the field" {
   tick = each("7", "6", "0", "-1", "4294967296", "1e30", "8.5", "null", "true", `"8"`, "[8]", `{}`)
   expect complaint_about(`"mentor": "B", "start": 7, "withdraw": ` + tick).contains("withdraw")
   expect complaint_about(`"mentor": "B", "withdraw": 0`).contains("withdraw")

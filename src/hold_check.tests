@@ -105,7 +105,7 @@ test "an agent that had no favor for a chain sits out the next try, but not the 
   expect agent.hear(graduate, :probe(:graduate, 0), later).size == 2
 }
 
-test "an agent that refused a chain doesn't sit out if its favor was only held for a request that has ended" {
+test "an agent that had no favor for a chain doesn't sit out if the hold was a leftover" {
   var agent = anns_agent()
   agent.hear_both_ends()
   _ = agent.hear_call(rival())

@@ -43,7 +43,7 @@ const example_report = """
 
 // ---- Reading a file ----
 
-test "the example, from a file or from standard input" with scenarios {
+test "the example gives the same report from a file and from standard input" with scenarios {
   with_tool(() => {
     expect run_command("run alumni.json") == CommandResult { stdout: example_report }
     expect run_command("run -", input: example) == CommandResult { stdout: example_report }

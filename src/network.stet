@@ -281,9 +281,9 @@ pub fn Network.step(edit self) -> Step? {
 
   proof withdrawals_come_first(old @agenda, delivery, @outages)
   actions = @agents[Int(member)].handle(delivery.input)
-  proof turn_undoes_nothing(old @agents, @agents, member, delivery.input)
-  proof turn_keeps_the_truth(old @agents, @agents, member, delivery.input)
-  proof turn_keeps_to_contacts(@alumni.members, @agents[Int(member)], delivery.input, actions)
+  proof step_undoes_nothing(old @agents, @agents, member, delivery.input)
+  proof step_keeps_the_truth(old @agents, @agents, member, delivery.input)
+  proof step_keeps_to_contacts(@alumni.members, @agents[Int(member)], delivery.input, actions)
   for at, action in actions {
     invariant if at == 0 { @endings == old @endings }
     invariant if at > 0 and actions is [:announce(request, _)] { has_ending(@endings, request) }

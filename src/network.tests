@@ -177,7 +177,7 @@ test "a search that loses an introducer's last favor to a rival tries another wa
 
 // Three ticks online and three offline, for longer than three sweeps take.
 const bad_connection =
-  List.filled_by(300, turn => Outage { from: u32(6 * turn + 3), until: u32(6 * turn + 6) })
+  List.filled_by(300, cycle => Outage { from: u32(6 * cycle + 3), until: u32(6 * cycle + 6) })
 
 test "a search whose chain goes quiet tries another way" {
   var file = town("GaM GbM GcM GdM")
@@ -323,7 +323,7 @@ test "a last sweep gets a place that's only held for requests that have ended" (
   }
 }
 
-test "a last sweep gets introducers' favors that are only held for such requests" (seed: Int) {
+test "a last sweep gets introducers' favors that are only held for ended requests" (seed: Int) {
   var rng = random.new(seed)
   for introducers in [1, rng.between(2, 7)] {
     route = route_through(introducers)

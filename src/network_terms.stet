@@ -52,7 +52,7 @@ spec fn keeps_to_contacts(members: [Member], from: MemberId, to: MemberId, sent:
 }
 
 // An agent only takes a call for consent from a contact, and only passes it on to one.
-proof fn turn_keeps_to_contacts(members: [Member], actor: Agent, input: Input, actions: [Action]) {
+proof fn step_keeps_to_contacts(members: [Member], actor: Agent, input: Input, actions: [Action]) {
   require members.get(Int(actor.core.id)) is some(member) and acts_for(actor, member)
   require if input is :receive(from, sent) {
     keeps_to_contacts(members, from, actor.core.id, sent)
@@ -119,7 +119,7 @@ spec fn is_paid_for(agents: [Agent], request: Request, outcome: Outcome) -> Bool
 }
 
 // What the rest of the network relies on is still true after one agent has handled an input.
-proof fn turn_undoes_nothing(before: [Agent], after: [Agent], actor: MemberId, input: Input) {
+proof fn step_undoes_nothing(before: [Agent], after: [Agent], actor: MemberId, input: Input) {
   require after.size == before.size and 0 <= Int(actor) < before.size
   require every index, earlier in before { index == Int(actor) or identical(after[index], earlier) }
   require after[Int(actor)].follows(before[Int(actor)])
@@ -203,7 +203,7 @@ pub spec fn Network.lists_every_ending(self) -> Bool {
   }
 }
 
-proof fn turn_keeps_the_truth(before: [Agent], after: [Agent], actor: MemberId, input: Input) {
+proof fn step_keeps_the_truth(before: [Agent], after: [Agent], actor: MemberId, input: Input) {
   require after.size == before.size and 0 <= Int(actor) < before.size
   require every index, earlier in before { index == Int(actor) or identical(after[index], earlier) }
   require after[Int(actor)].follows(before[Int(actor)])

@@ -1,10 +1,11 @@
 import ./samples { ann, bob, chain_through, graduate, mentor, request_within }
 
-const ready: Event = :answered(:free, 0)
+const free: Event = :answered(:free, 0)
 const held: Event = :answered(:held, 0)
 const full: Event = :answered(:full, 0)
 
-// Plays an event in the current round. An answer is numbered as the mentor's newest.
+// Plays an event in the current round. An answer is numbered as the mentor's newest, so the numbers
+// above don't matter.
 fn Search.on(edit self, event: Event) -> Next {
   if event is :answered(place, _) {
     return @advance(@round, :answered(place, (@turn.newest_answer?.number else 0) + 1))
@@ -16,8 +17,8 @@ fn Search.on(edit self, event: Event) -> Next {
 // Returns a search for up to two links, whose second round has met and is asking for consent.
 fn asking_search(mentors: [MemberId] = [mentor]) -> Search {
   var search = Search(Request(graduate, mentors, 2))
-  expect search.on(ready) == :spread and search.on(:time_up) == :invite
-  expect search.on(ready) == :spread and search.on(:met) == :ask
+  expect search.on(free) == :spread and search.on(:time_up) == :invite
+  expect search.on(free) == :spread and search.on(:met) == :ask
   search
 }
 
@@ -41,11 +42,11 @@ fn run_out(take search: Search, events: [Event]) -> (List<Int>, List<Reason>) {
 fn through_ann() -> Chain { chain_through(request_within(2), [ann, mentor]) }
 
 test "a search that never meets sweeps three times" {
-  expect run_out(Search(request_within(3)), [ready]) == ([1, 2, 3, 1, 2, 3, 1, 2, 3], [:never_met])
+  expect run_out(Search(request_within(3)), [free]) == ([1, 2, 3, 1, 2, 3, 1, 2, 3], [:never_met])
 }
 
 test "the longest request is swept in under a hundred rounds" {
-  (reaches, _) = run_out(Search(request_within(1_000_000_000)), [ready])
+  (reaches, _) = run_out(Search(request_within(1_000_000_000)), [free])
   expect reaches[..9] == [1, 2, 3, 4, 5, 6, 7, 8, 10]
   expect reaches.size < 100 * max_sweeps and reaches.last() == 1_000_000_000
 }
@@ -63,11 +64,11 @@ test "a place is said to be held only if that was the mentor's last answer" {
 
   expect run_out(search, [held]) == ([1, 1, 1], [:mentor_held])
   expect run_out(search, []).1 == [:mentor_held]
-  expect run_out(search, [ready, :met, held]).1 == [:mentor_held]
-  expect run_out(search, [ready]).1 == [:never_met]
+  expect run_out(search, [free, :met, held]).1 == [:mentor_held]
+  expect run_out(search, [free]).1 == [:never_met]
   expect run_out(search, each([held, full], [full, held])).1 == [:mentor_full]
 
-  expect search.on(ready) == :spread
+  expect search.on(free) == :spread
   expect run_out(search, []).1 == [:mentor_silent]
 }
 
@@ -115,7 +116,7 @@ test "the last sweep asks again about a held place, and then lingers after each 
       expect search.on(held) == :wait and search.on(:time_up) == :linger
     }
 
-    expect search.on(ready) == :invite and search.round.sweep == max_sweeps
+    expect search.on(free) == :invite and search.round.sweep == max_sweeps
     expect search.on(held) == :wait and search.on(:time_up) == :linger
     _ = search.on(:time_up)
   }
@@ -134,7 +135,7 @@ test "a chain that goes quiet or has no favor to spare is the reason if no other
     each((Event.time_up, Reason.went_quiet), (Event.turned_back(:no_favor), Reason.no_favor))
   var search = asking_search()
   expect search.on(event) == :invite
-  expect run_out(search, [ready]) == ([2, 1, 2, 1, 2], [reason])
+  expect run_out(search, [free]) == ([2, 1, 2, 1, 2], [reason])
 }
 
 test "a refusal starts a new round at the same reach, and counts once" {
@@ -144,7 +145,7 @@ test "a refusal starts a new round at the same reach, and counts once" {
   expect search.advance(refused_round, :turned_back(:declined)) == :wait
 
   expect search.round.reach == 2 and search.refusals == 1
-  expect run_out(search, [ready]).1 == [:refused]
+  expect run_out(search, [free]).1 == [:refused]
 }
 
 test "a mentor's refusal ends the search at once" {
@@ -153,7 +154,7 @@ test "a mentor's refusal ends the search at once" {
   expect search.misses == [Miss { mentor, reason: :mentor_declined }]
 }
 
-test "so does one from an earlier round, even during a rest" {
+test "a mentor's refusal from an earlier round ends the search, even during a rest" {
   var search = Search(request_within(1))
   first = search.round
   expect search.on(:time_up) == :rest
@@ -183,7 +184,7 @@ test "a chain that arrives after its favors were freed isn't used" {
 }
 
 test "each mentor gets three sweeps" {
-  expect run_out(Search(Request(graduate, [mentor, bob], 2)), [ready])
+  expect run_out(Search(Request(graduate, [mentor, bob], 2)), [free])
     == ([1, 2, 1, 2, 1, 2, 1, 2, 1, 2, 1, 2], [:never_met, :never_met])
 }
 
@@ -197,7 +198,7 @@ test "a reason is about one turn, but refusals are counted through all of them" 
 
   expect search.refusals == 1
   expect run_out(search, []).1 == [:mentor_held, :mentor_silent]
-  expect run_out(search, [ready]).1 == [:mentor_held, :never_met]
+  expect run_out(search, [free]).1 == [:mentor_held, :never_met]
 }
 
 test "a mentor's first answer counts, though the last mentor's had higher numbers" {
@@ -212,8 +213,8 @@ test "nothing that arrives from a turn that's over has any effect" {
   late_round = search.round
   expect search.on(:declined) == :invite
   expect search.verdict(late_round, ann) == :unused
-  expect search.on(ready) == :spread and search.on(:time_up) == :invite
-  expect search.on(ready) == :spread and search.on(:met) == :ask
+  expect search.on(free) == :spread and search.on(:time_up) == :invite
+  expect search.on(free) == :spread and search.on(:met) == :ask
 
   before = search
   whole = chain_through(late_round.request, [ann, mentor])
@@ -225,7 +226,7 @@ test "withdrawing keeps the reasons and refusals so far, and gives every other m
   var search = asking_search([mentor, bob, ann])
   expect search.on(:turned_back(:declined)) == :invite
   expect search.on(:declined) == :invite
-  _ = search.on(each(ready, full, :time_up))
+  _ = search.on(each(free, full, :time_up))
 
   search.withdraw()
   expect search.refusals == 1

@@ -78,7 +78,12 @@ fn know_each_other(alumni: Association, a: MemberId, b: MemberId) -> Bool {
   alumni.members[Int(a)].contacts.has(b) and alumni.members[Int(b)].contacts.has(a)
 }
 
-fn would_agree(alumni: Association, person: MemberId, request: Request, mentor: MemberId) -> Bool {
+fn is_willing_and_offers_favors(
+  alumni: Association,
+  person: MemberId,
+  request: Request,
+  mentor: MemberId,
+) -> Bool {
   member = alumni.members[Int(person)]
   member.favors > 0 and member.declines.all(id => id != request.graduate and id != mentor)
 }
@@ -89,7 +94,7 @@ fn shortest_willing_chain(alumni: Association, request: Request, mentor: MemberI
   var reached: List<MemberId> = [request.graduate]
   for links in 1..=request.max_links {
     reached = everyone.filter(
-      person => would_agree(alumni, person, request, mentor)
+      person => is_willing_and_offers_favors(alumni, person, request, mentor)
         and reached.any(earlier => know_each_other(alumni, earlier, person))
     )
     if reached.has(mentor) { return links }
@@ -130,7 +135,7 @@ fn expect_rules_held(alumni: Association, agents: [Agent], endings: [(Request, O
     for at in 1..people.size {
       expect know_each_other(alumni, people[at - 1], people[at])
       expect agents[Int(people[at])].core.consents.owner.asked.has(request)
-      expect would_agree(alumni, people[at], request, mentor)
+      expect is_willing_and_offers_favors(alumni, people[at], request, mentor)
       favors_done[Int(people[at])] += 1
     }
   }
@@ -139,7 +144,7 @@ fn expect_rules_held(alumni: Association, agents: [Agent], endings: [(Request, O
     for miss in agents[Int(request.graduate)].core.searches[request].misses {
       at = Int(miss.mentor)
       if miss.reason is :mentor_declined {
-        expect not would_agree(alumni, miss.mentor, request, miss.mentor)
+        expect not is_willing_and_offers_favors(alumni, miss.mentor, request, miss.mentor)
       }
 
       if miss.reason is :mentor_full { expect favors_done[at] == alumni.members[at].favors }
