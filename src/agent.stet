@@ -185,6 +185,9 @@ fn send_to_all(contacts: Set<MemberId>, skipped: MemberId?, sent: Message) -> Li
   actions
 }
 
+// The prover reads the body of a callee that has no claims, and all of this one's callees together
+// are more than its limit allows. So `advance`, `on_invite` and `explore` have long claims of their
+// own, which stand in for their bodies here. A new claim here may need a match in those.
 fn Core.decide(edit self, input: Input) -> List<Intent> {
   claim @follows(old self) and @keeps_favors(old self, input)
   claim every intent in result {
@@ -301,6 +304,7 @@ fn invite(round: Round) -> List<Intent> {
   [tell(round.mentor, round, :invite), :act(:set_alarm(round.duration(), :time_up(round)))]
 }
 
+// The claims keep the proof of `decide` within the prover's limit.
 fn Core.advance(edit self, round: Round, event: Event) -> List<Intent> {
   proved require if event is :agreed(whole) {
     whole.request == round.request and whole.mentor == round.mentor
@@ -357,6 +361,7 @@ fn Core.advance(edit self, round: Round, event: Event) -> List<Intent> {
 
 // ---- Searching from both ends ----
 
+// The claims keep the proof of `decide` within the prover's limit.
 fn Core.on_invite(edit self, round: Round) -> List<Intent> {
   claim identical(self, Core {
     ..old self,
@@ -388,7 +393,8 @@ fn Core.on_probe(edit self, from: MemberId, round: Round, end: End, links: Int) 
   @explore(round, end, Trail { via: from, links: links + 1 })
 }
 
-// Takes note of a way to one end. If it's the best so far, passes the news on.
+// Takes note of a way to one end. If it's the best so far, passes the news on. The claims keep the
+// proof of `decide` within the prover's limit.
 fn Core.explore(edit self, round: Round, end: End, trail: Trail) -> List<Intent> {
   claim identical(self, Core { ..old self, searches: @searches, trails: @trails })
   claim @follows(old self) and @leaves_other_searches(old self, round.request)

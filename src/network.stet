@@ -17,6 +17,8 @@ pub type Percent = Int where 0 <= it <= 100
 pub data Conditions { seed: Int, repeat_percent: Percent }
 
 // The input is boxed since moving deliveries within the agenda takes much of a large run's time.
+// For the same reason, `is_withdrawal` repeats what's in it, so that `is_earlier` needn't look
+// inside the box.
 pub data Delivery {
   at: Int,
   order: Int,
