@@ -129,17 +129,14 @@ spec fn share_no_pair(a: Request, b: Request) -> Bool {
 }
 
 pub fn Association.of(file: File) -> Association {
-  // Each member is just what their entry says, and a name means one member.
-  claim if succeeds {
-    result.members.size == file.members.size and file.members.all_distinct(entry => entry.name)
-  }
-
   // Nobody is entered twice, in another case, with stray spaces or with an accent typed
   // differently.
   claim if succeeds {
     result.members.all_distinct(member => person_key(member.name))
   }
 
+  // Each member is just what their entry says.
+  claim if succeeds { result.members.size == file.members.size }
   claim if succeeds {
     every index, member in result.members {
       file.members.get(index) is some(entry)
@@ -225,7 +222,7 @@ fn File.request_of(
 
 fn File.ids_by_name(self) -> Map<Text, MemberId> {
   claim if succeeds {
-    @members.all_distinct(entry => entry.name) and every name, id in result { @names(id, name) }
+    every name, id in result { @names(id, name) }
   }
 
   claim if succeeds { @members.all_distinct(entry => person_key(entry.name)) }
