@@ -1,18 +1,6 @@
-// Whole searches, on associations that are small enough to follow by hand.
-import random
-import ./chain { Links }
+// Whole searches, on small towns that are written out by hand. leftovers.tests has the long chains,
+// and whole_runs.tests checks the rules on generated associations.
 import ./towns { Town, far_future, run_to_end, town }
-
-// Returns each search's chain or reason, in the order that they ended. The test is run for several
-// seeds, with no repeats and with every message repeated.
-fn Town.outcomes(self) -> List<Text> {
-  alumni = @association()
-  network = run_to_end(alumni, Conditions { seed: each(0..10), repeat_percent: each(0, 100) })
-  network.endings.map(ending => match ending.outcome {
-    :introduced(whole) => whole.people.map(person => alumni.name(person)).join("")
-    :gave_up => network.search_for(ending.request).misses.map(miss => miss.reason.name).join(" ")
-  })
-}
 
 // Returns how many of 300 seeds lead to another number of introductions.
 fn Town.runs_without(self, introductions: Int) -> Int {
@@ -120,43 +108,6 @@ test "a favor that a long round left held goes to the next search" {
   expect file.outcomes() == ["mentor_declined", "HaN"]
 }
 
-// Adds a search along a route of three people, which leaves the middle one's favor held.
-fn Town.leave_held(edit self, route: Str, start: u32, until: u32) {
-  (graduate, mentor) = (route[..1], route[2..])
-  @member(mentor).declines = [association.Name(graduate)]
-  @go_offline(graduate, from: start + 44, until: until)
-  @ask(graduate, mentor, 2, start)
-}
-
-// Returns a route of many people, whose letters begin at this code point.
-fn crowd(size: Size, first: Int) -> Text {
-  List.filled_by(size, at => "{Char.of(u32(first + at)) else panic("not a letter")}").join("")
-}
-
-// H and J each have a probe put off at the start of a 400-link round, by an agent that then goes
-// offline. If those went on afterward, their calls for consent would outlive their searches, and
-// take M's place before each of G's later sweeps.
-test "a probe that was put off doesn't come back after an outage to take a later search's favor" {
-  (round_start, round_end) = (u32(17_073), u32(20_683))
-  crowds = [0x4e00, 0x5000].map(first => crowd(397, first))
-  var file = town("Ha{crowds[0]}MN HcN paq Jb{crowds[1]}MO JdO rbs tMu GM")
-  for (graduate, holder, shortcut, mentor, lead) in [
-    ("H", "a", "c", "N", 1400),
-    ("J", "b", "d", "O", 1100),
-  ] {
-    file.go_offline(holder, from: round_start + 12, until: round_end - u32(lead))
-    file.go_offline(shortcut, from: 0, until: round_end)
-    file.member(mentor).declines = [association.Name(graduate)]
-    file.ask(graduate, mentor, 400, start: 100)
-  }
-
-  for route in ["paq", "rbs"] { file.leave_held(route, 0, round_start) }
-  file.leave_held("tMu", round_end - 500, round_end)
-  file.go_offline("M", from: round_end, until: round_end + 30)
-  file.ask("G", "M", 1, start: round_end + 30)
-  expect file.outcomes().has("GM")
-}
-
 // Each search may hold the favor that the other needs next, and then both turn back.
 test "two searches that cross don't block each other in every sweep" {
   var file = town("Gab HbaN bM")
@@ -228,106 +179,4 @@ test "an agent that's back from several outages withdraws before it catches up" 
   ]
   file.withdraw(each(last_tick, 1600, 3000, 4000))
   expect file.outcomes() == ["withdrawn"]
-}
-
-// Returns how long a lone request takes to get its first call for consent under way.
-fn Town.ticks_to_call(self, graduate: Str, mentor: Str, max_links: Links) -> u32 {
-  var alone = Town { ..self, requests: [] }
-  alone.ask(graduate, mentor, max_links)
-  var network = Network(alone.association(), Conditions { seed: 1, repeat_percent: 0 })
-  loop {
-    delivery = (network.step() else panic("nobody was asked")).delivery
-    if delivery.input is :receive(_, sent) and sent.body is :ask(_) { return u32(delivery.at) }
-  }
-}
-
-// A, B and C withdraw while their calls for consent are on their way down a long line. One reaches
-// M before each of G's sweeps, and M wouldn't ask about its hold for hundreds of ticks.
-test "calls for consent that outlive their withdrawn requests don't keep a mentor's place" {
-  var file = town("GM{crowd(59, 0x4e00)}A{crowd(19, 0x4f00)}B{crowd(139, 0x5000)}C")
-  for edit entry in file.members[2..] { entry.favors = 3 }
-  for (graduate, links, head_start) in [("A", 60, 100), ("B", 80, 20), ("C", 220, 20)] {
-    start = 50_000 - file.ticks_to_call(graduate, "M", links) - u32(head_start)
-    file.ask(graduate, "M", links, start)
-    file.withdraw(50_000)
-  }
-
-  file.ask("G", "M", 1, start: 50_060)
-  expect file.outcomes() == ["withdrawn", "withdrawn", "withdrawn", "GM"]
-}
-
-// Returns the tick at which each sweep begins, if the only request's mentor never answers.
-fn Town.sweep_starts(self) -> List<u32> {
-  var alone = copy self
-  alone.go_offline("M", from: 0, until: far_future)
-  var network = Network(alone.association(), Conditions { seed: 1, repeat_percent: 0 })
-  var starts: List<u32> = [@requests[0].start]
-  while network.step() is some(step) {
-    if step.delivery.input is :wake(:time_up(round)) and round.sweep > starts.size {
-      starts.push(u32(step.delivery.at))
-    }
-  }
-
-  starts
-}
-
-// G's way to M is `route`, and only G's last sweep finds M online. Rivals withdraw just before it,
-// some of them as they come back online. Their calls for consent need some of the `wanted` people,
-// and reach them before that sweep or all through it. Each rival's own mentor declines.
-fn crowded_last_sweep(edit rng: random.Rng, route: Str, wanted: Str) -> Town {
-  // How long G's rounds take. Many calls are aimed at the last one, at two ticks to a link.
-  rounds = List.filled_by(route.size - 1, at => 9 * (at + 1) + 10)
-  var routes: Text = route, rivals = List<(Text, Text, Links, u32)>()
-  for at in 0..rng.between(1, 24) {
-    first = 0x4e00 + 300 * at
-    (graduate, mentor) = (crowd(1, first), crowd(1, first + 1))
-    from = rng.below(wanted.size)
-    shared = wanted[from..rng.between(from + 1, wanted.size)]
-    arrival = rng.between([0, rounds[..rounds.size - 1].sum()][rng.below(2)], rounds.sum() + 30)
-    way = graduate + crowd(arrival / 2, first + 2) + shared + mentor
-    routes.add(" {way}")
-    links = way.char_count() - 1
-    rivals.push((graduate, mentor, links, town(way).ticks_to_call(graduate, mentor, links)))
-  }
-
-  var file = town(routes)
-  file.ask("G", "M", route.size - 1, start: 10_000)
-  starts = file.sweep_starts()
-  for (graduate, mentor, links, ticks_to_call) in rivals {
-    withdrawal = starts[2] - u32(rng.between(1, 3))
-    call = withdrawal - u32(rng.below([8, 8, 2 * links][rng.below(3)]))
-    file.ask(graduate, mentor, links, start: call - ticks_to_call)
-    file.withdraw(withdrawal)
-    file.member(mentor).declines = [association.Name(graduate)]
-    if rng.chance(0.2) { file.go_offline(graduate, from: call - 1, until: withdrawal) }
-  }
-
-  file.member("M").offline = starts[..2].map(from => Outage { from, until: from + 4 })
-  file
-}
-
-fn expect_first_request_met(file: Town, conditions: Conditions) {
-  alumni = file.association()
-  network = run_to_end(alumni, conditions)
-  expect network.search_for(alumni.requests[0].request).stage is :ended(:introduced(_))
-}
-
-// Returns a route from G to M through this many introducers.
-fn route_through(introducers: Int) -> Text { "G{"abcdefi"[..introducers]}M" }
-
-test "a last sweep gets a place that's only held for requests that have ended" (seed: Int) {
-  var rng = random.new(seed)
-  for introducers in [0, rng.below(8)] {
-    file = crowded_last_sweep(edit rng, route_through(introducers), wanted: "M")
-    expect_first_request_met(file, Conditions { seed, repeat_percent: rng.below(3) * 50 })
-  }
-}
-
-test "a last sweep gets introducers' favors that are only held for ended requests" (seed: Int) {
-  var rng = random.new(seed)
-  for introducers in [1, rng.between(2, 7)] {
-    route = route_through(introducers)
-    file = crowded_last_sweep(edit rng, route, wanted: route[1..route.size - rng.below(2)])
-    expect_first_request_met(file, Conditions { seed, repeat_percent: rng.below(3) * 50 })
-  }
 }

@@ -88,3 +88,14 @@ pub fn run_to_end(alumni: Association, conditions: Conditions) -> Network {
   while running.step() is not none {}
   running
 }
+
+// Returns each search's chain or reason, in the order that they ended. The test is run for several
+// seeds, with no repeats and with every message repeated.
+pub fn Town.outcomes(self) -> List<Text> {
+  alumni = @association()
+  network = run_to_end(alumni, Conditions { seed: each(0..10), repeat_percent: each(0, 100) })
+  network.endings.map(ending => match ending.outcome {
+    :introduced(whole) => whole.people.map(person => alumni.name(person)).join("")
+    :gave_up => network.search_for(ending.request).misses.map(miss => miss.reason.name).join(" ")
+  })
+}
