@@ -54,8 +54,8 @@ README.md explains turns, sweeps, rounds and holds.
 
 ### Held favors
 - A held favor never expires. It's freed only when the graduate's agent says that it went unused, and
-  its holder asks at doubling intervals. If a withdrawn request's whole chain comes back too late, its
-  people are told at once.
+  its holder asks at doubling intervals. That verdict also says whether the request has ended. If a
+  withdrawn request's whole chain comes back too late, its people are told at once.
 - An agent also asks about all its holds whenever they're in another search's way, at most once in
   seven ticks, and about any that it takes in those ticks. So many holds for offline graduates cost
   many messages.

@@ -81,8 +81,8 @@ turn a message belongs to.
 `invent --choices N` gives each request N mentors, or all that it could name if there are fewer. A
 larger N only adds later choices, so runs can be compared. With `--members 500`, 53 of 100 graduates
 are introduced with one choice, 78 with three and 85 with five. Those figures flatter the later
-choices. `invent` has a fifth of first choices decline their graduate, but never has anyone decline for
-being a later choice. One only does so by chance, as one of the graduate's unwilling classmates.
+choices. `invent` makes about a fifth of first choices decline their graduate, and never does that for a
+later choice. A later choice only declines in the rare case that they're also an unwilling classmate.
 
 ## Withdrawing a request
 A request with a `withdraw` tick is called off then, before anything else in that tick. If the
@@ -118,11 +118,9 @@ A call for consent can outlive its request, and hold a favor in a later search's
 finds such a **leftover** lets that search through again, and the last sweep of a turn waits a few ticks
 for the mentor's agent to look. No search waits for an offline graduate, or for another search to finish.
 
-src/agent.stet has the rules that each agent follows, and src/network.stet has the simulation. An
-agent's messages are written by its core, which can't see the address book.
-
 ## What others can learn
-No message carries a contact list, but messages do give some things away.
+An agent's messages are written by its core, which can't see the address book. So no message carries a
+contact list, but messages do give some things away.
 - A chain shows that its neighbors know each other, and a probe from one link away shows that its sender
   knows that end. Those can add up to a whole address book. One request can show both ends' whole books
   to someone who knows all their contacts.
@@ -212,3 +210,11 @@ These rules are only tested, by `stet test --scripts`, on hand-made and generate
 
 Two things are checked as the program runs: that a message's chain is for that message's request and
 mentor, and that this mentor is on the request's list. A slip would stop the program.
+
+## Where things are
+- src/agent.stet has the rules that each agent follows, and src/hold_check.stet has those for holds
+  that are in a search's way. src/search.stet has the graduate's turns, sweeps and rounds.
+- src/network.stet has the simulation, and src/main.stet has the command.
+- A module's tests are beside it. src/cases/ runs the whole command, with a file for each subject, and
+  src/towns.tests builds associations for tests. The scripts in test/ run the built program.
+- NOTES.md lists the rules that must always hold, and the finer ones that this page leaves out.
